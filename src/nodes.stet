@@ -1,0 +1,37 @@
+// A planned shape. Each node numbers its own values from 0, and those numbers are its "codes". The
+// root's codes are the packed words.
+
+pub const word_bits = 64
+
+pub type Bits = Int where 0 <= it <= word_bits
+pub type Shift = Int where 0 <= it < word_bits
+
+// Code 0 always stands for a value, and no code above `last` does. Between them there may be holes,
+// which are codes that stand for nothing.
+pub data Node { bits: Bits, last: u64, value_count: i128, form: Form }
+
+// A number's code is its distance from the low end of its range, which is the Int here.
+pub type Form = number(Int) | record(List<Field>)
+
+// A record's code is its fields' codes side by side, each in bits of its own.
+pub data Field { name: Text, shift: Shift, mask: u64, node: Node }
+
+pub fn Field.code_in(self, record_code: u64) -> u64 { (record_code >> @shift) & @mask }
+
+// How many codes there are from 0 to `last`, holes included.
+pub fn Node.span(self) -> i128 { i128(@last) + 1 }
+
+pub fn Node.has_holes(self) -> Bool { @value_count < @span() }
+
+pub fn low_mask(bits: Bits) -> u64 {
+  if bits == word_bits { u64.max_value() } else { (u64(1) << bits) - 1 }
+}
+
+pub fn number_code(low: Int, number: Int) -> u64 {
+  require low <= number
+
+  u64(i128(number) - low)
+}
+
+// The wraps are exact for a code in the range. They're needed since a code can exceed any Int.
+pub fn number_at(low: Int, code: u64) -> Int { low +% Int.wrap(code) }

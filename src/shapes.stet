@@ -1,0 +1,24 @@
+// What a user describes: shapes, and the values that have them.
+
+// A set of values. Nothing about a shape is checked until it's planned.
+pub type Shape = range(Int, Int) | record(List<(Text, Shape)>)
+
+// Two records are equal if their fields are, in any order.
+pub type Value = number(Int) | fields(Map<Text, Value>)
+
+Value is Shown {
+  fn text(self) -> Text {
+    match self {
+      :number(n) => "{n}"
+      :fields(fields) => "\{{fields.map((name, value) => "{name}: {value.text()}").join(", ")}}"
+    }
+  }
+}
+
+// The names of the fields and cases that lead from a whole shape to one of its parts.
+pub type Trail = List<Text>
+
+// Words a message about the part at the end of `trail`.
+pub fn message_at(trail: [Text], message: Str) -> Text {
+  if trail.is_empty() { message } else { "{trail.join(".")}: {message}" }
+}
