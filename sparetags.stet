@@ -23,6 +23,18 @@ pub fn range(low: Int, high: Int) -> Shape { :range(low, high) }
 // All of these fields at once.
 pub fn record(take parts: List<(Text, Shape)>) -> Shape { :record(parts) }
 
+// Exactly one of these cases, each with the shape of its payload.
+pub fn choice(take parts: List<(Text, Shape)>) -> Shape { :choice(parts) }
+
+// The payload of a case that holds nothing.
+pub fn nothing() -> Shape { record([]) }
+
+// A choice among cases that hold nothing.
+pub fn one_of(names: [Str]) -> Shape { choice(names.map(name => (copy name, nothing()))) }
+
+// A choice between "some", which holds the payload, and "none".
+pub fn optional(take payload: Shape) -> Shape { choice([("some", payload), ("none", nothing())]) }
+
 // Values
 
 pub fn number(n: Int) -> Value { :number(n) }
@@ -35,6 +47,9 @@ pub fn fields(take parts: List<(Text, Value)>) -> Value {
 
   :fields(by_name)
 }
+
+// A choice's value. Leave out the payload if the case holds nothing.
+pub fn case(take name: Text, take payload: Value = fields([])) -> Value { :case(name, payload) }
 
 // Layouts
 

@@ -23,6 +23,10 @@ pub fn encode(node: Node, value: Value) -> u64 fails ValueError {
   match node.form {
     :number(low) if value is :number(number) => encode_number(low, node.last, number)
     :record(fields) if value is :fields(given) => encode_record(fields, given)
+    :choice(choice) if value is :case(name, payload) => {
+      case = choice.cases.get(name) else fail ValueError { problem: :unknown_name(name) }
+      case.offset + encode_part(name, case.node, payload)
+    }
     else => fail ValueError { problem: :wrong_kind }
   }
 }
@@ -71,6 +75,11 @@ pub fn decode(node: Node, code: u64) -> Value? {
 
       :fields(values)
     }
+    :choice(choice) => {
+      position = choice.position_of(code)
+      case = choice.cases.value_at(position)
+      :case(choice.cases.key_at(position), try decode(case.node, code - case.offset))
+    }
   }
 }
 
@@ -82,5 +91,9 @@ pub fn is_used(node: Node, code: u64) -> Bool {
   match node.form {
     :number(_) => true
     :record(fields) => fields.all(field => is_used(field.node, field.code_in(code)))
+    :choice(choice) => {
+      case = choice.cases.value_at(choice.position_of(code))
+      is_used(case.node, code - case.offset)
+    }
   }
 }

@@ -11,12 +11,26 @@ pub type Shift = Int where 0 <= it < word_bits
 pub data Node { bits: Bits, last: u64, value_count: i128, form: Form }
 
 // A number's code is its distance from the low end of its range, which is the Int here.
-pub type Form = number(Int) | record(List<Field>)
+pub type Form = number(Int) | record(List<Field>) | choice(Choice)
 
 // A record's code is its fields' codes side by side, each in bits of its own.
 pub data Field { name: Text, shift: Shift, mask: u64, node: Node }
 
 pub fn Field.code_in(self, record_code: u64) -> u64 { (record_code >> @shift) & @mask }
+
+// The cases are in the order they were declared. The runs are in order of code, and cover them all.
+pub data Choice { cases: Map<Text, Case>, runs: List<Run> }
+
+// A choice's code is its case's offset plus the code of that case's payload.
+pub data Case { offset: u64, node: Node }
+
+// The codes from `start` up to the next run belong to the case at this position.
+pub data Run { start: u64, position: Int }
+
+// The position of the only case that could have this code.
+pub fn Choice.position_of(self, code: u64) -> Int {
+  @runs[@runs.partition_point(run => run.start <= code) - 1].position
+}
 
 // How many codes there are from 0 to `last`, holes included.
 pub fn Node.span(self) -> i128 { i128(@last) + 1 }

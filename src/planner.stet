@@ -1,9 +1,10 @@
 // Decides where each part of a shape goes.
 
+import ./choices
 import ./nodes { Field, Node, low_mask, number_code, word_bits }
 import ./shapes { Shape, Trail, message_at }
 
-pub type ShapeProblem = empty_range | repeated_name(Text) | too_wide
+pub type ShapeProblem = empty_range | no_cases | repeated_name(Text) | too_wide
 
 // Says why a shape has no layout, and which part of it is at fault.
 pub data ShapeError { trail: Trail = [], problem: ShapeProblem }
@@ -12,25 +13,32 @@ pub ShapeError is Shown {
   fn text(self) -> Text {
     message_at(@trail, match @problem {
       :empty_range => "the range ends before it starts"
+      :no_cases => "the choice has no cases"
       :repeated_name(name) => "the name {name} is used twice"
       :too_wide => "it needs more than {word_bits} bits"
     })
   }
 }
 
-pub fn plan(shape: Shape) -> Node fails ShapeError {
+// `is_in_choice` says that another case may want the codes above this shape's last.
+pub fn plan(shape: Shape, is_in_choice: Bool = false) -> Node fails ShapeError {
   match shape {
     :range(low, high) => plan_range(low, high)
-    :record(fields) => plan_record(plan_parts(fields))
+    :record(fields) => {
+      var parts = plan_parts(fields, is_in_choice)
+      if is_in_choice { move_roomiest_last(edit parts) }
+      plan_record(parts)
+    }
+    :choice(cases) => plan_choice(plan_parts(cases, is_in_choice: true))
   }
 }
 
-fn plan_parts(parts: [(Text, Shape)]) -> List<(Text, Node)> fails ShapeError {
+fn plan_parts(parts: [(Text, Shape)], is_in_choice: Bool) -> List<(Text, Node)> fails ShapeError {
   var names = Set<Text>(), planned = List<(Text, Node)>()
   for (name, shape) in parts {
     if names.has(name) { fail ShapeError { problem: :repeated_name(name) } }
     names.add(name)
-    node = plan(shape) catch e { fail ShapeError { ..e, trail: [name] + e.trail } }
+    node = plan(shape, is_in_choice) catch e { fail ShapeError { ..e, trail: [name] + e.trail } }
     planned.push((name, node))
   }
 
@@ -43,6 +51,18 @@ fn plan_range(low: Int, high: Int) -> Node fails ShapeError {
   last = number_code(low, high)
   Node { bits: last.bit_width(), last, value_count: i128(last) + 1, form: :number(low) }
 }
+
+// Only the top field's spare codes form one stretch at the end of a record's, so the field that
+// leaves the largest share of its patterns should go there. In a tie, the later field wins.
+fn move_roomiest_last(edit parts: List<(Text, Node)>) {
+  least = parts.map(((_, node)) => fullness(node)).min() else return
+  if parts.find_last_where(((_, node)) => fullness(node) == least) is some(roomiest) {
+    parts.push(parts.remove(roomiest))
+  }
+}
+
+// The share of its patterns that a node spans, out of 2^64.
+fn fullness(node: Node) -> i128 { node.span() << (word_bits - node.bits) }
 
 // Stacks the fields from the lowest bit up.
 fn plan_record(take parts: List<(Text, Node)>) -> Node fails ShapeError {
@@ -59,4 +79,10 @@ fn plan_record(take parts: List<(Text, Node)>) -> Node fails ShapeError {
   }
 
   Node { bits, last, value_count, form: :record(fields) }
+}
+
+fn plan_choice(take parts: List<(Text, Node)>) -> Node fails ShapeError {
+  if parts.is_empty() { fail ShapeError { problem: :no_cases } }
+
+  choices.place_cases(parts) else fail ShapeError { problem: :too_wide }
 }

@@ -1,16 +1,18 @@
 // What a user describes: shapes, and the values that have them.
 
 // A set of values. Nothing about a shape is checked until it's planned.
-pub type Shape = range(Int, Int) | record(List<(Text, Shape)>)
+pub type Shape = range(Int, Int) | record(List<(Text, Shape)>) | choice(List<(Text, Shape)>)
 
 // Two records are equal if their fields are, in any order.
-pub type Value = number(Int) | fields(Map<Text, Value>)
+pub type Value = number(Int) | fields(Map<Text, Value>) | case(Text, Value)
 
 Value is Shown {
   fn text(self) -> Text {
     match self {
       :number(n) => "{n}"
       :fields(fields) => "\{{fields.map((name, value) => "{name}: {value.text()}").join(", ")}}"
+      :case(name, :fields(fields)) if fields.is_empty() => name
+      :case(name, payload) => "{name}({payload.text()})"
     }
   }
 }
