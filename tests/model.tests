@@ -1,0 +1,105 @@
+// A slow, plain account of shapes that knows nothing of layouts, and random shapes to try it on.
+
+import random { Rng }
+import sparetags { Shape, Value }
+
+// Lists every value of a small shape, once.
+pub fn all_values(shape: Shape) -> List<Value> {
+  match shape {
+    :range(low, high) => List.filled_by(high - low + 1, step => Value.number(low + step))
+    :choice(cases) => cases.flat_map(((name, payload)) => {
+      all_values(payload).map(value => Value.case(name, value))
+    })
+    :record(fields) => {
+      var records: List<Map<Text, Value>> = [Map()]
+      for (name, field) in fields {
+        values = all_values(field)
+        records = records.flat_map(start => values.map(value => with_field(start, name, value)))
+      }
+
+      records.map(record => Value.fields(record))
+    }
+  }
+}
+
+fn with_field(take record: Map<Text, Value>, name: Text, value: Value) -> Map<Text, Value> {
+  record[name] = value
+  record
+}
+
+// The fewest bits that have this many patterns.
+pub fn bits_for(count: i128) -> Int {
+  var bits = 0
+  while (i128(1) << bits) < count { bits += 1 }
+  bits
+}
+
+// The size of a shape if every choice has a tag beside its widest payload.
+pub fn bits_with_separate_tags(shape: Shape) -> Int {
+  match shape {
+    :range(low, high) => bits_for(i128(high) - low + 1)
+    :record(fields) => fields.sum(((_, field)) => bits_with_separate_tags(field))
+    :choice(cases) => {
+      widest = cases.map(((_, payload)) => bits_with_separate_tags(payload)).max() else 0
+      bits_for(cases.size) + widest
+    }
+  }
+}
+
+// A shape that would take at most this many bits with separate tags.
+pub fn random_shape(edit rng: Rng, bits: Int, depth: Int = 4) -> Shape {
+  kind = if depth == 0 { 0 } else { rng.below(5) }
+  if kind == 0 { return random_range(edit rng, bits) }
+
+  var parts = List<(Text, Shape)>()
+  if kind <= 2 {
+    var bits_left = bits
+    count = rng.between(2, 3)
+    for at in 0..count {
+      share = if at == count - 1 { bits_left } else { rng.between(bits_left / 4, bits_left / 2) }
+      parts.push(("field{at}", random_shape(edit rng, share, depth - 1)))
+      bits_left -= share
+    }
+
+    return :record(parts)
+  }
+
+  count = rng.between(1, 1 << min(bits, rng.between(1, 3)))
+  for at in 0..count {
+    room = bits - bits_for(count)
+    payload: Shape = match rng.below(3) {
+      0 => :record([])
+      1 => random_shape(edit rng, rng.between(0, room), depth - 1)
+      else => random_shape(edit rng, room, depth - 1)
+    }
+
+    parts.push(("case{at}", payload))
+  }
+
+  :choice(parts)
+}
+
+fn random_range(edit rng: Rng, bits: Int) -> Shape {
+  most = (i128(1) << bits) - 1
+  extent = max(0, if rng.chance(0.5) { most - rng.below(3) } else { i128(rng.next()) & most })
+  low = if bits >= 63 { Int.min_value() } else { rng.between(-3, 3) }
+  :range(low, Int(extent + low))
+}
+
+// Leans toward the ends of ranges, where one case's words meet another's.
+pub fn random_value(edit rng: Rng, shape: Shape) -> Value {
+  match shape {
+    :range(low, high) => :number(match rng.below(3) {
+      0 => low
+      1 => high
+      else => Int(i128(rng.next()) % (i128(high) - low + 1) + low)
+    })
+    :record(fields) => {
+      :fields(Map.of(fields, ((name, field)) => (name, random_value(edit rng, field))))
+    }
+    :choice(cases) => {
+      (name, payload) = cases[rng.below(cases.size)]
+      :case(name, random_value(edit rng, payload))
+    }
+  }
+}

@@ -1,0 +1,59 @@
+// Checks the rules in NOTES.md against the model, on random shapes.
+
+import random
+import sparetags { InvalidWord, Shape, Value, plan }
+import ./model { all_values, bits_with_separate_tags, random_shape, random_value }
+
+// Tries every value of a small shape, and every word of one more bit than it uses.
+pub fn expect_exact_layout(shape: Shape) {
+  layout = plan(shape)
+  expect layout.bits() <= bits_with_separate_tags(shape)
+
+  var meanings = Map<u64, Value>()
+  for value in all_values(shape) {
+    word = layout.pack(value)
+    expect word < u64(1) << layout.bits()
+    expect not meanings.has(word)
+    meanings[word] = value
+  }
+
+  expect layout.value_count() == meanings.size
+  expect layout.spare_count() == (1 << layout.bits()) - meanings.size
+  for word in u64(0)..u64(2) << layout.bits() {
+    expect layout.is_valid(word) == meanings.has(word)
+    if meanings.get(word) is some(value) {
+      expect layout.unpack(word) == value
+    } else {
+      expect layout.unpack(word) fails InvalidWord { .. }
+    }
+  }
+}
+
+test "in a small shape, each value has one word, and every other word is rejected" (seed: Int) {
+  var rng = random.new(seed)
+  for _ in 0..4 {
+    expect_exact_layout(random_shape(edit rng, rng.between(0, 9)))
+  }
+}
+
+test "a wide shape fits if separate tags would, and its values unpack unchanged" (seed: Int) {
+  var rng = random.new(seed)
+  shape = random_shape(edit rng, min(64, rng.between(10, 90)))
+  layout = plan(shape)
+  expect layout.bits() <= bits_with_separate_tags(shape)
+  for _ in 0..20 {
+    value = random_value(edit rng, shape)
+    word = layout.pack(value)
+    expect word.bit_width() <= layout.bits()
+    expect layout.unpack(word) == value
+
+    // A word nearby is either rejected, or is the one word of some other value.
+    for nearby in [word +% 1, word -% 1, word ^ (u64(1) << rng.below(64))] {
+      if layout.is_valid(nearby) {
+        expect layout.pack(layout.unpack(nearby)) == nearby
+      } else {
+        expect layout.unpack(nearby) fails InvalidWord { .. }
+      }
+    }
+  }
+}
