@@ -1,20 +1,76 @@
 // Places a choice's cases. Each gets a stretch of the choice's codes, which starts where the case
 // before it ran out. So the stretch that a code is in serves as its tag, and needs no bits of its
-// own.
+// own. A case that would overflow into a new bit is first offered the holes in the other cases.
 
-import ./nodes { Case, Choice, Node, Run }
+import ./holes { Stretch }
+import ./nodes { Case, Choice, Node, Run, word_bits }
 
-// Returns none if the cases don't fit in a word.
+// Uses the fewest bits that it can fit the cases in. Returns none if a word isn't enough.
 pub fn place_cases(take parts: List<(Text, Node)>) -> Node? {
-  var cases = Map<Text, Case>(), runs = List<Run>(), end: i128 = 0, value_count: i128 = 0
+  var choice = Choice { cases: Map(), runs: [] }, value_count: i128 = 0, widest = 0
   for (name, node) in take parts {
-    offset = try u64.of(end)
-    end += node.span()
     value_count += node.value_count
-    runs.push(Run { start: offset, position: cases.size })
-    cases[name] = Case { offset, node }
+    widest = max(widest, node.bits)
+    choice.cases[name] = Case { offset: 0, node }
   }
 
-  last = try u64.of(end - 1)
-  Node { bits: last.bit_width(), last, value_count, form: :choice(Choice { cases, runs }) }
+  // The declared order goes first, since in it a case that's added at the end moves no other.
+  declared = List.filled_by(choice.cases.size, position => position)
+  largest_first = declared.sorted_by(position => -choice.cases.value_at(position).node.span())
+  for bits in widest..=word_bits {
+    limit = i128(1) << bits
+    if value_count > limit { continue }
+
+    if place_all(edit choice, declared, limit) or place_all(edit choice, largest_first, limit) {
+      last = u64(end_of(choice) - 1)
+      return Node { bits, last, value_count, form: :choice(choice) }
+    }
+  }
+
+  none
+}
+
+// Starts afresh, and says whether every case found room below `limit`.
+fn place_all(edit choice: Choice, positions: [Int], limit: i128) -> Bool {
+  choice.runs.clear()
+
+  // For each size, the code below which no hole is large enough. Holes only shrink, so the next
+  // search can start there, which keeps a choice of thousands of cases quick to plan.
+  var searched = Map<i128, i128>()
+  for position in positions {
+    size = choice.cases.value_at(position).node.span()
+    end = end_of(choice)
+    if end + size <= limit {
+      choice.runs.push(assign(edit choice, position, end))
+      continue
+    }
+
+    area = Stretch { start: searched.get(size) else 0, end }
+    hole = holes.find_in_choice(choice, 0, area, size) else return false
+    host = choice.run_at(u64(hole))
+    searched[size] = choice.runs[host].start
+    run = assign(edit choice, position, hole)
+    split_run(edit choice.runs, host, run)
+  }
+
+  true
+}
+
+fn end_of(choice: Choice) -> i128 {
+  if choice.runs.last() is some(run) { i128(run.last) + 1 } else { 0 }
+}
+
+// Gives a case its offset, and returns the run that it covers.
+fn assign(edit choice: Choice, position: Int, offset: i128) -> Run {
+  edit case = choice.cases.value_at(position)
+  case.offset = u64(offset)
+  Run { start: case.offset, last: case.offset + case.node.last, position }
+}
+
+// Puts `guest` in the middle of the run at `at`, which keeps whatever is left on each side.
+fn split_run(edit runs: List<Run>, at: Int, guest: Run) {
+  host = runs[at]
+  runs[at] = guest
+  if guest.last < host.last { runs.insert(at + 1, Run { ..host, start: guest.last + 1 }) }
+  if host.start < guest.start { runs.insert(at, Run { ..host, last: guest.start - 1 }) }
 }

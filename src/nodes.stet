@@ -24,13 +24,15 @@ pub data Choice { cases: Map<Text, Case>, runs: List<Run> }
 // A choice's code is its case's offset plus the code of that case's payload.
 pub data Case { offset: u64, node: Node }
 
-// The codes from `start` up to the next run belong to the case at this position.
-pub data Run { start: u64, position: Int }
+// The codes from `start` to `last` belong to the case at this position. A case has one run, unless
+// others are hidden in its holes.
+pub data Run { start: u64, last: u64, position: Int }
+
+// The index of the run that has this code, or the number of runs if the code is past them all.
+pub fn Choice.run_at(self, code: u64) -> Int { @runs.partition_point(run => run.last < code) }
 
 // The position of the only case that could have this code.
-pub fn Choice.position_of(self, code: u64) -> Int {
-  @runs[@runs.partition_point(run => run.start <= code) - 1].position
-}
+pub fn Choice.position_of(self, code: u64) -> Int { @runs[@run_at(code)].position }
 
 // How many codes there are from 0 to `last`, holes included.
 pub fn Node.span(self) -> i128 { i128(@last) + 1 }

@@ -86,6 +86,33 @@ fn random_range(edit rng: Rng, bits: Int) -> Shape {
   :range(low, Int(extent + low))
 }
 
+// A choice whose first case is full of holes, and whose others are small enough to hide there.
+pub fn crowded_shape(edit rng: Rng, bits: Int) -> Shape {
+  low = random_shape(edit rng, bits / 2)
+  high = random_shape(edit rng, bits - bits / 2)
+  var cases: List<(Text, Shape)> = [("host", :record([("low", low), ("high", high)]))]
+  for at in 0..rng.between(1, 12) {
+    cases.push(("guest{at}", random_shape(edit rng, rng.between(0, bits / 2))))
+  }
+
+  if rng.chance(0.3) { rng.shuffle(edit cases) }
+  :choice(cases)
+}
+
+// A shape of about this many bits, in which cases are often hidden, some of them two levels down.
+pub fn small_shape(edit rng: Rng, bits: Int) -> Shape {
+  match rng.below(4) {
+    0 => random_shape(edit rng, bits)
+    1 => crowded_shape(edit rng, bits)
+    2 => :choice([("outer", crowded_shape(edit rng, bits)), ("extra", random_shape(edit rng, 2))])
+    else => {
+      inner = crowded_shape(edit rng, bits / 2)
+      pair = Shape.record([("inner", inner), ("other", random_shape(edit rng, 3))])
+      :choice([("extra", random_shape(edit rng, 2)), ("pair", pair)])
+    }
+  }
+}
+
 // Leans toward the ends of ranges, where one case's words meet another's.
 pub fn random_value(edit rng: Rng, shape: Shape) -> Value {
   match shape {

@@ -2,7 +2,7 @@
 
 import random
 import sparetags { InvalidWord, Shape, Value, plan }
-import ./model { all_values, bits_with_separate_tags, random_shape, random_value }
+import ./model { all_values, bits_with_separate_tags, random_shape, random_value, small_shape }
 
 // Tries every value of a small shape, and every word of one more bit than it uses.
 pub fn expect_exact_layout(shape: Shape) {
@@ -32,7 +32,7 @@ pub fn expect_exact_layout(shape: Shape) {
 test "in a small shape, each value has one word, and every other word is rejected" (seed: Int) {
   var rng = random.new(seed)
   for _ in 0..4 {
-    expect_exact_layout(random_shape(edit rng, rng.between(0, 9)))
+    expect_exact_layout(small_shape(edit rng, rng.between(0, 8)))
   }
 }
 

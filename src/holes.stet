@@ -1,0 +1,68 @@
+// Finds unused codes in the middle of a node's span, such as those that a record's lower fields
+// leave. A node can have 2^60 holes, so they're worked out from its structure and never listed.
+//
+// A node inside a record is scaled by a shift: each of its codes covers 2^shift of the codes that
+// are being searched, one for each pattern of the fields below it.
+
+import ./nodes { Choice, Field, Node }
+
+// The codes from `start` up to, but not including, `end`.
+pub data Stretch { start: i128, end: i128 }
+
+// The part of this stretch that's in `start..end`, counted from `origin`.
+fn Stretch.clip(self, start: i128, end: i128, origin: i128) -> Stretch {
+  Stretch { start: max(@start, start) - origin, end: min(@end, end) - origin }
+}
+
+// Returns the start of `size` codes in a row that no case uses. It can miss a hole that's made of
+// several smaller ones, but never misses a single unused code.
+pub fn find_in_choice(choice: Choice, shift: Int, area: Stretch, size: i128) -> i128? {
+  for run in choice.runs[choice.run_at(u64(area.start >> shift))..] {
+    start = i128(run.start) << shift
+    if start >= area.end { break }
+
+    case = choice.cases.value_at(run.position)
+    origin = i128(case.offset) << shift
+    part = area.clip(start, (i128(run.last) + 1) << shift, origin)
+    if find(case.node, shift, part, size) is some(hole) { return origin + hole }
+  }
+
+  none
+}
+
+fn find(node: Node, shift: Int, area: Stretch, size: i128) -> i128? {
+  if area.end - area.start < size { return none }
+  if node.has_holes() and find_inside(node, shift, area, size) is some(hole) { return hole }
+
+  past_last = max(area.start, node.span() << shift)
+  if past_last + size <= area.end { past_last } else { none }
+}
+
+fn find_inside(node: Node, shift: Int, area: Stretch, size: i128) -> i128? {
+  match node.form {
+    :number(_) => none
+    :choice(choice) => find_in_choice(choice, shift, area, size)
+    :record(fields) => {
+      for field in fields {
+        if find_in_field(field, shift + field.shift, area, size) is some(hole) { return hole }
+      }
+
+      none
+    }
+  }
+}
+
+// A field's holes repeat for each pattern of the fields above it. So it's enough to search the
+// period that the area starts in, and the next one if the area has only part of the first.
+fn find_in_field(field: Field, shift: Int, area: Stretch, size: i128) -> i128? {
+  period = i128(1) << (shift + field.node.bits)
+  first = area.start - area.start % period
+  periods = if first == area.start { 1 } else { 2 }
+  for index in 0..periods {
+    origin = first + period * index
+    part = area.clip(origin, origin + period, origin)
+    if find(field.node, shift, part, size) is some(hole) { return origin + hole }
+  }
+
+  none
+}

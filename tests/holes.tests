@@ -1,0 +1,67 @@
+import random
+import sparetags { Shape, case, choice, fields, nothing, number, optional, plan, range, record }
+import ./model { crowded_shape, random_value, small_shape }
+import ./rules { expect_exact_layout }
+
+// Nine values in four bits. The codes 3, 7 and 11 are holes, and 12 to 15 are past the end.
+fn square() -> Shape { record([("x", range(0, 2)), ("y", range(0, 2))]) }
+
+fn with_bare_cases(take cases: List<(Text, Shape)>, count: Int) -> Shape {
+  for at in 0..count { cases.push(("bare{at}", nothing())) }
+  choice(cases)
+}
+
+test "tags go past the end first, then into a lower field's holes, and only then into a new bit" {
+  layout = plan(with_bare_cases([("square", square())], 7))
+  expect List.filled_by(7, at => layout.pack(case("bare{at}"))) == [12, 13, 14, 15, 3, 7, 11]
+  expect layout.bits() == 4
+  expect plan(with_bare_cases([("square", square())], 8)).bits() == 5
+}
+
+test "a case with a payload can hide in a hole, even if it's declared first" {
+  wide = record([("low", range(0, 4)), ("high", range(0, 4))])
+  shape = choice([("tiny", range(0, 2)), ("wide", wide), ("rest", range(0, 23))])
+  layout = plan(shape)
+  expect layout.bits() == 6
+  expect layout.pack(case("tiny", number(0))) == 0b000_101
+  expect layout.pack(case("wide", fields([("low", number(0)), ("high", number(1))]))) == 0b001_000
+  expect_exact_layout(shape)
+}
+
+test "a hole is found in a full word, without listing the 2^60 others" {
+  big = record([("low", range(0, 2)), ("high", range(1, (1 << 62) - (1 << 60)))])
+  layout = plan(optional(choice([("big", big), ("rest", range(1, 1 << 62))])))
+  expect layout.bits() == 64 and layout.pack(case("none")) == 3
+  expect layout.unpack(3) == case("none") and not layout.is_valid(7)
+}
+
+test "bare cases take every spare pattern before they take a bit" (seed: Int) {
+  var rng = random.new(seed)
+  shape = small_shape(edit rng, rng.between(0, 7))
+  alone = plan(shape)
+  spare = Int(alone.spare_count())
+
+  filled = with_bare_cases([("host", shape)], spare)
+  expect plan(filled).bits() == alone.bits()
+  expect_exact_layout(filled)
+  expect plan(optional(filled)).bits() == alone.bits() + 1
+}
+
+test "an optional costs a bit only if no pattern is spare, at any depth" (seed: Int) {
+  var rng = random.new(seed), shape = small_shape(edit rng, rng.between(0, 6))
+  for _ in 0..20 {
+    before = plan(shape)
+    shape = optional(shape)
+    expect plan(shape).bits() == before.bits() + Int(before.spare_count() == 0)
+  }
+}
+
+test "values unpack unchanged from wide shapes with hidden cases" (seed: Int) {
+  var rng = random.new(seed)
+  shape = crowded_shape(edit rng, rng.between(10, 60))
+  layout = plan(shape)
+  for _ in 0..30 {
+    value = random_value(edit rng, shape)
+    expect layout.unpack(layout.pack(value)) == value
+  }
+}
