@@ -3,6 +3,7 @@
 
 pub module
 
+import ./src/accessors
 import ./src/codec
 import ./src/nodes { Node }
 import ./src/planner
@@ -14,6 +15,12 @@ pub type ShapeError = planner.ShapeError
 pub type ShapeProblem = planner.ShapeProblem
 pub type ValueError = codec.ValueError
 pub type ValueProblem = codec.ValueProblem
+pub type NumberAccessor = accessors.NumberAccessor
+pub type CaseAccessor = accessors.CaseAccessor
+pub type ChoiceAccessor = accessors.ChoiceAccessor
+pub type NoSuchPart = accessors.NoSuchPart
+pub type PartKind = accessors.PartKind
+pub type WriteError = accessors.WriteError
 
 // Shapes
 
@@ -81,3 +88,18 @@ pub fn Layout.unpack(self, word: u64) -> Value fails InvalidWord {
 
 // Says whether `unpack` would succeed, and allocates nothing.
 pub fn Layout.is_valid(self, word: u64) -> Bool { codec.is_used(@root, word) }
+
+// Accessors. A trail is the names of the fields and cases that lead to a part, such as
+// ["move", "x"], and [] is the whole shape. Look an accessor up once, and use it on many words.
+
+pub fn Layout.number(self, trail: [Str]) -> NumberAccessor fails NoSuchPart {
+  accessors.number(@root, trail)
+}
+
+pub fn Layout.case(self, trail: [Str]) -> CaseAccessor fails NoSuchPart {
+  accessors.case(@root, trail)
+}
+
+pub fn Layout.choice(self, trail: [Str]) -> ChoiceAccessor fails NoSuchPart {
+  accessors.choice(@root, trail)
+}

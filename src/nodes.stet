@@ -18,6 +18,8 @@ pub data Field { name: Text, shift: Shift, mask: u64, node: Node }
 
 pub fn Field.code_in(self, record_code: u64) -> u64 { (record_code >> @shift) & @mask }
 
+pub fn Field.is_top_of(self, record: Node) -> Bool { @shift + @node.bits == record.bits }
+
 // The cases are in the order they were declared. The runs are in order of code, and cover them all.
 pub data Choice { cases: Map<Text, Case>, runs: List<Run> }
 

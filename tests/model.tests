@@ -130,3 +130,24 @@ pub fn random_value(edit rng: Rng, shape: Shape) -> Value {
     }
   }
 }
+
+// The plain version of the accessors, which works on unpacked values.
+
+// The part of a value at the end of a trail, or none if the value is in another case.
+pub fn part_at(value: Value, trail: [Str]) -> Value? {
+  [name, ..] = trail else return value
+  match value {
+    :fields(fields) => part_at(try fields.get(name), trail[1..])
+    :case(chosen, payload) if chosen == name => part_at(payload, trail[1..])
+    else => none
+  }
+}
+
+pub fn replacing(value: Value, trail: [Str], part: Value) -> Value {
+  [name, ..] = trail else return part
+  match value {
+    :fields(fields) => :fields(with_field(fields, name, replacing(fields[name], trail[1..], part)))
+    :case(chosen, payload) => :case(chosen, replacing(payload, trail[1..], part))
+    :number(_) => panic("a number has no parts")
+  }
+}

@@ -1,0 +1,96 @@
+// Reads and writes one part of a word, without unpacking the rest.
+//
+// An accessor looks only at its own part and the tags above it, so it can't tell whether the other
+// fields are valid. Check a word from outside with `Layout.is_valid` first. A write to a valid word
+// gives a valid word.
+
+import ./nodes { Choice, Node, number_at, number_code }
+import ./shapes { Trail, message_at }
+import ./slots { Slot }
+
+pub type PartKind = number | choice | case
+
+// The shape has no part of this kind at the end of this trail.
+pub data NoSuchPart { trail: Trail, wanted: PartKind }
+
+pub NoSuchPart is Shown {
+  fn text(self) -> Text { message_at(@trail, "the shape has no {@wanted} here") }
+}
+
+fn no_such(wanted: PartKind, trail: [Str]) -> NoSuchPart {
+  NoSuchPart { trail: trail.map(name => copy name), wanted }
+}
+
+pub type WriteError = absent | out_of_range(Int)
+
+pub WriteError is Shown {
+  fn text(self) -> Text {
+    match self {
+      :absent => "the word is in a case that doesn't have this part"
+      :out_of_range(number) => "{number} is out of range"
+    }
+  }
+}
+
+pub type NumberAccessor { slot: Slot, low: Int, high: Int }
+
+pub fn number(root: Node, trail: [Str]) -> NumberAccessor fails NoSuchPart {
+  part = slots.find(root, trail) else fail no_such(:number, trail)
+  :number(low) = part.node.form else fail no_such(:number, trail)
+  NumberAccessor { slot: part.slot, low, high: number_at(low, part.node.last) }
+}
+
+// Returns none if the word is in a case that doesn't have this number.
+pub inline fn NumberAccessor.get(self, word: u64) -> Int? {
+  if @slot.is_in(word) { number_at(@low, @slot.window.code_in(word)) } else { none }
+}
+
+// Returns the word with this number replaced, and all else as it was.
+pub inline fn NumberAccessor.set(self, word: u64, n: Int) -> u64 fails WriteError {
+  if not @low <= n <= @high { fail :out_of_range(n) }
+  if not @slot.is_in(word) { fail :absent }
+
+  @slot.window.with_code(word, number_code(@low, n))
+}
+
+pub type CaseAccessor { slot: Slot, choice_slot: Slot, offset: u64 }
+
+pub fn case(root: Node, trail: [Str]) -> CaseAccessor fails NoSuchPart {
+  [.., name] = trail else fail no_such(:case, trail)
+  part = slots.find(root, trail) else fail no_such(:case, trail)
+  parent = slots.find(root, trail[..trail.size - 1]) else panic("a part's parent exists")
+  :choice(choice) = parent.node.form else fail no_such(:case, trail)
+  CaseAccessor { slot: part.slot, choice_slot: parent.slot, offset: choice.cases[name].offset }
+}
+
+pub inline fn CaseAccessor.matches(self, word: u64) -> Bool { @slot.is_in(word) }
+
+// Returns the word with its choice switched to this case, and all else as it was. The payload is
+// reset to the value that it would pack as 0, even if the word was already in this case.
+pub inline fn CaseAccessor.select(self, word: u64) -> u64 fails WriteError {
+  if not @choice_slot.is_in(word) { fail :absent }
+
+  @choice_slot.window.with_code(word, @offset)
+}
+
+// `lasts` and `positions` are the choice's runs, in two lists so that the search reads less.
+pub type ChoiceAccessor { slot: Slot, lasts: List<u64>, positions: List<Int> }
+
+pub fn choice(root: Node, trail: [Str]) -> ChoiceAccessor fails NoSuchPart {
+  part = slots.find(root, trail) else fail no_such(:choice, trail)
+  :choice(Choice { runs, .. }) = part.node.form else fail no_such(:choice, trail)
+  ChoiceAccessor {
+    slot: part.slot,
+    lasts: runs.map(run => run.last),
+    positions: runs.map(run => run.position),
+  }
+}
+
+// Says which case the word is in, counting from 0 in the order they were declared. Returns none if
+// the word doesn't have this choice.
+pub inline fn ChoiceAccessor.position(self, word: u64) -> Int? {
+  if not @slot.is_in(word) { return none }
+
+  code = @slot.window.code_in(word)
+  @positions[@lasts.partition_point(last => last < code)]
+}

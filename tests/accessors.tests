@@ -1,0 +1,124 @@
+import random { Rng }
+import sparetags { Layout, NoSuchPart, Shape, Value, case, choice, fields, nothing, number }
+import sparetags { plan, range, record }
+import ./model { crowded_shape, part_at, random_shape, random_value, replacing, small_shape }
+
+fn event() -> Shape {
+  choice([
+    ("key", range(0, 99)),
+    ("move", record([("x", range(-8, 7)), ("y", range(-2, 2))])),
+    ("quit", nothing()),
+  ])
+}
+
+test "a word is built, read and changed with accessors alone" {
+  layout = plan(event())
+  move = layout.case(["move"])
+  x = layout.number(["move", "x"])
+  y = layout.number(["move", "y"])
+
+  word = y.set(x.set(move.select(0), -3), 2)
+  expect layout.unpack(word) == case("move", fields([("x", number(-3)), ("y", number(2))]))
+  expect move.matches(word) and x.get(word) == -3 and y.get(word) == 2
+  expect layout.choice([]).position(word) == 1
+  expect layout.number(["key"]).get(word) is none
+
+  expect y.set(word, 3) fails :out_of_range(3)
+  expect x.set(layout.pack(case("quit")), 0) fails :absent
+}
+
+test "a word that's past every case has none of their parts" {
+  layout = plan(event())
+  word: u64 = each(181, 255, (1 << 40) + 100)
+  expect layout.choice([]).position(word) is none
+  expect layout.number(["move", "x"]).get(word) is none
+  expect layout.case(["quit"]).select(word) fails :absent
+}
+
+test "a trail has to lead to the right kind of part" {
+  layout = plan(event())
+  expect layout.number(["move"]) fails NoSuchPart { trail: ["move"], wanted: :number }
+  expect layout.number(["move", "z"]) fails NoSuchPart { .. }
+  expect layout.number(["key", "x"]) fails NoSuchPart { .. }
+  expect layout.case([]) fails NoSuchPart { wanted: :case, .. }
+  expect layout.case(["jump"]) fails NoSuchPart { .. }
+  expect layout.case(["move", "x"]) fails NoSuchPart { .. }
+  expect layout.choice(["key"]) fails NoSuchPart { wanted: :choice, .. }
+  expect layout.choice(["jump"]) fails NoSuchPart { .. }
+}
+
+data Sample { word: u64, value: Value }
+
+// Tries the accessors of `shape`, which is at the end of `trail`, and of all of its parts.
+fn expect_accessors(layout: Layout, shape: Shape, trail: List<Str>, samples: [Sample]) {
+  match shape {
+    :range(low, high) => expect_number(layout, trail, low, high, samples)
+    :record(parts) => for (name, field) in parts {
+      expect_accessors(layout, field, trail + [name[..]], samples)
+    }
+    :choice(cases) => for position, (name, payload) in cases {
+      expect_case(layout, trail + [name[..]], position, plan_zero(payload), samples)
+      expect_accessors(layout, payload, trail + [name[..]], samples)
+    }
+  }
+}
+
+fn plan_zero(shape: Shape) -> Value { plan(shape).unpack(0) }
+
+fn expect_number(layout: Layout, trail: [Str], low: Int, high: Int, samples: [Sample]) {
+  accessor = layout.number(trail)
+  for Sample { word, value } in samples {
+    if part_at(value, trail) is some(:number(n)) {
+      expect accessor.get(word) == n
+      for end in [low, high] {
+        expect layout.unpack(accessor.set(word, end)) == replacing(value, trail, :number(end))
+      }
+    } else {
+      expect accessor.get(word) is none
+      expect accessor.set(word, low) fails :absent
+    }
+  }
+
+  if low.checked_sub(1) is some(n) { expect accessor.set(0, n) fails :out_of_range(_) }
+  if high.checked_add(1) is some(n) { expect accessor.set(0, n) fails :out_of_range(_) }
+}
+
+fn expect_case(layout: Layout, trail: [Str], position: Int, payload: Value, samples: [Sample]) {
+  choice_trail = trail[..trail.size - 1]
+  selected = Value.case(trail[trail.size - 1], payload)
+  accessor = layout.case(trail)
+  chooser = layout.choice(choice_trail)
+  for Sample { word, value } in samples {
+    is_chosen = part_at(value, trail) is not none
+    expect accessor.matches(word) == is_chosen
+    expect (chooser.position(word) == position) == is_chosen
+    if part_at(value, choice_trail) is none {
+      expect chooser.position(word) is none
+      expect accessor.select(word) fails :absent
+    } else {
+      expect layout.unpack(accessor.select(word)) == replacing(value, choice_trail, selected)
+    }
+  }
+}
+
+fn expect_accessors_agree(edit rng: Rng, shape: Shape) {
+  layout = plan(shape)
+  samples = List.filled_by(40, _ => {
+    value = random_value(edit rng, shape)
+    Sample { word: layout.pack(value), value }
+  })
+
+  expect_accessors(layout, shape, [], samples)
+}
+
+test "every accessor of a small shape agrees with unpacking" (seed: Int) {
+  var rng = random.new(seed)
+  shape = small_shape(edit rng, rng.between(0, 9))
+  expect_accessors_agree(edit rng, shape)
+}
+
+test "every accessor of a wide shape agrees with unpacking" (seed: Int, is_crowded: Bool) {
+  var rng = random.new(seed)
+  shape = if is_crowded { crowded_shape(edit rng, 60) } else { random_shape(edit rng, 64) }
+  expect_accessors_agree(edit rng, shape)
+}
