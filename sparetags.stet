@@ -7,6 +7,7 @@ import ./src/accessors
 import ./src/codec
 import ./src/nodes { Node }
 import ./src/planner
+import ./src/releases
 import ./src/shapes
 
 pub type Shape = shapes.Shape
@@ -21,6 +22,8 @@ pub type ChoiceAccessor = accessors.ChoiceAccessor
 pub type NoSuchPart = accessors.NoSuchPart
 pub type PartKind = accessors.PartKind
 pub type WriteError = accessors.WriteError
+pub type Comparison = releases.Comparison
+pub type Change = releases.Change
 
 // Shapes
 
@@ -102,4 +105,12 @@ pub fn Layout.case(self, trail: [Str]) -> CaseAccessor fails NoSuchPart {
 
 pub fn Layout.choice(self, trail: [Str]) -> ChoiceAccessor fails NoSuchPart {
   accessors.choice(@root, trail)
+}
+
+// Releases
+
+// Says whether every valid word of `before` unpacks to the same value under `after`. Swap the two
+// to ask whether an old release can read what a new one stores.
+pub fn compare(before: Layout, after: Layout) -> Comparison {
+  releases.compare(before.root, after.root)
 }

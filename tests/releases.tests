@@ -1,0 +1,122 @@
+import random { Rng }
+import sparetags { Layout, Shape, Value, choice, compare, nothing, one_of, optional, plan, range }
+import sparetags { record }
+import ./model { all_values, random_shape, random_value, small_shape }
+
+fn verdict(before: Shape, after: Shape) -> Text { "{compare(plan(before), plan(after))}" }
+
+fn is_compatible(before: Shape, after: Shape) -> Bool {
+  compare(plan(before), plan(after)) is :compatible
+}
+
+fn pair(a: Shape, b: Shape) -> Shape { record([("a", a), ("b", b)]) }
+
+test is_compatible {
+  range(0, 9), range(0, 1000)                                     => true
+  range(0, 9), range(0, 8)                                        => false
+  range(0, 9), range(-1, 9)                                       => false
+  one_of(["a", "b"]), one_of(["a", "b", "c"])                     => true
+  one_of(["a", "b"]), one_of(["b", "a"])                          => false
+  one_of(["a", "b"]), one_of(["a", "renamed"])                    => false
+  pair(range(0, 4), range(0, 4)), pair(range(0, 7), range(0, 99)) => true
+  pair(range(0, 4), range(0, 4)), pair(range(0, 8), range(0, 4))  => false
+  pair(range(0, 4), range(0, 4)), record([("b", range(0, 4)), ("a", range(0, 4))]) => false
+  pair(range(0, 4), range(7, 7)), record([("b", range(7, 7)), ("a", range(0, 4))]) => true
+  record([("a", range(0, 4))]), pair(range(0, 4), range(0, 4))    => false
+  range(0, 4), optional(range(0, 4))                              => false
+}
+
+test "a new case that takes the place of a hidden tag is reported, with the word that it spoils" {
+  before = optional(one_of(["red", "green", "blue"]))
+  after = optional(one_of(["red", "green", "blue", "pink"]))
+  expect verdict(before, after) == "incompatible:\n  word 3 meant none, and now means some(pink)"
+  expect verdict(range(1, 9), range(1, 8)) == "incompatible:\n  word 8 meant 9, and now is rejected"
+  expect verdict(before, before) == "compatible: every stored word keeps its meaning"
+}
+
+test "one lost word among 2^64 is found" {
+  all = range(Int.min_value(), Int.max_value())
+  :incompatible([change]) = compare(plan(all), plan(range(Int.min_value(), Int.max_value() - 1)))
+    else panic("expected one change")
+  expect change.word == u64.max_value() and change.after is none
+}
+
+// Makes one small edit somewhere in a shape, as a new release might.
+fn revise(edit rng: Rng, edit shape: Shape) {
+  match edit shape {
+    :range(low, high) => match rng.below(4) {
+      0 if low > Int.min_value() => low -= 1
+      1 if low < high => high -= 1
+      else => high += rng.between(1, 3)
+    }
+    :record(parts) | :choice(parts) => revise_parts(edit rng, edit parts)
+  }
+}
+
+fn revise_parts(edit rng: Rng, edit parts: List<(Text, Shape)>) {
+  added = ("added{rng.next()}", if rng.chance(0.5) { nothing() } else { range(0, rng.below(5)) })
+  if parts.is_empty() { return parts.push(added) }
+
+  at = rng.below(parts.size)
+  match rng.below(12) {
+    0 | 1 => parts.push(added)
+    2 => parts.insert(at, added)
+    3 => parts.swap(at, rng.below(parts.size))
+    4 => parts[at].0 = added.0
+    5 if parts.size > 1 => _ = parts.remove(at)
+    else => revise(edit rng, edit parts[at].1)
+  }
+}
+
+fn meaning(layout: Layout, word: u64) -> Value? {
+  layout.unpack(word) catch _ { none }
+}
+
+// The plain version asks about each value in turn.
+fn expect_verdict(before: Layout, after: Layout, values: [Value]) {
+  match compare(before, after) {
+    :compatible => expect values.all(value => meaning(after, before.pack(value)) == value)
+    :incompatible(changes) => {
+      expect not changes.is_empty()
+      for change in changes {
+        expect change.before == before.unpack(change.word)
+        expect change.after == meaning(after, change.word)
+        expect change.after != change.before
+      }
+    }
+  }
+}
+
+test "a small release is compatible exactly if every old value keeps its word" (seed: Int) {
+  var rng = random.new(seed)
+  shape = small_shape(edit rng, rng.between(0, 7))
+  values = all_values(shape)
+  for _ in 0..10 {
+    var revised = copy shape
+    for _ in 0..rng.between(1, 2) { revise(edit rng, edit revised) }
+    expect_verdict(plan(shape), plan(revised), values)
+    expect_verdict(plan(revised), plan(shape), all_values(revised))
+  }
+}
+
+test "a wide release that's called compatible keeps the words of random values" (seed: Int) {
+  var rng = random.new(seed)
+  shape = random_shape(edit rng, rng.between(10, 56))
+  values = List.filled_by(30, _ => random_value(edit rng, shape))
+  for _ in 0..10 {
+    var revised = copy shape
+    revise(edit rng, edit revised)
+    expect_verdict(plan(shape), plan(revised), values)
+  }
+}
+
+test "a bare case at the end of the outer choice is compatible while a pattern is spare" (
+  seed: Int,
+) {
+  var rng = random.new(seed)
+  :choice(cases) = small_shape(edit rng, rng.between(2, 12)) else return
+  before = plan(choice(cases))
+  if before.spare_count() > 0 {
+    expect compare(before, plan(choice(cases + [("added", nothing())]))) is :compatible
+  }
+}
