@@ -5,6 +5,7 @@ pub module
 
 import ./src/accessors
 import ./src/codec
+import ./src/diagram
 import ./src/nodes { Node }
 import ./src/planner
 import ./src/releases
@@ -81,7 +82,10 @@ pub fn Layout.bits(self) -> Int { @root.bits }
 pub fn Layout.value_count(self) -> i128 { @root.value_count }
 
 // How many patterns of `bits()` bits stand for no value.
-pub fn Layout.spare_count(self) -> i128 { (i128(1) << @root.bits) - @root.value_count }
+pub fn Layout.spare_count(self) -> i128 { @root.spare_count() }
+
+// A picture of where each part lives. README.md explains how to read it.
+pub fn Layout.diagram(self) -> Text { diagram.draw(@root) }
 
 pub fn Layout.pack(self, value: Value) -> u64 fails ValueError { codec.encode(@root, value) }
 

@@ -41,16 +41,16 @@ fn place_all(edit choice: Choice, positions: [Int], limit: i128) -> Bool {
     size = choice.cases.value_at(position).node.span()
     end = end_of(choice)
     if end + size <= limit {
-      choice.runs.push(assign(edit choice, position, end))
+      choice.runs.push(assign(edit choice, position, end, host: none))
       continue
     }
 
     area = Stretch { start: searched.get(size) else 0, end }
     hole = holes.find_in_choice(choice, 0, area, size) else return false
-    host = choice.run_at(u64(hole))
-    searched[size] = choice.runs[host].start
-    run = assign(edit choice, position, hole)
-    split_run(edit choice.runs, host, run)
+    at = choice.run_at(u64(hole))
+    searched[size] = choice.runs[at].start
+    run = assign(edit choice, position, hole, host: choice.runs[at].position)
+    split_run(edit choice.runs, at, run)
   }
 
   true
@@ -61,9 +61,10 @@ fn end_of(choice: Choice) -> i128 {
 }
 
 // Gives a case its offset, and returns the run that it covers.
-fn assign(edit choice: Choice, position: Int, offset: i128) -> Run {
+fn assign(edit choice: Choice, position: Int, offset: i128, host: Int?) -> Run {
   edit case = choice.cases.value_at(position)
   case.offset = u64(offset)
+  case.host = host
   Run { start: case.offset, last: case.offset + case.node.last, position }
 }
 

@@ -23,8 +23,9 @@ pub fn Field.is_top_of(self, record: Node) -> Bool { @shift + @node.bits == reco
 // The cases are in the order they were declared. The runs are in order of code, and cover them all.
 pub data Choice { cases: Map<Text, Case>, runs: List<Run> }
 
-// A choice's code is its case's offset plus the code of that case's payload.
-pub data Case { offset: u64, node: Node }
+// A choice's code is its case's offset plus the code of that case's payload. If the case is hidden
+// in a hole, `host` is the position of the case that has the hole.
+pub data Case { offset: u64, host: Int? = none, node: Node }
 
 // The codes from `start` to `last` belong to the case at this position. A case has one run, unless
 // others are hidden in its holes.
@@ -40,6 +41,8 @@ pub fn Choice.position_of(self, code: u64) -> Int { @runs[@run_at(code)].positio
 pub fn Node.span(self) -> i128 { i128(@last) + 1 }
 
 pub fn Node.has_holes(self) -> Bool { @value_count < @span() }
+
+pub fn Node.spare_count(self) -> i128 { (i128(1) << @bits) - @value_count }
 
 pub fn low_mask(bits: Bits) -> u64 {
   if bits == word_bits { u64.max_value() } else { (u64(1) << bits) - 1 }
