@@ -30,6 +30,7 @@ fn Diagram.add_ruler(edit self) {
 }
 
 // Adds the rows for what's inside a node.
+// allow(deep-input): It goes no deeper than the shape, which a programmer wrote.
 fn Diagram.add_contents(edit self, node: Node, place: Place) {
   claim terminates
 

@@ -1,0 +1,87 @@
+// Times the package on a million random words, beside masks written by hand, and then times the
+// planner on choices far larger than a real one.
+
+import random
+import sparetags { Layout, Shape, choice, compare, nothing, one_of, optional, plan, range, record }
+
+const word_count = 1_000_000
+
+fn event() -> Shape {
+  choice([
+    ("click", record([("column", range(1, 100)), ("row", range(1, 200))])),
+    ("paint", optional(one_of(["red", "green", "blue", "black", "white"]))),
+    ("text", range(0, 9999)),
+    ("scroll", range(-5000, 5000)),
+    ("quit", nothing()),
+  ])
+}
+
+fn random_words(layout: Layout) -> List<u64> {
+  var rng = random.new(1), words = List<u64>()
+  while words.size < word_count {
+    word = u64(rng.below(1 << layout.bits()))
+    if layout.is_valid(word) { words.push(word) }
+  }
+
+  words
+}
+
+// Prints the best of five rounds. The total is printed so that the work can't be dropped.
+inline fn time_each<E>(name: Str, words: [u64], work: fn(u64) -> Int fails E) fails E {
+  var best = 1h, total = 0
+  for _ in 0..5 {
+    start = Clock.monotonic()
+    for word in words { total = total +% work(word) }
+    best = min(best, Clock.monotonic() - start)
+  }
+
+  nanoseconds = best.float_seconds() * 1e9 / F64(words.size)
+  Console.print("{name.pad_end(20)}{nanoseconds.to_fixed(1).pad_start(7)} ns  (total {total})")
+}
+
+fn time_words() {
+  layout = plan(event())
+  words = random_words(layout)
+  column = layout.number(["click", "column"])
+  click = layout.case(["click"])
+  kind = layout.choice([])
+  clicks = words.filter(word => click.matches(word))
+
+  time_each("get, by hand", words, word => if word < 25_600 { Int(word & 127) + 1 } else { 0 })
+  time_each("get", words, word => column.get(word) else 0)
+  time_each("set", clicks, word => Int(column.set(word, 7)))
+  time_each("matches", words, word => Int(click.matches(word)))
+  time_each("position", words, word => kind.position(word) else 0)
+  time_each("is_valid", words, word => Int(layout.is_valid(word)))
+  time_each("unpack, then pack", words, word => Int(layout.pack(layout.unpack(word))))
+}
+
+fn time_planning(name: Str, shape: Shape) {
+  start = Clock.monotonic()
+  layout = plan(shape)
+  planned = Clock.monotonic()
+  verdict = compare(layout, layout)
+  compared = Clock.monotonic()
+  lines = layout.diagram().lines().size
+  drawn = Clock.monotonic()
+  Console.print("{name}, in {layout.bits()} bits, is {verdict}")
+  Console.print(
+    "  plan {planned - start}, compare {compared - planned}, {lines} rows {drawn - compared}"
+  )
+}
+
+fn bare_cases(count: Int) -> List<(Text, Shape)> {
+  List.filled_by(count, at => ("case{at}", nothing()))
+}
+
+fn main() {
+  time_words()
+  time_planning("A choice of 100,000 cases", choice(bare_cases(100_000)))
+
+  host = record([("low", range(0, 2)), ("high", range(0, 131_070))])
+  time_planning("A choice with 100,000 hidden", choice([("host", host)] + bare_cases(100_000)))
+
+  var deep = range(0, 4)
+  for _ in 0..1000 { deep = optional(deep) }
+  time_planning("An optional 1,000 deep", deep)
+}
