@@ -10,6 +10,7 @@ import ./src/nodes { Node }
 import ./src/planner
 import ./src/releases
 import ./src/shapes
+import ./src/validity { Validator }
 
 pub type Shape = shapes.Shape
 pub type Value = shapes.Value
@@ -64,7 +65,7 @@ pub fn case(take name: Text, take payload: Value = fields([])) -> Value { :case(
 
 // Layouts
 
-pub type Layout { root: Node }
+pub type Layout { root: Node, validator: Validator }
 
 // A word that stands for no value.
 pub data InvalidWord { word: u64 }
@@ -74,7 +75,10 @@ InvalidWord is Shown {
 }
 
 // The same shape always gets the same layout.
-pub fn plan(shape: Shape) -> Layout fails ShapeError { Layout { root: planner.plan(shape) } }
+pub fn plan(shape: Shape) -> Layout fails ShapeError {
+  root = planner.plan(shape)
+  Layout { validator: Validator(root), root }
+}
 
 // How many of a word's low bits are used. The rest are 0.
 pub fn Layout.bits(self) -> Int { @root.bits }
@@ -94,7 +98,7 @@ pub fn Layout.unpack(self, word: u64) -> Value fails InvalidWord {
 }
 
 // Says whether `unpack` would succeed, and allocates nothing.
-pub fn Layout.is_valid(self, word: u64) -> Bool { codec.is_used(@root, word) }
+pub inline fn Layout.is_valid(self, word: u64) -> Bool { @validator.accepts(@root, word) }
 
 // Accessors. A trail is the names of the fields and cases that lead to a part, such as
 // ["move", "x"], and [] is the whole shape. Look an accessor up once, and use it on many words.

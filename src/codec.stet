@@ -82,18 +82,3 @@ pub fn decode(node: Node, code: u64) -> Value? {
     }
   }
 }
-
-// Says whether `decode` would find a value, without building it.
-pub fn is_used(node: Node, code: u64) -> Bool {
-  if code > node.last { return false }
-  if not node.has_holes() { return true }
-
-  match node.form {
-    :number(_) => true
-    :record(fields) => fields.all(field => is_used(field.node, field.code_in(code)))
-    :choice(choice) => {
-      case = choice.cases.value_at(choice.position_of(code))
-      is_used(case.node, code - case.offset)
-    }
-  }
-}

@@ -57,3 +57,15 @@ test "a wide shape fits if separate tags would, and its values unpack unchanged"
     }
   }
 }
+
+// `is_valid` changes its method at 16 fields with holes, and a small random shape has fewer.
+test "words are rejected exactly, however many fields have holes" (seed: Int) {
+  var rng = random.new(seed), cases = List<(Text, Shape)>()
+  for at in 0..each(16, 17, 30) {
+    low = Shape.range(1, if rng.chance(0.5) { 3 } else { 5 })
+    cases.push(("case{at}", :record([("low", low), ("high", :range(1, 5))])))
+  }
+
+  cases.push(("extra", small_shape(edit rng, rng.between(0, 3))))
+  expect_exact_layout(:choice(cases))
+}
