@@ -1,7 +1,7 @@
 // Draws a layout as text, with a row for each part and a column for each bit.
 
 import unicode
-import ./nodes { Choice, Node, low_mask, number_at }
+import ./nodes { Node, low_mask, number_at }
 import ./windows { Window }
 
 type Diagram { bits: Int, rows: List<List<Text>> = [] }
@@ -12,7 +12,13 @@ type Place { window: Window, depth: Int }
 pub fn draw(root: Node) -> Text {
   var diagram = Diagram { bits: root.bits }
   diagram.add_ruler()
-  diagram.add_contents(root, Place { window: Window.of_root(root), depth: 0 })
+  place = Place { window: Window.of_root(root), depth: 0 }
+  diagram.add_contents(root, place)
+
+  // A payload's spare codes may belong to the cases after it, so only the root lists its own.
+  if root.form is :choice(_) and root.last < low_mask(root.bits) {
+    diagram.add_codes("(spare)", root, place, root.last + 1, low_mask(root.bits), "")
+  }
 
   values = if root.value_count == 1 { "value" } else { "values" }
   size = root.bits.with_noun("bit", "bits")
@@ -30,19 +36,20 @@ fn Diagram.add_ruler(edit self) {
 }
 
 // Adds the rows for what's inside a node.
-// allow(deep-input): It goes no deeper than the shape, which a programmer wrote.
 fn Diagram.add_contents(edit self, node: Node, place: Place) {
-  claim terminates
-
+  depth = place.depth + 1
   match node.form {
     :number(_) => @add_field("(number)", node, place)
     :record(fields) => for field in reverse fields {
-      @add_field(field.name, field.node, Place {
-        ..place,
-        window: place.window.of_field(node, field),
-      })
+      window = place.window.of_field(node, field)
+      @add_field(field.name, field.node, Place { ..place, window })
+      if field.node.form is not :number(_) { @add_contents(field.node, Place { window, depth }) }
     }
-    :choice(choice) => @add_cases(choice, node, place)
+    :choice(choice) => for name, case in choice.cases {
+      hidden = if case.host is some(host) { ", hidden in {choice.cases.key_at(host)}" } else { "" }
+      @add_codes(name, node, place, case.offset, case.offset + case.node.last, hidden)
+      @add_contents(case.node, Place { window: place.window.of_case(case), depth })
+    }
   }
 }
 
@@ -54,22 +61,6 @@ fn Diagram.add_field(edit self, name: Str, node: Node, place: Place) {
   }
 
   @add_row(name, node, place, note, _ => "#")
-  if node.form is not :number(_) {
-    @add_contents(node, Place { ..place, depth: place.depth + 1 })
-  }
-}
-
-fn Diagram.add_cases(edit self, choice: Choice, node: Node, place: Place) {
-  for name, case in choice.cases {
-    hidden = if case.host is some(host) { ", hidden in {choice.cases.key_at(host)}" } else { "" }
-    @add_codes(name, node, place, case.offset, case.offset + case.node.last, hidden)
-    @add_contents(case.node, Place { window: place.window.of_case(case), depth: place.depth + 1 })
-  }
-
-  // A payload's spare codes may belong to the cases after it, so only the root lists its own.
-  if place.depth == 0 and node.last < low_mask(node.bits) {
-    @add_codes("(spare)", node, place, node.last + 1, low_mask(node.bits), "")
-  }
 }
 
 // Shows the leading bits that all of these codes share, and a * for each of the rest.

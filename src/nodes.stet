@@ -51,6 +51,9 @@ pub fn low_mask(bits: Bits) -> u64 {
 pub fn number_code(low: Int, number: Int) -> u64 {
   require low <= number
 
+  claim result == number - low
+  claim number_at(low, result) == number
+
   u64(i128(number) - low)
 }
 
