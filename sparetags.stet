@@ -9,6 +9,7 @@ import ./src/diagram
 import ./src/nodes { Node }
 import ./src/planner
 import ./src/releases
+import ./src/separate_tags { bits_with_separate_tags }
 import ./src/shapes
 import ./src/validity { Validator }
 
@@ -76,6 +77,9 @@ InvalidWord is Shown {
 
 // The same shape always gets the same layout.
 pub fn plan(shape: Shape) -> Layout fails ShapeError {
+  claim if succeeds { result.bits() <= bits_with_separate_tags(shape) }
+  claim if fails ShapeError { problem: :too_wide, .. } { bits_with_separate_tags(shape) > 64 }
+
   root = planner.plan(shape)
   Layout { validator: Validator(root), root }
 }

@@ -5,24 +5,34 @@
 import ./holes { Stretch }
 import ./nodes { Case, Choice, Node, Run, word_bits }
 
+// The case at this position needs `size` codes in a row.
+type Request { position: Int, size: i128 } where size > 0
+
 // Uses the fewest bits that it can fit the cases in. Returns none if a word isn't enough.
 pub fn place_cases(take parts: List<(Text, Node)>) -> Node? {
+  // It's never wider than the cases would be end to end.
+  claim every bits in 0..=word_bits {
+    if (old parts).all(((_, node)) => node.bits <= bits)
+        and (old parts).sum(((_, node)) => node.last + 1) <= 1 << bits {
+      result is some(node) and node.bits <= bits
+    }
+  }
+
+  var declared = List<Request>()
   var choice = Choice { cases: Map(), runs: [] }, value_count: i128 = 0, widest = 0
-  for (name, node) in take parts {
+  for position, (name, node) in take parts {
     value_count += node.value_count
     widest = max(widest, node.bits)
+    declared.push(Request { position, size: node.span() })
     choice.cases[name] = Case { offset: 0, node }
   }
 
   // The declared order goes first, since in it a case that's added at the end moves no other.
-  declared = List.filled_by(choice.cases.size, position => position)
-  largest_first = declared.sorted_by(position => -choice.cases.value_at(position).node.span())
+  largest_first = declared.sorted_by(request => -request.size)
   for bits in widest..=word_bits {
     limit = i128(1) << bits
-    if value_count > limit { continue }
-
     if place_all(edit choice, declared, limit) or place_all(edit choice, largest_first, limit) {
-      last = u64(end_of(choice) - 1)
+      last = choice.runs[choice.runs.size - 1].last
       return Node { bits, last, value_count, form: :choice(choice) }
     }
   }
@@ -31,17 +41,21 @@ pub fn place_cases(take parts: List<(Text, Node)>) -> Node? {
 }
 
 // Starts afresh, and says whether every case found room below `limit`.
-fn place_all(edit choice: Choice, positions: [Int], limit: i128) -> Bool {
+fn place_all(edit choice: Choice, requests: [Request], limit: i128) -> Bool {
+  claim if requests.sum(request => request.size) <= limit { result }
+
   choice.runs.clear()
 
   // For each size, the code below which no hole is large enough. Holes only shrink, so the next
   // search can start there, which keeps a choice of thousands of cases quick to plan.
   var searched = Map<i128, i128>()
-  for position in positions {
-    size = choice.cases.value_at(position).node.span()
-    end = end_of(choice)
+  var end: i128 = 0
+  for done, Request { position, size } in requests {
+    invariant end <= requests[..done].sum(request => request.size)
+
     if end + size <= limit {
       choice.runs.push(assign(edit choice, position, end, host: none))
+      end += size
       continue
     }
 
@@ -54,10 +68,6 @@ fn place_all(edit choice: Choice, positions: [Int], limit: i128) -> Bool {
   }
 
   true
-}
-
-fn end_of(choice: Choice) -> i128 {
-  if choice.runs.last() is some(run) { i128(run.last) + 1 } else { 0 }
 }
 
 // Gives a case its offset, and returns the run that it covers.

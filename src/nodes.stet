@@ -8,7 +8,7 @@ pub type Shift = Int where 0 <= it < word_bits
 
 // Code 0 always stands for a value, and no code above `last` does. Between them there may be holes,
 // which are codes that stand for nothing.
-pub data Node { bits: Bits, last: u64, value_count: i128, form: Form }
+pub data Node { bits: Bits, last: u64, value_count: i128, form: Form } where last <= low_mask(bits)
 
 // A number's code is its distance from the low end of its range, which is the Int here.
 pub type Form = number(Int) | record(List<Field>) | choice(Choice)

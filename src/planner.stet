@@ -2,6 +2,7 @@
 
 import ./choices
 import ./nodes { Field, Node, low_mask, number_code, word_bits }
+import ./separate_tags { bits_for, bits_with_separate_tags, cases_fit, fields_add_up, widest_bits }
 import ./shapes { Shape, Trail, message_at }
 
 pub type ShapeProblem = empty_range | no_cases | repeated_name(Text) | too_wide
@@ -22,18 +23,37 @@ pub ShapeError is Shown {
 
 // `is_in_choice` says that another case may want the codes above this shape's last.
 pub fn plan(shape: Shape, is_in_choice: Bool = false) -> Node fails ShapeError {
+  claim if succeeds { result.bits <= bits_with_separate_tags(shape) }
+  claim if fails ShapeError { problem: :too_wide, .. } {
+    bits_with_separate_tags(shape) > word_bits
+  }
+
   match shape {
     :range(low, high) => plan_range(low, high)
     :record(fields) => {
       var parts = plan_parts(fields, is_in_choice)
+      proof fields_add_up(fields, parts)
       if is_in_choice { move_roomiest_last(edit parts) }
       plan_record(parts)
     }
-    :choice(cases) => plan_choice(plan_parts(cases, is_in_choice: true))
+    :choice(cases) => {
+      parts = plan_parts(cases, is_in_choice: true)
+      proof cases_fit(parts, widest_bits(cases), bits_for(cases.size))
+      plan_choice(parts)
+    }
   }
 }
 
 fn plan_parts(parts: [(Text, Shape)], is_in_choice: Bool) -> List<(Text, Node)> fails ShapeError {
+  claim if succeeds {
+    result.size == parts.size
+      and every at in 0..parts.size { result[at].1.bits <= bits_with_separate_tags(parts[at].1) }
+  }
+
+  claim if fails ShapeError { problem: :too_wide, .. } {
+    any at in 0..parts.size { bits_with_separate_tags(parts[at].1) > word_bits }
+  }
+
   var names = Set<Text>(), planned = List<(Text, Node)>()
   for (name, shape) in parts {
     if names.has(name) { fail ShapeError { problem: :repeated_name(name) } }
@@ -46,6 +66,9 @@ fn plan_parts(parts: [(Text, Shape)], is_in_choice: Bool) -> List<(Text, Node)> 
 }
 
 fn plan_range(low: Int, high: Int) -> Node fails ShapeError {
+  claim if succeeds { result.bits <= bits_for(high - low + 1) }
+  claim never fails ShapeError { problem: :too_wide, .. }
+
   if high < low { fail ShapeError { problem: :empty_range } }
 
   last = number_code(low, high)
@@ -55,6 +78,8 @@ fn plan_range(low: Int, high: Int) -> Node fails ShapeError {
 // Only the top field's spare codes form one stretch at the end of a record's, so the field that
 // leaves the largest share of its patterns should go there. In a tie, the later field wins.
 fn move_roomiest_last(edit parts: List<(Text, Node)>) {
+  claim parts.sum(((_, node)) => node.bits) == (old parts).sum(((_, node)) => node.bits)
+
   least = parts.map(((_, node)) => fullness(node)).min() else return
   if parts.find_last_where(((_, node)) => fullness(node) == least) is some(roomiest) {
     parts.push(parts.remove(roomiest))
@@ -66,6 +91,10 @@ fn fullness(node: Node) -> i128 { node.span() << (word_bits - node.bits) }
 
 // Stacks the fields from the lowest bit up.
 fn plan_record(take parts: List<(Text, Node)>) -> Node fails ShapeError {
+  spec total = (old parts).sum(((_, node)) => node.bits)
+
+  claim if succeeds { result.bits == total } else { total > word_bits }
+
   if parts.sum(((_, node)) => node.bits) > word_bits { fail ShapeError { problem: :too_wide } }
 
   var fields = List<Field>(), bits = 0, last: u64 = 0, value_count: i128 = 1
