@@ -58,6 +58,5 @@ pub proof fn cases_fit(planned: [(Text, Node)], widest: Int, tag_bits: Int) {
 
   claim planned.sum(((_, node)) => node.last + 1) <= 1 << (tag_bits + widest)
 
-  sum_bounds(planned, ((_, node)) => node.last + 1, 0, 1 << widest)
   shift_of_sum(tag_bits, widest)
 }

@@ -87,11 +87,9 @@ pub proof fn tag_test_is_exact(window: Window, offset: u64, last: u64, word: u64
   prove start <= start +% end and start +% end <= window.last by bits
   prove start >> window.shift == offset and (last <<% window.shift) >> window.shift == last by bits
   prove window.base <= window.base +% start by bits
-  prove window.narrowed(offset, last) == Window { ..window, base: window.base +% start, last: end }
   prove (start <= seen) == (offset <= seen >> window.shift) by bits
   prove (seen <= start +% end) == (seen >> window.shift <= top) by bits
   one_comparison(word -% window.base, window.mask, start, end)
-  prove word -% (window.base +% start) == (word -% window.base) -% start by bits
 }
 
 // Subtracting the start of a stretch lets one comparison test both of its ends.
@@ -111,7 +109,6 @@ pub proof fn guard_is_exact(window: Window, start: u64, last: u64, word: u64) {
   extent = last -% start
   end = (extent <<% window.shift) | low_mask(window.shift)
   prove end < window.mask by bits
-  prove window.narrowed(start, last - start).last == end
   complement_is_opposite(window.narrowed(start, last - start), word)
 }
 
