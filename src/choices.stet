@@ -27,7 +27,7 @@ pub fn place_cases(take parts: List<(Text, Node)>) -> Node? {
     choice.cases[name] = Case { offset: 0, node }
   }
 
-  // The declared order goes first, since in it a case that's added at the end moves no other.
+  // The declared order goes first, since it's the likeliest to keep old words when a case is added.
   largest_first = declared.sorted_by(request => -request.size)
   for bits in widest..=word_bits {
     limit = i128(1) << bits

@@ -1,5 +1,7 @@
 import random { Rng }
-import sparetags { Layout, NoSuchPart, Shape, Value, case, choice, fields, nothing, number }
+import sparetags {
+  Layout, NoSuchPart, Shape, Value, WriteError, case, choice, fields, nothing, number,
+}
 import sparetags { plan, range, record }
 import ./model { crowded_shape, part_at, random_shape, random_value, replacing, small_shape }
 
@@ -122,3 +124,7 @@ test "every accessor of a wide shape agrees with unpacking" (seed: Int, is_crowd
   shape = if is_crowded { crowded_shape(edit rng, 60) } else { random_shape(edit rng, 64) }
   expect_accessors_agree(edit rng, shape)
 }
+
+expect "{NoSuchPart { trail: ["move"], wanted: :number }}" == "move: the shape has no number here"
+expect "{WriteError.out_of_range(3)}" == "3 is out of range"
+expect "{WriteError.absent}" == "the word is in a case that doesn't have this part"

@@ -35,6 +35,19 @@ test "a hole is found in a full word, without listing the 2^60 others" {
   expect layout.unpack(3) == case("none") and not layout.is_valid(7)
 }
 
+test "thousands of cases can hide in one" {
+  host = record([("low", range(0, 2)), ("high", range(0, 4094))])
+  layout = plan(with_bare_cases([("host", host)], 4099))
+  expect layout.bits() == 14 and layout.spare_count() == 0
+
+  is_host = layout.case(["host"])
+  for word in u64(0)..1 << 14 by 7 {
+    value = layout.unpack(word)
+    expect layout.pack(value) == word
+    expect is_host.matches(word) == (value is :case("host", _))
+  }
+}
+
 test "bare cases take every spare pattern before they take a bit" (seed: Int) {
   var rng = random.new(seed)
   shape = small_shape(edit rng, rng.between(0, 7))

@@ -117,6 +117,23 @@ test "a bare case at the end of the outer choice is compatible while a pattern i
   :choice(cases) = small_shape(edit rng, rng.between(2, 12)) else return
   before = plan(choice(cases))
   if before.spare_count() > 0 {
-    expect compare(before, plan(choice(cases + [("added", nothing())]))) is :compatible
+    after = plan(choice(cases + [("added", nothing())]))
+    expect compare(before, after) is :compatible
+    expect after.bits() == before.bits()
   }
+}
+
+// Users plan an old release's shape again to compare it, so a planner that moved anything would
+// spoil their stored words and hide that from them. Change this number only with the random shapes.
+test "the planner keeps placing things where it always has" {
+  var rng = random.new(2027), digest: u64 = 0
+  for _ in 0..300 {
+    shape = small_shape(edit rng, rng.between(2, 40))
+    layout = plan(shape)
+    for _ in 0..10 {
+      digest = digest *% 1_000_003 +% layout.pack(random_value(edit rng, shape))
+    }
+  }
+
+  expect digest == 3_740_111_027_917_844_865
 }
