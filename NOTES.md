@@ -11,6 +11,20 @@
 2. Every value that I pack unpacks unchanged, and one that doesn't fit my shape is refused.
 3. A word that stands for no value is rejected.
 4. My layout never takes more bits than separate tags would.
-5. A case with no payload never costs me a new bit while any pattern is unused.
+5. Adding a case with no payload to the end of a choice never widens it while it has a spare pattern.
 6. An accessor reads what unpacking would, and changes nothing but its own part.
 7. A release is called compatible only if every old word keeps its meaning.
+
+## Other rules
+- A shape gets the same layout in every version of this package, since users' stored words depend
+  on that.
+- Fields go from the lowest bit up in the order they were declared, apart from the roomiest one of a
+  record inside a choice. Cases go in the order they were declared, unless largest first saves a bit.
+- A range's ends are Ints, so a full unsigned word is described as the range of all Ints.
+- A name can be any text. A choice of one case, and a range of one number, take no bits.
+- A word with a bit set above `bits()` is rejected.
+- `fields` panics if it's given the same name twice, since one of the values would be lost.
+- `select` resets a payload to the value that it packs as 0: each number at its lowest, and each
+  choice in the case that was placed first.
+- `set` reports a number that's out of range before it reports a part that's absent.
+- An unpacked record lists its fields from the lowest bit up. Their order makes no difference to `==`.
