@@ -123,8 +123,8 @@ test "a bare case at the end of the outer choice is compatible while a pattern i
   }
 }
 
-// Users plan an old release's shape again to compare it, so a planner that moved anything would
-// spoil their stored words and hide that from them. Change this number only with the random shapes.
+// This reaches larger shapes than pinned_layouts.txt does. If you change the random shapes, get the
+// new number in a commit that leaves src/ alone.
 test "the planner keeps placing things where it always has" {
   var rng = random.new(2027), digest: u64 = 0
   for _ in 0..300 {
