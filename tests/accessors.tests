@@ -3,7 +3,9 @@ import sparetags {
   Layout, NoSuchPart, Shape, Value, WriteError, case, choice, fields, nothing, number,
 }
 import sparetags { plan, range, record }
-import ./model { crowded_shape, part_at, random_shape, random_value, replacing, small_shape }
+import ./model {
+  crowded_shape, full_shape, part_at, random_shape, random_value, replacing, small_shape,
+}
 
 fn event() -> Shape {
   choice([
@@ -122,6 +124,12 @@ test "every accessor of a small shape agrees with unpacking" (seed: Int) {
 test "every accessor of a wide shape agrees with unpacking" (seed: Int, is_crowded: Bool) {
   var rng = random.new(seed)
   shape = if is_crowded { crowded_shape(edit rng, 60) } else { random_shape(edit rng, 64) }
+  expect_accessors_agree(edit rng, shape)
+}
+
+test "every accessor of a wide shape with hidden cases agrees with unpacking" (seed: Int) {
+  var rng = random.new(seed)
+  shape = full_shape(edit rng, min(64, rng.between(8, 80)))
   expect_accessors_agree(edit rng, shape)
 }
 

@@ -1,6 +1,6 @@
 import random
 import sparetags { Shape, case, choice, fields, nothing, number, optional, plan, range, record }
-import ./model { crowded_shape, random_value, small_shape }
+import ./model { crowded_shape, full_shape, random_value, small_shape, values_of_every_part }
 import ./rules { expect_exact_layout }
 
 // Nine values in four bits. The codes 3, 7 and 11 are holes, and 12 to 15 are past the end.
@@ -76,5 +76,17 @@ test "values unpack unchanged from wide shapes with hidden cases" (seed: Int) {
   for _ in 0..30 {
     value = random_value(edit rng, shape)
     expect layout.unpack(layout.pack(value)) == value
+  }
+}
+
+test "cases hide in a wide choice that has no code left at its end" (seed: Int) {
+  var rng = random.new(seed)
+  bits = min(64, rng.between(8, 80))
+  shape = full_shape(edit rng, bits)
+  layout = plan(shape)
+  expect layout.bits() == bits and layout.diagram().contains("hidden in host")
+  for value in values_of_every_part(edit rng, shape) {
+    word = layout.pack(value)
+    expect layout.is_valid(word) and layout.unpack(word) == value
   }
 }

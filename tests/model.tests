@@ -113,13 +113,69 @@ pub fn small_shape(edit rng: Rng, bits: Int) -> Shape {
   }
 }
 
+// A choice of exactly this many bits, at least 8, whose first two cases take every code. So its
+// others have to hide in holes, which those of a wide `crowded_shape` seldom need to.
+pub fn full_shape(edit rng: Rng, bits: Int) -> Shape {
+  // Both fields leave nearly half of their patterns, and `high` leaves the larger share.
+  low_bits = rng.between(3, bits / 2)
+  high_bits = rng.between(low_bits, bits - low_bits)
+  rest_bits = bits - low_bits - high_bits
+  low = Shape.range(0, 1 << (low_bits - 1))
+  high = Shape.range(0, 1 << (high_bits - 1))
+  rest = if rest_bits >= 8 {
+    full_shape(edit rng, rest_bits)
+  } else {
+    Shape.range(1, 1 << rest_bits)
+  }
+
+  host = Shape.record([("rest", rest), ("low", low), ("high", high)])
+  filler = Shape.range(1, ((1 << (high_bits - 1)) - 1) << (bits - high_bits))
+
+  var cases: List<(Text, Shape)> = [("host", host), ("filler", filler)]
+  for at in 0..rng.between(1, 4) {
+    room = rng.between(0, rest_bits + low_bits - 2)
+    cases.push(("guest{at}", random_shape(edit rng, room, depth: 2)))
+  }
+
+  :choice(cases)
+}
+
+// A shape of up to 64 bits, of any of those kinds.
+pub fn wide_shape(edit rng: Rng) -> Shape {
+  bits = min(64, rng.between(10, 80))
+  match rng.below(4) {
+    0 => random_shape(edit rng, bits)
+    1 => small_shape(edit rng, bits - 6)
+    else => full_shape(edit rng, bits)
+  }
+}
+
+// Values that between them have every case, and the ends and the inside of every range. The fields
+// beside the one that's being varied are random.
+pub fn values_of_every_part(edit rng: Rng, shape: Shape) -> List<Value> {
+  match shape {
+    :range(low, high) => [:number(low), :number(high), :number(random_between(edit rng, low, high))]
+    :choice(cases) => cases.flat_map(((name, payload)) => {
+      values_of_every_part(edit rng, payload).map(value => Value.case(name, value))
+    })
+    :record(fields) => [random_value(edit rng, shape)] + fields.flat_map(((name, field)) => {
+      values_of_every_part(edit rng, field)
+        .map(value => replacing(random_value(edit rng, shape), [name[..]], value))
+    })
+  }
+}
+
+fn random_between(edit rng: Rng, low: Int, high: Int) -> Int {
+  Int(i128(rng.next()) % (i128(high) - low + 1) + low)
+}
+
 // Leans toward the ends of ranges, where one case's words meet another's.
 pub fn random_value(edit rng: Rng, shape: Shape) -> Value {
   match shape {
     :range(low, high) => :number(match rng.below(3) {
       0 => low
       1 => high
-      else => Int(i128(rng.next()) % (i128(high) - low + 1) + low)
+      else => random_between(edit rng, low, high)
     })
     :record(fields) => {
       :fields(Map.of(fields, ((name, field)) => (name, random_value(edit rng, field))))

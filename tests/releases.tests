@@ -1,7 +1,9 @@
 import random { Rng }
 import sparetags { Layout, Shape, Value, choice, compare, nothing, one_of, optional, plan, range }
-import sparetags { record }
-import ./model { all_values, random_shape, random_value, small_shape }
+import sparetags { ShapeError, record }
+import ./model {
+  all_values, bits_with_separate_tags, random_value, small_shape, values_of_every_part, wide_shape,
+}
 
 fn verdict(before: Shape, after: Shape) -> Text { "{compare(plan(before), plan(after))}" }
 
@@ -47,7 +49,7 @@ fn revise(edit rng: Rng, edit shape: Shape) {
     :range(low, high) => match rng.below(4) {
       0 if low > Int.min_value() => low -= 1
       1 if low < high => high -= 1
-      else => high += rng.between(1, 3)
+      else => high = high.saturating_add(rng.between(1, 3))
     }
     :record(parts) | :choice(parts) => revise_parts(edit rng, edit parts)
   }
@@ -99,14 +101,21 @@ test "a small release is compatible exactly if every old value keeps its word" (
   }
 }
 
-test "a wide release that's called compatible keeps the words of random values" (seed: Int) {
+test "a wide release that's called compatible keeps the words of every part" (seed: Int) {
   var rng = random.new(seed)
-  shape = random_shape(edit rng, rng.between(10, 56))
-  values = List.filled_by(30, _ => random_value(edit rng, shape))
+  shape = wide_shape(edit rng)
+  before = plan(shape)
+  values =
+    values_of_every_part(edit rng, shape) + List.filled_by(30, _ => random_value(edit rng, shape))
   for _ in 0..10 {
     var revised = copy shape
     revise(edit rng, edit revised)
-    expect_verdict(plan(shape), plan(revised), values)
+    after = plan(revised) catch ShapeError { problem: :too_wide, .. } {
+      expect bits_with_separate_tags(revised) > 64
+      continue
+    }
+
+    expect_verdict(before, after, values)
   }
 }
 
