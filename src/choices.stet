@@ -2,14 +2,21 @@
 // before it ran out. So the stretch that a code is in serves as its tag, and needs no bits of its
 // own. A case that would overflow into a new bit is first offered the holes in the other cases.
 
-import ./holes { Stretch }
+import ./holes { Stretch, is_hole_in_run }
 import ./nodes { Case, Choice, Node, Run, word_bits }
+import ./soundness {
+  avoids, has_distinct_names, is_in_span, owns_its_codes, runs_are_in_spans, tile,
+}
+
+part proofs/choices
 
 // The case at this position needs `size` codes in a row.
 type Request { position: Int, size: i128 } where size > 0
 
 // Uses the fewest bits that it can fit the cases in. Returns none if a word isn't enough.
 pub fn place_cases(take parts: List<(Text, Node)>) -> Node? {
+  proved require has_distinct_names(parts), parts.size > 0
+
   // It's never wider than the cases would be end to end.
   claim every bits in 0..=word_bits {
     if (old parts).all(((_, node)) => node.bits <= bits)
@@ -21,6 +28,15 @@ pub fn place_cases(take parts: List<(Text, Node)>) -> Node? {
   var declared = List<Request>()
   var choice = Choice { cases: Map(), runs: [] }, value_count: i128 = 0, widest = 0
   for position, (name, node) in take parts {
+    invariant choice.cases.size == position and declared.size == position
+    invariant every at in 0..position {
+      choice.cases.key_at(at) == (old parts)[at].0
+        and identical(choice.cases.value_at(at).node, (old parts)[at].1)
+        and (old parts)[at].1.bits <= widest
+        and declared[at].position == at
+        and declared[at].size == (old parts)[at].1.last + 1
+    }
+
     value_count += node.value_count
     widest = max(widest, node.bits)
     declared.push(Request { position, size: node.span() })
@@ -29,11 +45,16 @@ pub fn place_cases(take parts: List<(Text, Node)>) -> Node? {
 
   // The declared order goes first, since it's the likeliest to keep old words when a case is added.
   largest_first = declared.sorted_by(request => -request.size)
+  spec unplaced = choice
+  prove are_requests_for(declared, choice)
+  proof requests_in_any_order(declared, largest_first, choice)
   for bits in widest..=word_bits {
+    invariant has_same_cases(choice, unplaced)
+
     limit = i128(1) << bits
     if place_all(edit choice, declared, limit) or place_all(edit choice, largest_first, limit) {
       last = choice.runs[choice.runs.size - 1].last
-      return Node { bits, last, value_count, form: :choice(choice) }
+      return Node(bits, last, value_count, :choice(choice))
     }
   }
 
@@ -42,6 +63,9 @@ pub fn place_cases(take parts: List<(Text, Node)>) -> Node? {
 
 // Starts afresh, and says whether every case found room below `limit`.
 fn place_all(edit choice: Choice, requests: [Request], limit: i128) -> Bool {
+  proved require are_requests_for(requests, choice), limit >= 0
+  claim has_same_cases(choice, old choice)
+  claim if result { is_complete(choice, limit) }
   claim if requests.sum(request => request.size) <= limit { result }
 
   choice.runs.clear()
@@ -52,9 +76,14 @@ fn place_all(edit choice: Choice, requests: [Request], limit: i128) -> Bool {
   var end: i128 = 0
   for done, Request { position, size } in requests {
     invariant end <= requests[..done].sum(request => request.size)
+    invariant has_same_cases(choice, old choice)
+    invariant 0 <= end <= limit and tile(choice.runs, end) and runs_are_in_spans(choice)
+    invariant every at in 0..done { is_placed(choice, requests[at].position, end) }
+    invariant every at in done..requests.size { has_no_run(choice, requests[at].position) }
+    invariant every _, start in searched { start >= 0 }
 
     if end + size <= limit {
-      choice.runs.push(assign(edit choice, position, end, host: none))
+      place_at_end(edit choice, position, end)
       end += size
       continue
     }
@@ -63,11 +92,33 @@ fn place_all(edit choice: Choice, requests: [Request], limit: i128) -> Bool {
     hole = holes.find_in_choice(choice, 0, area, size) else return false
     at = choice.run_at(u64(hole))
     searched[size] = choice.runs[at].start
-    run = assign(edit choice, position, hole, host: choice.runs[at].position)
-    split_run(edit choice.runs, at, run)
+    prove is_hole_in_run(choice, choice.runs[at], 0, hole, size)
+    place_in_hole(edit choice, position, hole, at)
   }
 
   true
+}
+
+fn place_at_end(edit choice: Choice, position: Int, end: i128) {
+  proved require tile(choice.runs, end), runs_are_in_spans(choice), has_no_run(choice, position)
+  claim adds_case(old choice, choice, position, end, end + span_of(old choice, position))
+
+  choice.runs.push(assign(edit choice, position, end, host: none))
+}
+
+// The hole is in the run at `at`.
+fn place_in_hole(edit choice: Choice, position: Int, hole: i128, at: Int) {
+  spec end = end_of((old choice).runs)
+
+  proved require tile(choice.runs, end), runs_are_in_spans(choice), has_no_run(choice, position)
+  proved require 0 <= at < choice.runs.size
+  proved require is_hole_in_run(choice, choice.runs[at], 0, hole, span_of(choice, position))
+  claim adds_case(old choice, choice, position, end, end)
+
+  spec host = choice.runs[at]
+  run = assign(edit choice, position, hole, host: choice.runs[at].position)
+  prove avoids(choice.cases.value_at(host.position), run.start, run.last)
+  split_run(edit choice.runs, at, run)
 }
 
 // Gives a case its offset, and returns the run that it covers.
@@ -80,6 +131,15 @@ fn assign(edit choice: Choice, position: Int, offset: i128, host: Int?) -> Run {
 
 // Puts `guest` in the middle of the run at `at`, which keeps whatever is left on each side.
 fn split_run(edit runs: List<Run>, at: Int, guest: Run) {
+  proved require tile(runs, end_of(runs)), 0 <= at < runs.size
+  proved require runs[at].start <= guest.start <= guest.last <= runs[at].last
+  claim tile(runs, end_of(old runs))
+  claim every run in runs {
+    run == guest
+      or ((run.last < guest.start or guest.last < run.start)
+        and any whole in old runs { is_piece_of(run, whole) })
+  }
+
   host = runs[at]
   runs[at] = guest
   if guest.last < host.last { runs.insert(at + 1, Run { ..host, start: guest.last + 1 }) }

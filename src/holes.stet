@@ -4,10 +4,37 @@
 // A node inside a record is scaled by a shift: each of its codes covers 2^shift of the codes that
 // are being searched, one for each pattern of the fields below it.
 
-import ./nodes { Choice, Field, Node }
+import ./nodes { Choice, Field, Node, Run }
+import ./soundness { field_code, has_code, runs_are_in_spans }
+
+part proofs/holes
 
 // The codes from `start` up to, but not including, `end`.
 pub data Stretch { start: i128, end: i128 }
+
+spec fn Stretch.holds(self, start: Int, size: Int) -> Bool {
+  @start <= start and start + size <= @end
+}
+
+// The node has none of the `size` codes from `start`.
+pub spec fn is_hole(node: Node, shift: Int, start: Int, size: Int) -> Bool {
+  require shift >= 0
+
+  every code in start..start + size { not has_code(node, code >> shift) }
+}
+
+// Those codes are all in this run, and its case has none of them.
+pub spec fn is_hole_in_run(choice: Choice, run: Run, shift: Int, start: Int, size: Int) -> Bool {
+  require shift >= 0
+
+  run.start << shift <= start
+    and start + size <= (run.last + 1) << shift
+    and 0 <= run.position < choice.cases.size
+    and {
+      case = choice.cases.value_at(run.position)
+      is_hole(case.node, shift, start - (case.offset << shift), size)
+    }
+}
 
 // The part of this stretch that's in `start..end`, counted from `origin`.
 fn Stretch.clip(self, start: i128, end: i128, origin: i128) -> Stretch {
@@ -17,6 +44,12 @@ fn Stretch.clip(self, start: i128, end: i128, origin: i128) -> Stretch {
 // Returns the start of `size` codes in a row that no case uses. It can miss a hole that's made of
 // several smaller ones, but never misses a single unused code.
 pub fn find_in_choice(choice: Choice, shift: Int, area: Stretch, size: i128) -> i128? {
+  proved require shift >= 0, area.start >= 0, size > 0, runs_are_in_spans(choice)
+  claim if result is some(hole) {
+    area.holds(hole, size)
+      and any run in choice.runs { is_hole_in_run(choice, run, shift, hole, size) }
+  }
+
   for run in choice.runs[choice.run_at(u64(area.start >> shift))..] {
     start = i128(run.start) << shift
     if start >= area.end { break }
@@ -31,6 +64,9 @@ pub fn find_in_choice(choice: Choice, shift: Int, area: Stretch, size: i128) -> 
 }
 
 fn find(node: Node, shift: Int, area: Stretch, size: i128) -> i128? {
+  proved require shift >= 0, area.start >= 0, size > 0
+  claim if result is some(hole) { area.holds(hole, size) and is_hole(node, shift, hole, size) }
+
   if area.end - area.start < size { return none }
   if node.has_holes() and find_inside(node, shift, area, size) is some(hole) { return hole }
 
@@ -39,12 +75,22 @@ fn find(node: Node, shift: Int, area: Stretch, size: i128) -> i128? {
 }
 
 fn find_inside(node: Node, shift: Int, area: Stretch, size: i128) -> i128? {
+  proved require shift >= 0, area.start >= 0, size > 0
+  claim if result is some(hole) { area.holds(hole, size) and is_hole(node, shift, hole, size) }
+
   match node.form {
     :number(_) => none
-    :choice(choice) => find_in_choice(choice, shift, area, size)
+    :choice(choice) => {
+      hole = try find_in_choice(choice, shift, area, size)
+      proof hole_in_choice(node, choice, shift, hole, size)
+      hole
+    }
     :record(fields) => {
       for field in fields {
-        if find_in_field(field, shift + field.shift, area, size) is some(hole) { return hole }
+        if find_in_field(field, shift + field.shift, area, size) is some(hole) {
+          proof hole_in_field(node, field, shift, hole, size)
+          return hole
+        }
       }
 
       none
@@ -55,13 +101,21 @@ fn find_inside(node: Node, shift: Int, area: Stretch, size: i128) -> i128? {
 // A field's holes repeat for each pattern of the fields above it. So it's enough to search the
 // period that the area starts in, and the next one if the area has only part of the first.
 fn find_in_field(field: Field, shift: Int, area: Stretch, size: i128) -> i128? {
+  proved require shift >= 0, area.start >= 0, size > 0
+  claim if result is some(hole) {
+    area.holds(hole, size) and is_field_hole(field, shift, hole, size)
+  }
+
   period = i128(1) << (shift + field.node.bits)
   first = area.start - area.start % period
   periods = if first == area.start { 1 } else { 2 }
   for index in 0..periods {
     origin = first + period * index
     part = area.clip(origin, origin + period, origin)
-    if find(field.node, shift, part, size) is some(hole) { return origin + hole }
+    if find(field.node, shift, part, size) is some(hole) {
+      proof hole_repeats(field, shift, area.start / period + index, hole, size)
+      return origin + hole
+    }
   }
 
   none

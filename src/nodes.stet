@@ -1,6 +1,8 @@
 // A planned shape. Each node numbers its own values from 0, and those numbers are its "codes". The
 // root's codes are the packed words.
 
+import ./soundness { field_code, is_well_formed }
+
 pub const word_bits = 64
 
 pub type Bits = Int where 0 <= it <= word_bits
@@ -8,15 +10,31 @@ pub type Shift = Int where 0 <= it < word_bits
 
 // Code 0 always stands for a value, and no code above `last` does. Between them there may be holes,
 // which are codes that stand for nothing.
-pub data Node { bits: Bits, last: u64, value_count: i128, form: Form } where last <= low_mask(bits)
+pub type Node {
+  pub readonly bits: Bits,
+  pub readonly last: u64,
+  pub readonly value_count: i128,
+  pub readonly form: Form,
+} where last <= low_mask(bits)
+  claim is_well_formed(@bits, @last, @form)
+
+pub fn Node.new(bits: Bits, last: u64, value_count: i128, take form: Form) -> Node {
+  proved require is_well_formed(bits, last, form)
+
+  Node { bits, last, value_count, form }
+}
 
 // A number's code is its distance from the low end of its range, which is the Int here.
 pub type Form = number(Int) | record(List<Field>) | choice(Choice)
 
 // A record's code is its fields' codes side by side, each in bits of its own.
-pub data Field { name: Text, shift: Shift, mask: u64, node: Node }
+pub data Field { name: Text, shift: Shift, mask: u64, node: Node } where mask == low_mask(node.bits)
 
-pub fn Field.code_in(self, record_code: u64) -> u64 { (record_code >> @shift) & @mask }
+pub fn Field.code_in(self, record_code: u64) -> u64 {
+  claim result == field_code(self, record_code)
+
+  (record_code >> @shift) & @mask
+}
 
 pub fn Field.is_top_of(self, record: Node) -> Bool { @shift + @node.bits == record.bits }
 

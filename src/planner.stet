@@ -4,6 +4,7 @@ import ./choices
 import ./nodes { Field, Node, low_mask, number_code, word_bits }
 import ./separate_tags { bits_for, bits_with_separate_tags, cases_fit, fields_add_up, widest_bits }
 import ./shapes { Shape, Trail, message_at }
+import ./soundness { has_distinct_names, is_record, stack_field }
 
 pub type ShapeProblem = empty_range | no_cases | repeated_name(Text) | too_wide
 
@@ -50,12 +51,16 @@ fn plan_parts(parts: [(Text, Shape)], is_in_choice: Bool) -> List<(Text, Node)> 
       and every at in 0..parts.size { result[at].1.bits <= bits_with_separate_tags(parts[at].1) }
   }
 
+  claim if succeeds { has_distinct_names(result) }
+
   claim if fails ShapeError { problem: :too_wide, .. } {
     any at in 0..parts.size { bits_with_separate_tags(parts[at].1) > word_bits }
   }
 
   var names = Set<Text>(), planned = List<(Text, Node)>()
   for (name, shape) in parts {
+    invariant has_distinct_names(planned) and every part in planned { names.has(part.0) }
+
     if names.has(name) { fail ShapeError { problem: :repeated_name(name) } }
     names.add(name)
     node = plan(shape, is_in_choice) catch e { fail ShapeError { ..e, trail: [name] + e.trail } }
@@ -72,13 +77,14 @@ fn plan_range(low: Int, high: Int) -> Node fails ShapeError {
   if high < low { fail ShapeError { problem: :empty_range } }
 
   last = number_code(low, high)
-  Node { bits: last.bit_width(), last, value_count: i128(last) + 1, form: :number(low) }
+  Node(last.bit_width(), last, i128(last) + 1, :number(low))
 }
 
 // Only the top field's spare codes form one stretch at the end of a record's, so the field that
 // leaves the largest share of its patterns should go there. In a tie, the later field wins.
 fn move_roomiest_last(edit parts: List<(Text, Node)>) {
   claim parts.sum(((_, node)) => node.bits) == (old parts).sum(((_, node)) => node.bits)
+  claim if has_distinct_names(old parts) { has_distinct_names(parts) }
 
   least = parts.map(((_, node)) => fullness(node)).min() else return
   if parts.find_last_where(((_, node)) => fullness(node) == least) is some(roomiest) {
@@ -91,6 +97,8 @@ fn fullness(node: Node) -> i128 { node.span() << (word_bits - node.bits) }
 
 // Stacks the fields from the lowest bit up.
 fn plan_record(take parts: List<(Text, Node)>) -> Node fails ShapeError {
+  proved require has_distinct_names(parts)
+
   spec total = (old parts).sum(((_, node)) => node.bits)
 
   claim if succeeds { result.bits == total } else { total > word_bits }
@@ -98,19 +106,28 @@ fn plan_record(take parts: List<(Text, Node)>) -> Node fails ShapeError {
   if parts.sum(((_, node)) => node.bits) > word_bits { fail ShapeError { problem: :too_wide } }
 
   var fields = List<Field>(), bits = 0, last: u64 = 0, value_count: i128 = 1
-  for (name, node) in take parts {
+  for done, (name, node) in take parts {
+    invariant fields.size == done and is_record(fields, bits, last) and last < 1 << bits
+    invariant every at in 0..done { fields[at].name == (old parts)[at].0 }
+
     // A field of no bits stays at 0, since the word may be full, with no bit 64 to put it at.
     shift = if node.bits == 0 { 0 } else { bits }
+    spec below = fields
+    spec last_below = last
     if node.bits > 0 { last = (node.last << shift) | low_mask(shift) }
+    prove if node.bits > 0 { last + 1 == (node.last + 1) << shift }
     bits += node.bits
     value_count *= node.value_count
     fields.push(Field { name, shift, mask: low_mask(node.bits), node })
+    proof stack_field(below, fields, last_below, last)
   }
 
-  Node { bits, last, value_count, form: :record(fields) }
+  Node(bits, last, value_count, :record(fields))
 }
 
 fn plan_choice(take parts: List<(Text, Node)>) -> Node fails ShapeError {
+  proved require has_distinct_names(parts)
+
   if parts.is_empty() { fail ShapeError { problem: :no_cases } }
 
   choices.place_cases(parts) else fail ShapeError { problem: :too_wide }

@@ -1,0 +1,133 @@
+// What makes a node well formed, and which codes it then has. Every Node is proved to be well
+// formed where it's made, and the other proofs start from that. Nothing here is compiled.
+
+import ./nodes { Case, Choice, Field, Form, Node, Run }
+
+// Says whether the code stands for a value.
+pub spec fn has_code(node: Node, code: Int) -> Bool {
+  0 <= code <= node.last and match node.form {
+    :number(_) => true
+    :record(fields) => every field in fields { has_code(field.node, field_code(field, code)) }
+    :choice(choice) => any at in 0..choice.cases.size {
+      has_code(choice.cases.value_at(at).node, code - choice.cases.value_at(at).offset)
+    }
+  }
+}
+
+// The part of a record's code that's in this field's bits.
+pub spec fn field_code(field: Field, code: Int) -> Int {
+  opaque
+
+  claim if code >= 0 { 0 <= result < 1 << field.node.bits }
+
+  (code >> field.shift) % (1 << field.node.bits)
+}
+
+pub spec fn is_well_formed(bits: Int, last: Int, form: Form) -> Bool {
+  match form {
+    :number(low) => low + last <= Int.max_value()
+    :record(fields) => is_record(fields, bits, last)
+    :choice(choice) => is_choice(choice, bits, last)
+  }
+}
+
+// Records
+
+// The fields are stacked from bit 0 with no gaps, and the record's span ends where its top one's
+// does.
+pub spec fn is_record(fields: [Field], bits: Int, last: Int) -> Bool {
+  bits == bits_below(fields, fields.size)
+    and (every at in 0..fields.size {
+      fields[at].shift == if fields[at].node.bits == 0 { 0 } else { bits_below(fields, at) }
+    })
+    and (every field in fields { field.shift + field.node.bits <= bits })
+    and (bits == 0 or any field in fields { field.shift + field.node.bits == bits })
+    and (every field in fields {
+      if field.shift + field.node.bits == bits { last + 1 == (field.node.last + 1) << field.shift }
+    })
+    and every j in 0..fields.size {
+      every i in 0..j { fields[i].name != fields[j].name }
+    }
+}
+
+pub spec fn bits_below(fields: [Field], at: Int) -> Int {
+  require 0 <= at <= fields.size
+
+  fields[..at].sum(field => field.node.bits)
+}
+
+pub proof fn stack_field(below: [Field], fields: [Field], last_below: Int, last: Int) {
+  spec bits = bits_below(below, below.size)
+
+  require fields.size == below.size + 1, identical(fields[..below.size], below)
+  require is_record(below, bits, last_below), 0 <= last_below < 1 << bits
+  require {
+    top = fields[below.size]
+    (every field in below { field.name != top.name })
+      and if top.node.bits == 0 {
+        top.shift == 0 and last == last_below
+      } else {
+        top.shift == bits and last + 1 == (top.node.last + 1) << bits
+      }
+  }
+
+  claim is_record(fields, bits + fields[below.size].node.bits, last)
+  claim last < 1 << (bits + fields[below.size].node.bits)
+
+  shift_of_sum(bits, fields[below.size].node.bits)
+  prove every at in 0..=below.size { bits_below(fields, at) == bits_below(below, at) }
+}
+
+pub spec fn has_distinct_names(parts: [(Text, Node)]) -> Bool {
+  every j in 0..parts.size {
+    every i in 0..j { parts[i].0 != parts[j].0 }
+  }
+}
+
+// Choices
+
+pub spec fn is_choice(choice: Choice, bits: Int, last: Int) -> Bool {
+  tile(choice.runs, last + 1) and runs_are_in_spans(choice) and every at in 0..choice.cases.size {
+    case = choice.cases.value_at(at)
+    case.node.bits <= bits and case.offset + case.node.last <= last and owns_its_codes(choice, at)
+  }
+}
+
+// The runs are in order, and cover the codes below `end` with no gaps or overlaps.
+pub spec fn tile(runs: [Run], end: Int) -> Bool {
+  (if runs.size == 0 {
+    end == 0
+  } else {
+    runs[0].start == 0 and runs[runs.size - 1].last + 1 == end
+  })
+    and (every run in runs { run.start <= run.last < end })
+    and (every at in 1..runs.size { runs[at].start == runs[at - 1].last + 1 })
+    and every j in 0..runs.size {
+      every i in 0..j { runs[i].last < runs[j].start }
+    }
+}
+
+// Each run is a stretch of its own case's span.
+pub spec fn runs_are_in_spans(choice: Choice) -> Bool {
+  every run in choice.runs {
+    0 <= run.position < choice.cases.size and is_in_span(run, choice.cases.value_at(run.position))
+  }
+}
+
+pub spec fn is_in_span(run: Run, case: Case) -> Bool {
+  case.offset <= run.start and run.last <= case.offset + case.node.last
+}
+
+// None of this case's values has its code in another case's run. So no two cases share a code.
+pub spec fn owns_its_codes(choice: Choice, position: Int) -> Bool {
+  require 0 <= position < choice.cases.size
+
+  every run in choice.runs {
+    if run.position != position { avoids(choice.cases.value_at(position), run.start, run.last) }
+  }
+}
+
+// The case has none of its choice's codes from `start` to `last`.
+pub spec fn avoids(case: Case, start: Int, last: Int) -> Bool {
+  every code in start..=last { not has_code(case.node, code - case.offset) }
+}
