@@ -6,11 +6,13 @@ pub module
 import ./src/accessors
 import ./src/codec
 import ./src/diagram
+import ./src/meaning { has_value, has_what_it_means, means, one_code_per_value, one_value_per_code }
 import ./src/nodes { Node }
 import ./src/planner
 import ./src/releases
 import ./src/separate_tags { bits_with_separate_tags }
-import ./src/shapes
+import ./src/shapes { is_same }
+import ./src/soundness { has_code }
 import ./src/validity { Validator }
 
 pub type Shape = shapes.Shape
@@ -95,9 +97,58 @@ pub fn Layout.spare_count(self) -> i128 { @root.spare_count() }
 // A picture of where each part lives. README.md explains how to read it.
 pub fn Layout.diagram(self) -> Text { diagram.draw(@root) }
 
-pub fn Layout.pack(self, value: Value) -> u64 fails ValueError { codec.encode(@root, value) }
+// Says whether the word stands for this value. It's for claims, and no word or value is in two
+// pairs.
+pub spec fn Layout.means(self, word: u64, value: Value) -> Bool { means(@root, word, value) }
+
+// Says whether the value is one of this layout's. It's for claims.
+pub spec fn Layout.has_value(self, value: Value) -> Bool { has_value(@root, value) }
+
+pub proof fn Layout.pairs_off(self, word: u64, value: Value) {
+  require @means(word, value)
+  claim @has_value(value)
+  claim every other: Value {
+    if @means(word, other) { is_same(other, value) }
+  }
+
+  claim every other: u64 {
+    if @means(other, value) { other == word }
+  }
+
+  has_what_it_means(@root, word, value)
+  prove every other: Value {
+    if @means(word, other) { is_same(other, value) }
+  } by {
+    one_value_per_code(@root, word, other, value)
+  }
+
+  prove every other: u64 {
+    if @means(other, value) { other == word }
+  } by {
+    one_code_per_value(@root, other, word, value)
+  }
+}
+
+pub fn Layout.pack(self, value: Value) -> u64 fails ValueError {
+  claim succeeds == @has_value(value)
+  claim if succeeds { @means(result, value) and result < 1 << @bits() }
+
+  codec.encode(@root, value)
+}
 
 pub fn Layout.unpack(self, word: u64) -> Value fails InvalidWord {
+  claim if succeeds {
+    @means(word, result)
+  } else {
+    every value: Value { not @means(word, value) }
+  }
+
+  prove every value: Value {
+    if @means(word, value) { has_code(@root, word) }
+  } by {
+    has_what_it_means(@root, word, value)
+  }
+
   codec.decode(@root, word) else fail InvalidWord { word }
 }
 

@@ -1,7 +1,10 @@
 // Turns whole values into codes and back.
 
+import ./meaning { has_only, has_value, means }
 import ./nodes { Field, Node, number_at, number_code }
+import ./records { has_fields, is_in_record_span, stack_code }
 import ./shapes { Trail, Value, message_at }
+import ./soundness { bits_below, field_code, has_code }
 
 pub type ValueProblem = wrong_kind | out_of_range(Int) | missing_field(Text) | unknown_name(Text)
 
@@ -20,9 +23,12 @@ pub ValueError is Shown {
 }
 
 pub fn encode(node: Node, value: Value) -> u64 fails ValueError {
+  claim succeeds == has_value(node, value)
+  claim if succeeds { means(node, result, value) }
+
   match node.form {
     :number(low) if value is :number(number) => encode_number(low, node.last, number)
-    :record(fields) if value is :fields(given) => encode_record(fields, given)
+    :record(fields) if value is :fields(given) => encode_record(node, fields, given)
     :choice(choice) if value is :case(name, payload) => {
       case = choice.cases.get(name) else fail ValueError { problem: :unknown_name(name) }
       case.offset + encode_part(name, case.node, payload)
@@ -39,12 +45,27 @@ fn encode_number(low: Int, last: u64, number: Int) -> u64 fails ValueError {
   number_code(low, number)
 }
 
-fn encode_record(fields: [Field], given: Map<Text, Value>) -> u64 fails ValueError {
+fn encode_record(node: Node, fields: [Field], given: Map<Text, Value>) -> u64 fails ValueError {
+  proved require has_fields(node, fields)
+  claim succeeds == has_value(node, :fields(given))
+  claim if succeeds { means(node, result, :fields(given)) }
+
   var code: u64 = 0
-  for field in fields {
+  for done, field in fields {
+    invariant code < 1 << bits_below(fields, done)
+    invariant every at in 0..done {
+      given.get(fields[at].name) is some(part)
+        and has_value(fields[at].node, part)
+        and means(fields[at].node, field_code(fields[at], code), part)
+    }
+
     value = given.get(field.name) else fail ValueError { problem: :missing_field(field.name) }
-    code |= encode_part(field.name, field.node, value) << field.shift
+    part = encode_part(field.name, field.node, value)
+    proof stack_code(node, fields, done, code, part)
+    code |= part << field.shift
   }
+
+  proof is_in_record_span(node, fields, code)
 
   // Every field was found, so only a larger map can hold one that would be lost.
   if given.size > fields.size {
@@ -53,23 +74,49 @@ fn encode_record(fields: [Field], given: Map<Text, Value>) -> u64 fails ValueErr
         fail ValueError { problem: :unknown_name(name) }
       }
     }
+  } else {
+    proof no_room_for_more(fields, given)
   }
 
   code
 }
 
+proof fn no_room_for_more(fields: [Field], given: Map<Text, Value>) {
+  require given.size <= fields.size, every field in fields { given.has(field.name) }
+  require every j in 0..fields.size {
+    every i in 0..j { fields[i].name != fields[j].name }
+  }
+
+  claim has_only(given, fields)
+
+  pigeonhole(fields, field => field.name, given.keys())
+}
+
 fn encode_part(name: Text, node: Node, value: Value) -> u64 fails ValueError {
+  claim succeeds == has_value(node, value)
+  claim if succeeds { means(node, result, value) }
+
   encode(node, value) catch e { fail ValueError { ..e, trail: [name] + e.trail } }
 }
 
 pub fn decode(node: Node, code: u64) -> Value? {
+  claim (result is not none) == has_code(node, code)
+  claim if result is some(value) { means(node, code, value) }
+
   if code > node.last { return none }
 
   match node.form {
     :number(low) => :number(number_at(low, code))
     :record(fields) => {
       var values = Map<Text, Value>()
-      for field in fields {
+      for done, field in fields {
+        invariant has_only(values, fields)
+        invariant every at in 0..done {
+          has_code(fields[at].node, field_code(fields[at], code))
+            and values.get(fields[at].name) is some(part)
+            and means(fields[at].node, field_code(fields[at], code), part)
+        }
+
         values[field.name] = try decode(field.node, field.code_in(code))
       }
 

@@ -6,6 +6,18 @@ pub type Shape = range(Int, Int) | record(List<(Text, Shape)>) | choice(List<(Te
 // Two records are equal if their fields are, in any order.
 pub type Value = number(Int) | fields(Map<Text, Value>) | case(Text, Value)
 
+// What `==` means for values. Claims use this since the prover can't see inside the `==` of a Map
+// whose values hold such a Map themselves.
+pub spec fn is_same(a: Value, b: Value) -> Bool {
+  match a {
+    :number(number) => b is :number(other) and other == number
+    :fields(parts) => b is :fields(others)
+      and (every name, _ in others { parts.has(name) })
+      and every name, part in parts { others.get(name) is some(other) and is_same(part, other) }
+    :case(name, payload) => b is :case(chosen, other) and chosen == name and is_same(payload, other)
+  }
+}
+
 Value is Shown {
   fn text(self) -> Text {
     match self {

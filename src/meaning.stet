@@ -1,0 +1,130 @@
+// Which value each code stands for, and why codes and values pair off one to one. The codec, the
+// accessors and the comparison of releases are each proved against this. Nothing here is compiled.
+
+import ./nodes { Choice, Field, Node, Run }
+import ./records { fields_make_code }
+import ./shapes { Value, is_same }
+import ./soundness { field_code, has_code, tile }
+
+// Says whether the code stands for this value.
+pub spec fn means(node: Node, code: Int, value: Value) -> Bool {
+  0 <= code <= node.last and match node.form {
+    :number(low) => value is :number(number) and number == low + code
+    :record(fields) => value is :fields(given)
+      and has_only(given, fields)
+      and every field in fields {
+        given.get(field.name) is some(part) and means(field.node, field_code(field, code), part)
+      }
+    :choice(choice) => value is :case(name, payload)
+      and choice.cases.get(name) is some(case)
+      and means(case.node, code - case.offset, payload)
+  }
+}
+
+// Says whether the node has this value, wherever its parts are placed.
+pub spec fn has_value(node: Node, value: Value) -> Bool {
+  match node.form {
+    :number(low) => value is :number(number) and low <= number <= low + node.last
+    :record(fields) => value is :fields(given)
+      and has_only(given, fields)
+      and every field in fields {
+        given.get(field.name) is some(part) and has_value(field.node, part)
+      }
+    :choice(choice) => value is :case(name, payload)
+      and choice.cases.get(name) is some(case)
+      and has_value(case.node, payload)
+  }
+}
+
+pub spec fn has_only(given: Map<Text, Value>, fields: [Field]) -> Bool {
+  every name, _ in given {
+    any field in fields { field.name == name }
+  }
+}
+
+pub proof fn has_what_it_means(node: Node, code: Int, value: Value) {
+  require means(node, code, value)
+  claim has_code(node, code) and has_value(node, value)
+
+  if node.form is :record(fields) and value is :fields(given) {
+    prove every field in fields {
+      has_code(field.node, field_code(field, code)) and has_value(field.node, given[field.name])
+    } by {
+      has_what_it_means(field.node, field_code(field, code), given[field.name])
+    }
+  }
+
+  if node.form is :choice(choice) and value is :case(name, payload) {
+    case = choice.cases[name]
+    has_what_it_means(case.node, code - case.offset, payload)
+  }
+}
+
+pub proof fn some_run_has(runs: [Run], end: Int, code: Int) {
+  require tile(runs, end), 0 <= code < end
+  claim any run in runs { run.start <= code <= run.last }
+
+  top = runs[runs.size - 1]
+  if code < top.start { some_run_has(runs[..runs.size - 1], top.start, code) }
+}
+
+pub proof fn one_case_per_code(node: Node, choice: Choice, code: Int, a: Int, b: Int) {
+  require node.form is :choice(own) and identical(own, choice)
+  require 0 <= a < choice.cases.size, 0 <= b < choice.cases.size
+  require has_code(choice.cases.value_at(a).node, code - choice.cases.value_at(a).offset)
+  require has_code(choice.cases.value_at(b).node, code - choice.cases.value_at(b).offset)
+  claim a == b
+
+  some_run_has(choice.runs, node.last + 1, code)
+}
+
+pub proof fn one_value_per_code(node: Node, code: Int, a: Value, b: Value) {
+  require means(node, code, a), means(node, code, b)
+  claim is_same(a, b)
+
+  if node.form is :record(fields) and a is :fields(a_parts) and b is :fields(b_parts) {
+    prove every field in fields { is_same(a_parts[field.name], b_parts[field.name]) } by {
+      one_value_per_code(
+        field.node,
+        field_code(field, code),
+        a_parts[field.name],
+        b_parts[field.name],
+      )
+    }
+  }
+
+  if node.form is :choice(choice)
+      and a is :case(a_name, a_payload)
+      and b is :case(b_name, b_payload) {
+    a_case = choice.cases[a_name]
+    b_case = choice.cases[b_name]
+    has_what_it_means(a_case.node, code - a_case.offset, a_payload)
+    has_what_it_means(b_case.node, code - b_case.offset, b_payload)
+    one_case_per_code(
+      node,
+      choice,
+      code,
+      choice.cases.position(a_name) else 0,
+      choice.cases.position(b_name) else 0,
+    )
+    one_value_per_code(a_case.node, code - a_case.offset, a_payload, b_payload)
+  }
+}
+
+pub proof fn one_code_per_value(node: Node, a: Int, b: Int, value: Value) {
+  require means(node, a, value), means(node, b, value)
+  claim a == b
+
+  if node.form is :record(fields) and value is :fields(given) {
+    prove every field in fields { field_code(field, a) == field_code(field, b) } by {
+      one_code_per_value(field.node, field_code(field, a), field_code(field, b), given[field.name])
+    }
+
+    fields_make_code(node, fields, a, b)
+  }
+
+  if node.form is :choice(choice) and value is :case(name, payload) {
+    case = choice.cases[name]
+    one_code_per_value(case.node, a - case.offset, b - case.offset, payload)
+  }
+}

@@ -1,0 +1,140 @@
+// The arithmetic of a record's code. Nothing here is compiled.
+
+import ./nodes { Field, Node }
+import ./soundness { bits_below, field_code }
+
+pub spec fn has_fields(node: Node, fields: [Field]) -> Bool {
+  node.form is :record(own) and identical(own, fields)
+}
+
+// The part of a record's code that's in its first `count` fields.
+pub spec fn low_part(fields: [Field], count: Int, code: Int) -> Int {
+  require 0 <= count <= fields.size
+
+  code % (1 << bits_below(fields, count))
+}
+
+// One more field adds its own code, above those before it.
+pub proof fn next_field(node: Node, fields: [Field], at: Int, code: Int) {
+  require has_fields(node, fields), 0 <= at < fields.size, code >= 0
+  claim low_part(fields, at + 1, code)
+    == low_part(fields, at, code) + (field_code(fields[at], code) << fields[at].shift)
+
+  unfold field_code(fields[at], code)
+  prove bits_below(fields, at + 1) == bits_below(fields, at) + fields[at].node.bits
+  split_remainder(code, bits_below(fields, at), fields[at].node.bits)
+}
+
+proof fn split_remainder(code: Int, shift: Int, bits: Int) {
+  require code >= 0, shift >= 0, bits >= 0
+  claim code % (1 << (shift + bits))
+    == code % (1 << shift) + (((code >> shift) % (1 << bits)) << shift)
+
+  shift_of_sum(shift, bits)
+}
+
+// A record has no bits besides its fields'.
+pub proof fn fields_make_code(node: Node, fields: [Field], a: Int, b: Int) {
+  require has_fields(node, fields), 0 <= a <= node.last, 0 <= b <= node.last
+  require every field in fields { field_code(field, a) == field_code(field, b) }
+  claim a == b
+
+  prove every count in 0..=fields.size {
+    low_part(fields, count, a) == low_part(fields, count, b)
+  } by {
+    if count > 0 {
+      next_field(node, fields, count - 1, a)
+      next_field(node, fields, count - 1, b)
+    }
+  }
+
+  prove low_part(fields, fields.size, a) == a and low_part(fields, fields.size, b) == b
+}
+
+// A record's span has every code whose fields are all in theirs.
+pub proof fn is_in_record_span(node: Node, fields: [Field], code: Int) {
+  require has_fields(node, fields), 0 <= code < 1 << node.bits
+  require every field in fields {
+    field.shift + field.node.bits < node.bits or field_code(field, code) <= field.node.last
+  }
+
+  claim code <= node.last
+
+  prove every field in fields {
+    if field.shift + field.node.bits == node.bits { code <= node.last }
+  } by {
+    top_field(field, code)
+  }
+}
+
+// Nothing is above the top field.
+pub proof fn top_field(field: Field, code: Int) {
+  require 0 <= code < 1 << (field.shift + field.node.bits)
+  claim field_code(field, code) == code >> field.shift
+
+  unfold field_code(field, code)
+  shift_of_sum(field.shift, field.node.bits)
+}
+
+// Adding to the bits above a field leaves it alone.
+pub proof fn add_above(field: Field, code: Int, amount: Int, shift: Int) {
+  require code >= 0, shift >= field.shift + field.node.bits, code + (amount << shift) >= 0
+  claim field_code(field, code + (amount << shift)) == field_code(field, code)
+
+  gap = shift - field.shift - field.node.bits
+  unfold field_code(field, code)
+  unfold field_code(field, code + (amount << shift))
+  shift_of_sum(field.shift, field.node.bits + gap)
+  shift_of_sum(field.node.bits, gap)
+  add_multiple(code, amount * (1 << gap), 1 << field.shift, 1 << field.node.bits)
+}
+
+proof fn add_multiple(code: Int, times: Int, unit: Int, patterns: Int) {
+  require code >= 0, unit > 0, patterns > 0, code + times * patterns * unit >= 0
+  claim (code + times * patterns * unit) / unit % patterns == code / unit % patterns
+
+  prove (code + times * patterns * unit) / unit == code / unit + times * patterns
+}
+
+// Puts the next field's code on top of those before it.
+pub proof fn stack_code(node: Node, fields: [Field], at: Int, below: u64, part: u64) {
+  require has_fields(node, fields), 0 <= at < fields.size
+  require below < 1 << bits_below(fields, at), part <= fields[at].node.last
+
+  spec field = fields[at]
+  spec code = below + (part << field.shift)
+
+  claim code < 1 << bits_below(fields, at + 1)
+  claim code == below | (part <<% field.shift) and part <<% field.shift == part << field.shift
+  claim field_code(field, code) == part
+  claim every lower in 0..at {
+    field_code(fields[lower], code) == field_code(fields[lower], below)
+  }
+
+  prove bits_below(fields, at + 1) == bits_below(fields, at) + field.node.bits
+  if field.node.bits > 0 {
+    shift_of_sum(field.shift, field.node.bits)
+    prove code < 1 << (field.shift + field.node.bits)
+    top_field(field, code)
+    or_is_sum(below, part, field.shift)
+    prove every lower in 0..at {
+      field_code(fields[lower], code) == field_code(fields[lower], below)
+    } by {
+      is_below(node, fields, lower, at)
+      add_above(fields[lower], below, part, field.shift)
+    }
+  }
+}
+
+proof fn or_is_sum(below: u64, part: u64, shift: Int) {
+  require 0 <= shift < 64, below < 1 << shift, part << shift < 1 << 64
+  claim below | (part <<% shift) == below + (part << shift) and part <<% shift == part << shift
+}
+
+pub proof fn is_below(node: Node, fields: [Field], lower: Int, upper: Int) {
+  require has_fields(node, fields), 0 <= lower < upper < fields.size, fields[upper].node.bits > 0
+  claim fields[lower].shift + fields[lower].node.bits <= fields[upper].shift
+
+  prove bits_below(fields, lower + 1) == bits_below(fields, lower) + fields[lower].node.bits
+  prove bits_below(fields, lower + 1) <= bits_below(fields, upper)
+}
