@@ -1,7 +1,11 @@
 // The promises that take more than one call to state. Each is proved of the calls that users make.
 
-import ./sparetags { Layout, Value }
-import ./src/shapes { is_same }
+import ./sparetags { Layout, Shape, Value, plan }
+import ./src/shapes { has_shape, is_same }
+
+pub proof fn only_values_of_the_shape_pack(shape: Shape, value: Value) {
+  claim if plan(shape) returns layout { (layout.pack(value) succeeds) == has_shape(value, shape) }
+}
 
 pub proof fn values_unpack_unchanged(layout: Layout, value: Value) {
   claim if layout.pack(value) returns word { is_same(layout.unpack(word), value) }
@@ -16,8 +20,8 @@ pub proof fn values_never_share_a_word(layout: Layout, a: Value, b: Value) {
   layout.pairs_off(layout.pack(b), b)
 }
 
-// With the first promise, this says that `unpack` accepts the words that `pack` gives and no
-// others.
+// With `values_unpack_unchanged`, this says that `unpack` accepts the words that `pack` gives and
+// no others.
 pub proof fn only_packed_words_unpack(layout: Layout, word: u64) {
   claim if layout.unpack(word) returns value { layout.pack(value) == word }
 

@@ -11,7 +11,7 @@ import ./src/nodes { Node }
 import ./src/planner
 import ./src/releases
 import ./src/separate_tags { bits_with_separate_tags }
-import ./src/shapes { is_same }
+import ./src/shapes { has_shape, is_same }
 import ./src/soundness { has_code }
 import ./src/validity { Validator }
 
@@ -79,6 +79,10 @@ InvalidWord is Shown {
 
 // The same shape always gets the same layout.
 pub fn plan(shape: Shape) -> Layout fails ShapeError {
+  claim if succeeds {
+    every value: Value { result.has_value(value) == has_shape(value, shape) }
+  }
+
   claim if succeeds { result.bits() <= bits_with_separate_tags(shape) }
   claim if fails ShapeError { problem: :too_wide, .. } { bits_with_separate_tags(shape) > 64 }
 

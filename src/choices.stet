@@ -3,7 +3,9 @@
 // own. A case that would overflow into a new bit is first offered the holes in the other cases.
 
 import ./holes { Stretch, is_hole_in_run }
+import ./meaning { has_one_part, has_value }
 import ./nodes { Case, Choice, Node, Run, word_bits }
+import ./shapes { Value }
 import ./soundness {
   avoids, has_distinct_names, is_in_span, owns_its_codes, runs_are_in_spans, tile,
 }
@@ -16,6 +18,10 @@ type Request { position: Int, size: i128 } where size > 0
 // Uses the fewest bits that it can fit the cases in. Returns none if a word isn't enough.
 pub fn place_cases(take parts: List<(Text, Node)>) -> Node? {
   proved require has_distinct_names(parts), parts.size > 0
+
+  claim if result is some(node) {
+    every value: Value { has_value(node, value) == has_one_part(value, parts) }
+  }
 
   // It's never wider than the cases would be end to end.
   claim every bits in 0..=word_bits {

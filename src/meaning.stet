@@ -3,7 +3,7 @@
 
 import ./nodes { Choice, Field, Node, Run }
 import ./records { fields_make_code }
-import ./shapes { Value, is_same }
+import ./shapes { Shape, Value, has_shape, is_same }
 import ./soundness { field_code, has_code, tile }
 
 // Says whether the code stands for this value.
@@ -40,6 +40,28 @@ pub spec fn has_only(given: Map<Text, Value>, fields: [Field]) -> Bool {
   every name, _ in given {
     any field in fields { field.name == name }
   }
+}
+
+// The node has the shape's values, and no others.
+pub spec fn is_plan_of(node: Node, shape: Shape) -> Bool {
+  every value: Value { has_value(node, value) == has_shape(value, shape) }
+}
+
+// The values of a record or a choice whose parts are planned, but not yet placed.
+
+pub spec fn has_all_parts(value: Value, parts: [(Text, Node)]) -> Bool {
+  value is :fields(given)
+    and (every name, _ in given {
+      any part in parts { part.0 == name }
+    })
+    and every part in parts {
+      given.get(part.0) is some(field) and has_value(part.1, field)
+    }
+}
+
+pub spec fn has_one_part(value: Value, parts: [(Text, Node)]) -> Bool {
+  value is :case(name, payload)
+    and any part in parts { part.0 == name and has_value(part.1, payload) }
 }
 
 pub proof fn has_what_it_means(node: Node, code: Int, value: Value) {

@@ -1,9 +1,10 @@
 // Decides where each part of a shape goes.
 
 import ./choices
+import ./meaning { has_all_parts, has_one_part, has_value, is_plan_of }
 import ./nodes { Field, Node, low_mask, number_code, word_bits }
 import ./separate_tags { bits_for, bits_with_separate_tags, cases_fit, fields_add_up, widest_bits }
-import ./shapes { Shape, Trail, message_at }
+import ./shapes { Shape, Trail, Value, has_shape, message_at }
 import ./soundness { has_distinct_names, is_record, stack_field }
 
 pub type ShapeProblem = empty_range | no_cases | repeated_name(Text) | too_wide
@@ -24,6 +25,7 @@ pub ShapeError is Shown {
 
 // `is_in_choice` says that another case may want the codes above this shape's last.
 pub fn plan(shape: Shape, is_in_choice: Bool = false) -> Node fails ShapeError {
+  claim if succeeds { is_plan_of(result, shape) }
   claim if succeeds { result.bits <= bits_with_separate_tags(shape) }
   claim if fails ShapeError { problem: :too_wide, .. } {
     bits_with_separate_tags(shape) > word_bits
@@ -34,12 +36,14 @@ pub fn plan(shape: Shape, is_in_choice: Bool = false) -> Node fails ShapeError {
     :record(fields) => {
       var parts = plan_parts(fields, is_in_choice)
       proof fields_add_up(fields, parts)
+      prove every value: Value { has_all_parts(value, parts) == has_shape(value, shape) }
       if is_in_choice { move_roomiest_last(edit parts) }
       plan_record(parts)
     }
     :choice(cases) => {
       parts = plan_parts(cases, is_in_choice: true)
       proof cases_fit(parts, widest_bits(cases), bits_for(cases.size))
+      prove every value: Value { has_one_part(value, parts) == has_shape(value, shape) }
       plan_choice(parts)
     }
   }
@@ -51,7 +55,11 @@ fn plan_parts(parts: [(Text, Shape)], is_in_choice: Bool) -> List<(Text, Node)> 
       and every at in 0..parts.size { result[at].1.bits <= bits_with_separate_tags(parts[at].1) }
   }
 
-  claim if succeeds { has_distinct_names(result) }
+  claim if succeeds {
+    has_distinct_names(result) and every at in 0..parts.size {
+      result[at].0 == parts[at].0 and is_plan_of(result[at].1, parts[at].1)
+    }
+  }
 
   claim if fails ShapeError { problem: :too_wide, .. } {
     any at in 0..parts.size { bits_with_separate_tags(parts[at].1) > word_bits }
@@ -85,6 +93,9 @@ fn plan_range(low: Int, high: Int) -> Node fails ShapeError {
 fn move_roomiest_last(edit parts: List<(Text, Node)>) {
   claim parts.sum(((_, node)) => node.bits) == (old parts).sum(((_, node)) => node.bits)
   claim if has_distinct_names(old parts) { has_distinct_names(parts) }
+  claim every value: Value {
+    has_all_parts(value, parts) == has_all_parts(value, old parts)
+  }
 
   least = parts.map(((_, node)) => fullness(node)).min() else return
   if parts.find_last_where(((_, node)) => fullness(node) == least) is some(roomiest) {
@@ -102,13 +113,18 @@ fn plan_record(take parts: List<(Text, Node)>) -> Node fails ShapeError {
   spec total = (old parts).sum(((_, node)) => node.bits)
 
   claim if succeeds { result.bits == total } else { total > word_bits }
+  claim if succeeds {
+    every value: Value { has_value(result, value) == has_all_parts(value, parts) }
+  }
 
   if parts.sum(((_, node)) => node.bits) > word_bits { fail ShapeError { problem: :too_wide } }
 
   var fields = List<Field>(), bits = 0, last: u64 = 0, value_count: i128 = 1
   for done, (name, node) in take parts {
     invariant fields.size == done and is_record(fields, bits, last) and last < 1 << bits
-    invariant every at in 0..done { fields[at].name == (old parts)[at].0 }
+    invariant every at in 0..done {
+      fields[at].name == (old parts)[at].0 and identical(fields[at].node, (old parts)[at].1)
+    }
 
     // A field of no bits stays at 0, since the word may be full, with no bit 64 to put it at.
     shift = if node.bits == 0 { 0 } else { bits }

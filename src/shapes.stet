@@ -6,6 +6,22 @@ pub type Shape = range(Int, Int) | record(List<(Text, Shape)>) | choice(List<(Te
 // Two records are equal if their fields are, in any order.
 pub type Value = number(Int) | fields(Map<Text, Value>) | case(Text, Value)
 
+// Says whether a value is one of those that a shape describes.
+pub spec fn has_shape(value: Value, shape: Shape) -> Bool {
+  match shape {
+    :range(low, high) => value is :number(number) and low <= number <= high
+    :record(fields) => value is :fields(given)
+      and (every name, _ in given {
+        any field in fields { field.0 == name }
+      })
+      and every field in fields {
+        given.get(field.0) is some(part) and has_shape(part, field.1)
+      }
+    :choice(cases) => value is :case(name, payload)
+      and any case in cases { case.0 == name and has_shape(payload, case.1) }
+  }
+}
+
 // What `==` means for values. Claims use this since the prover can't see inside the `==` of a Map
 // whose values hold such a Map themselves.
 pub spec fn is_same(a: Value, b: Value) -> Bool {
