@@ -5,9 +5,10 @@ pub module
 
 import ./src/accessors
 import ./src/codec
+import ./src/counting { codes_below, count_is_exact }
 import ./src/diagram
 import ./src/meaning { has_value, has_what_it_means, means, one_code_per_value, one_value_per_code }
-import ./src/nodes { Node }
+import ./src/nodes { Node, word_bits }
 import ./src/planner
 import ./src/releases
 import ./src/separate_tags { bits_with_separate_tags }
@@ -93,7 +94,12 @@ pub fn plan(shape: Shape) -> Layout fails ShapeError {
 // How many of a word's low bits are used. The rest are 0.
 pub fn Layout.bits(self) -> Int { @root.bits }
 
-pub fn Layout.value_count(self) -> i128 { @root.value_count }
+pub fn Layout.value_count(self) -> i128 {
+  // It's the number of words that stand for a value.
+  claim result == codes_below(@root, 1 << word_bits) by { count_is_exact(@root, 1 << word_bits) }
+
+  @root.value_count
+}
 
 // How many patterns of `bits()` bits stand for no value.
 pub fn Layout.spare_count(self) -> i128 { @root.spare_count() }

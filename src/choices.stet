@@ -7,7 +7,7 @@ import ./meaning { has_one_part, has_value }
 import ./nodes { Case, Choice, Node, Run, word_bits }
 import ./shapes { Value }
 import ./soundness {
-  avoids, has_distinct_names, is_in_span, owns_its_codes, runs_are_in_spans, tile,
+  avoids, has_distinct_names, is_choice, owns_its_codes, runs_are_in_spans, sum_of_counts, tile,
 }
 
 part proofs/choices
@@ -31,40 +31,46 @@ pub fn place_cases(take parts: List<(Text, Node)>) -> Node? {
     }
   }
 
-  var declared = List<Request>()
-  var choice = Choice { cases: Map(), runs: [] }, value_count: i128 = 0, widest = 0
-  for position, (name, node) in take parts {
-    invariant choice.cases.size == position and declared.size == position
-    invariant every at in 0..position {
-      choice.cases.key_at(at) == (old parts)[at].0
-        and identical(choice.cases.value_at(at).node, (old parts)[at].1)
-        and (old parts)[at].1.bits <= widest
-        and declared[at].position == at
-        and declared[at].size == (old parts)[at].1.last + 1
-    }
+  value_count = parts.sum(((_, node)) => node.value_count)
+  widest = parts.map(((_, node)) => node.bits).max() else 0
+  declared =
+    List.filled_by(parts.size, position => Request { position, size: parts[position].1.span() })
+  prove declared.sum(request => request.size) == parts.sum(((_, node)) => node.last + 1)
 
-    value_count += node.value_count
-    widest = max(widest, node.bits)
-    declared.push(Request { position, size: node.span() })
-    choice.cases[name] = Case { offset: 0, node }
-  }
+  spec planned = parts
+  var choice = unplaced_choice(parts)
 
   // The declared order goes first, since it's the likeliest to keep old words when a case is added.
   largest_first = declared.sorted_by(request => -request.size)
-  spec unplaced = choice
-  prove are_requests_for(declared, choice)
   proof requests_in_any_order(declared, largest_first, choice)
   for bits in widest..=word_bits {
-    invariant has_same_cases(choice, unplaced)
+    invariant is_choice_of(choice, planned)
 
     limit = i128(1) << bits
     if place_all(edit choice, declared, limit) or place_all(edit choice, largest_first, limit) {
       last = choice.runs[choice.runs.size - 1].last
-      return Node(bits, last, value_count, :choice(choice))
+      proof complete_choice_is_well_formed(choice, planned, bits)
+      node = Node(bits, last, value_count, :choice(choice))
+      proof has_values_of_parts(node, planned)
+      return node
     }
   }
 
   none
+}
+
+fn unplaced_choice(take parts: List<(Text, Node)>) -> Choice {
+  proved require has_distinct_names(parts)
+  claim is_choice_of(result, parts)
+
+  var choice = Choice { cases: Map(), runs: [] }
+  for done, (name, node) in take parts {
+    invariant is_choice_of(choice, (old parts)[..done])
+
+    choice.cases[name] = Case { offset: 0, node }
+  }
+
+  choice
 }
 
 // Starts afresh, and says whether every case found room below `limit`.

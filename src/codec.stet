@@ -2,9 +2,9 @@
 
 import ./meaning { has_only, has_value, means }
 import ./nodes { Field, Node, number_at, number_code }
-import ./records { has_fields, is_in_record_span, stack_code }
+import ./records { is_in_record_span, or_is_sum, stack_code }
 import ./shapes { Trail, Value, message_at }
-import ./soundness { bits_below, field_code, has_code }
+import ./soundness { bits_below, field_code, has_code, has_fields }
 
 pub type ValueProblem = wrong_kind | out_of_range(Int) | missing_field(Text) | unknown_name(Text)
 
@@ -62,6 +62,7 @@ fn encode_record(node: Node, fields: [Field], given: Map<Text, Value>) -> u64 fa
     value = given.get(field.name) else fail ValueError { problem: :missing_field(field.name) }
     part = encode_part(field.name, field.node, value)
     proof stack_code(node, fields, done, code, part)
+    proof or_is_sum(code, part, field.shift)
     code |= part << field.shift
   }
 

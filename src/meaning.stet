@@ -4,7 +4,7 @@
 import ./nodes { Choice, Field, Node, Run }
 import ./records { fields_make_code }
 import ./shapes { Shape, Value, has_shape, is_same }
-import ./soundness { field_code, has_code, tile }
+import ./soundness { case_has, field_code, has_cases, has_code, tile }
 
 // Says whether the code stands for this value.
 pub spec fn means(node: Node, code: Int, value: Value) -> Bool {
@@ -91,10 +91,7 @@ pub proof fn some_run_has(runs: [Run], end: Int, code: Int) {
 }
 
 pub proof fn one_case_per_code(node: Node, choice: Choice, code: Int, a: Int, b: Int) {
-  require node.form is :choice(own) and identical(own, choice)
-  require 0 <= a < choice.cases.size, 0 <= b < choice.cases.size
-  require has_code(choice.cases.value_at(a).node, code - choice.cases.value_at(a).offset)
-  require has_code(choice.cases.value_at(b).node, code - choice.cases.value_at(b).offset)
+  require has_cases(node, choice), case_has(choice, a, code), case_has(choice, b, code)
   claim a == b
 
   some_run_has(choice.runs, node.last + 1, code)

@@ -16,10 +16,10 @@ pub type Node {
   pub readonly value_count: i128,
   pub readonly form: Form,
 } where last <= low_mask(bits)
-  claim is_well_formed(@bits, @last, @form)
+  claim is_well_formed(@bits, @last, @value_count, @form)
 
 pub fn Node.new(bits: Bits, last: u64, value_count: i128, take form: Form) -> Node {
-  proved require is_well_formed(bits, last, form)
+  proved require is_well_formed(bits, last, value_count, form)
 
   Node { bits, last, value_count, form }
 }

@@ -5,7 +5,7 @@ import ./meaning { has_all_parts, has_one_part, has_value, is_plan_of }
 import ./nodes { Field, Node, low_mask, number_code, word_bits }
 import ./separate_tags { bits_for, bits_with_separate_tags, cases_fit, fields_add_up, widest_bits }
 import ./shapes { Shape, Trail, Value, has_shape, message_at }
-import ./soundness { has_distinct_names, is_record, stack_field }
+import ./soundness { has_distinct_names, is_record, product_of_counts, stack_field }
 
 pub type ShapeProblem = empty_range | no_cases | repeated_name(Text) | too_wide
 
@@ -122,6 +122,7 @@ fn plan_record(take parts: List<(Text, Node)>) -> Node fails ShapeError {
   var fields = List<Field>(), bits = 0, last: u64 = 0, value_count: i128 = 1
   for done, (name, node) in take parts {
     invariant fields.size == done and is_record(fields, bits, last) and last < 1 << bits
+    invariant value_count == product_of_counts(fields)
     invariant every at in 0..done {
       fields[at].name == (old parts)[at].0 and identical(fields[at].node, (old parts)[at].1)
     }

@@ -1,11 +1,7 @@
 // The arithmetic of a record's code. Nothing here is compiled.
 
 import ./nodes { Field, Node }
-import ./soundness { bits_below, field_code }
-
-pub spec fn has_fields(node: Node, fields: [Field]) -> Bool {
-  node.form is :record(own) and identical(own, fields)
-}
+import ./soundness { bits_below, field_code, has_fields }
 
 // The part of a record's code that's in its first `count` fields.
 pub spec fn low_part(fields: [Field], count: Int, code: Int) -> Int {
@@ -97,26 +93,25 @@ proof fn add_multiple(code: Int, times: Int, unit: Int, patterns: Int) {
 }
 
 // Puts the next field's code on top of those before it.
-pub proof fn stack_code(node: Node, fields: [Field], at: Int, below: u64, part: u64) {
+pub proof fn stack_code(node: Node, fields: [Field], at: Int, below: Int, part: Int) {
   require has_fields(node, fields), 0 <= at < fields.size
-  require below < 1 << bits_below(fields, at), part <= fields[at].node.last
+  require 0 <= below < 1 << bits_below(fields, at), 0 <= part < 1 << fields[at].node.bits
 
   spec field = fields[at]
   spec code = below + (part << field.shift)
 
-  claim code < 1 << bits_below(fields, at + 1)
-  claim code == below | (part <<% field.shift) and part <<% field.shift == part << field.shift
+  claim code < 1 << bits_below(fields, at + 1) and code < 1 << 64
   claim field_code(field, code) == part
   claim every lower in 0..at {
     field_code(fields[lower], code) == field_code(fields[lower], below)
   }
 
   prove bits_below(fields, at + 1) == bits_below(fields, at) + field.node.bits
+  bits_only_grow(fields, at + 1, fields.size)
   if field.node.bits > 0 {
     shift_of_sum(field.shift, field.node.bits)
     prove code < 1 << (field.shift + field.node.bits)
     top_field(field, code)
-    or_is_sum(below, part, field.shift)
     prove every lower in 0..at {
       field_code(fields[lower], code) == field_code(fields[lower], below)
     } by {
@@ -126,8 +121,8 @@ pub proof fn stack_code(node: Node, fields: [Field], at: Int, below: u64, part: 
   }
 }
 
-proof fn or_is_sum(below: u64, part: u64, shift: Int) {
-  require 0 <= shift < 64, below < 1 << shift, part << shift < 1 << 64
+pub proof fn or_is_sum(below: u64, part: u64, shift: Int) {
+  require 0 <= shift < 64, part == 0 or below < 1 << shift, part << shift < 1 << 64
   claim below | (part <<% shift) == below + (part << shift) and part <<% shift == part << shift
 }
 
@@ -136,5 +131,11 @@ pub proof fn is_below(node: Node, fields: [Field], lower: Int, upper: Int) {
   claim fields[lower].shift + fields[lower].node.bits <= fields[upper].shift
 
   prove bits_below(fields, lower + 1) == bits_below(fields, lower) + fields[lower].node.bits
-  prove bits_below(fields, lower + 1) <= bits_below(fields, upper)
+
+  bits_only_grow(fields, lower + 1, upper)
+}
+
+proof fn bits_only_grow(fields: [Field], lower: Int, upper: Int) {
+  require 0 <= lower <= upper <= fields.size
+  claim bits_below(fields, lower) <= bits_below(fields, upper)
 }

@@ -23,15 +23,25 @@ pub spec fn field_code(field: Field, code: Int) -> Int {
   (code >> field.shift) % (1 << field.node.bits)
 }
 
-pub spec fn is_well_formed(bits: Int, last: Int, form: Form) -> Bool {
+pub spec fn is_well_formed(bits: Int, last: Int, value_count: Int, form: Form) -> Bool {
   match form {
-    :number(low) => low + last <= Int.max_value()
-    :record(fields) => is_record(fields, bits, last)
-    :choice(choice) => is_choice(choice, bits, last)
+    :number(low) => low + last <= Int.max_value() and value_count == last + 1
+    :record(fields) => is_record(fields, bits, last) and value_count == product_of_counts(fields)
+    :choice(choice) =>
+      is_choice(choice, bits, last) and value_count == sum_of_counts(choice, choice.cases.size)
   }
 }
 
 // Records
+
+pub spec fn has_fields(node: Node, fields: [Field]) -> Bool {
+  node.form is :record(own) and identical(own, fields)
+}
+
+pub spec fn product_of_counts(fields: [Field]) -> Int {
+  if fields.size == 0 { return 1 }
+  product_of_counts(fields[..fields.size - 1]) * fields[fields.size - 1].node.value_count
+}
 
 // The fields are stacked from bit 0 with no gaps, and the record's span ends where its top one's
 // does.
@@ -85,6 +95,26 @@ pub spec fn has_distinct_names(parts: [(Text, Node)]) -> Bool {
 }
 
 // Choices
+
+pub spec fn has_cases(node: Node, choice: Choice) -> Bool {
+  node.form is :choice(own) and identical(own, choice)
+}
+
+// The code stands for a value of the case at this position.
+pub spec fn case_has(choice: Choice, position: Int, code: Int) -> Bool {
+  0 <= position < choice.cases.size
+    and has_code(
+      choice.cases.value_at(position).node,
+      code - choice.cases.value_at(position).offset,
+    )
+}
+
+// The number of values in the first `count` cases.
+pub spec fn sum_of_counts(choice: Choice, count: Int) -> Int {
+  require 0 <= count <= choice.cases.size
+
+  range_list(0, count).sum(at => choice.cases.value_at(at).node.value_count)
+}
 
 pub spec fn is_choice(choice: Choice, bits: Int, last: Int) -> Bool {
   tile(choice.runs, last + 1) and runs_are_in_spans(choice) and every at in 0..choice.cases.size {

@@ -74,3 +74,23 @@ spec fn adds_case(before: Choice, after: Choice, position: Int, old_end: Int, en
 spec fn is_piece_of(run: Run, whole: Run) -> Bool {
   run.position == whole.position and whole.start <= run.start and run.last <= whole.last
 }
+
+// The choice has these cases, in this order.
+spec fn is_choice_of(choice: Choice, parts: [(Text, Node)]) -> Bool {
+  choice.cases.size == parts.size and every at in 0..parts.size {
+    choice.cases.key_at(at) == parts[at].0
+      and identical(choice.cases.value_at(at).node, parts[at].1)
+  }
+}
+
+proof fn complete_choice_is_well_formed(choice: Choice, parts: [(Text, Node)], bits: Int) {
+  require 0 <= bits <= word_bits, is_choice_of(choice, parts), is_complete(choice, 1 << bits)
+  require every part in parts { part.1.bits <= bits }
+  claim is_choice(choice, bits, end_of(choice.runs) - 1)
+  claim sum_of_counts(choice, parts.size) == parts.sum(((_, node)) => node.value_count)
+}
+
+proof fn has_values_of_parts(node: Node, parts: [(Text, Node)]) {
+  require node.form is :choice(choice) and is_choice_of(choice, parts)
+  claim every value: Value { has_value(node, value) == has_one_part(value, parts) }
+}

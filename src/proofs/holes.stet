@@ -54,7 +54,7 @@ proof fn shifts_add_up(code: Int, first: Int, second: Int) {
 }
 
 proof fn hole_in_choice(node: Node, choice: Choice, shift: Int, hole: Int, size: Int) {
-  require node.form is :choice(own) and identical(own, choice)
+  require has_cases(node, choice)
   require shift >= 0, any run in choice.runs { is_hole_in_run(choice, run, shift, hole, size) }
   claim is_hole(node, shift, hole, size)
 
