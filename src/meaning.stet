@@ -97,6 +97,33 @@ pub proof fn one_case_per_code(node: Node, choice: Choice, code: Int, a: Int, b:
   some_run_has(choice.runs, node.last + 1, code)
 }
 
+// The code is in one of the runs of the case at this position.
+pub spec fn is_owner(choice: Choice, position: Int, code: Int) -> Bool {
+  any run in choice.runs { run.position == position and run.start <= code <= run.last }
+}
+
+pub proof fn owner_has_code(node: Node, choice: Choice, position: Int, code: Int) {
+  require has_cases(node, choice), case_has(choice, position, code)
+  claim every other in 0..choice.cases.size { is_owner(choice, other, code) == (other == position) }
+
+  some_run_has(choice.runs, node.last + 1, code)
+}
+
+pub proof fn zero_is_a_code(node: Node) {
+  claim has_code(node, 0)
+
+  if node.form is :record(fields) {
+    prove every field in fields { has_code(field.node, field_code(field, 0)) } by {
+      unfold field_code(field, 0)
+      zero_is_a_code(field.node)
+    }
+  }
+
+  if node.form is :choice(choice) {
+    zero_is_a_code(choice.cases.value_at(choice.runs[0].position).node)
+  }
+}
+
 pub proof fn one_value_per_code(node: Node, code: Int, a: Value, b: Value) {
   require means(node, code, a), means(node, code, b)
   claim is_same(a, b)

@@ -139,3 +139,18 @@ proof fn bits_only_grow(fields: [Field], lower: Int, upper: Int) {
   require 0 <= lower <= upper <= fields.size
   claim bits_below(fields, lower) <= bits_below(fields, upper)
 }
+
+// A field's span, with all that's below it, is within its record's.
+pub proof fn field_is_in_span(node: Node, fields: [Field], at: Int) {
+  require has_fields(node, fields), 0 <= at < fields.size
+  claim (fields[at].node.last + 1) << fields[at].shift <= node.last + 1
+
+  field = fields[at]
+  if field.node.bits > 0 and field.shift + field.node.bits < node.bits {
+    top = fields.find_where(other => other.shift + other.node.bits == node.bits) else 0
+    if top < at { is_below(node, fields, top, at) } else { is_below(node, fields, at, top) }
+    shift_of_sum(field.shift, field.node.bits)
+    prove (field.node.last + 1) << field.shift <= 1 << (field.shift + field.node.bits)
+    prove 1 << (field.shift + field.node.bits) <= 1 << fields[top].shift
+  }
+}

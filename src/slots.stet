@@ -1,7 +1,14 @@
 // Works out the few tests that say whether a word has some part of a shape.
 
+import ./meaning { is_owner, zero_is_a_code }
 import ./nodes { Choice, Node }
-import ./windows { Window }
+import ./soundness { has_cases, has_code }
+import ./trails { code_at, field_named, node_at, shift_at }
+import ./windows {
+  Window, case_window_is_exact, field_window_is_exact, guard_is_exact, span_test_is_exact,
+}
+
+part proofs/slots
 
 // A valid word has the part exactly if it's in the part's window and in all of its guards. Few
 // parts have more than one guard, so the first is kept out of the list.
@@ -11,15 +18,44 @@ const any_word = Window { base: 0, mask: 0, last: 0, shift: 0 }
 
 // This uses `&` because a word's case is hard to predict, so each branch would be costly.
 pub inline fn Slot.is_in(self, word: u64) -> Bool {
+  claim result == @accepts(word)
+
   var is_in = @window.has(word) & @first_guard.has(word)
   for guard in @other_guards { is_in = is_in & guard.has(word) }
   is_in
+}
+
+pub spec fn Slot.accepts(self, word: u64) -> Bool {
+  @window.has(word) and @first_guard.has(word) and passes(@other_guards, word)
+}
+
+// The slot finds the part at the end of the trail in every word that has it, and in no other valid
+// one.
+pub spec fn Slot.leads_to(self, root: Node, trail: [Str]) -> Bool {
+  node_at(root, trail) is some(end)
+    and @window.shows(end)
+    and @window.shift == shift_at(root, trail)
+    and every word: u64 {
+      if code_at(root, word, trail) is some(code) {
+        @accepts(word) and @window.code_in(word) == code
+      } else {
+        not (@accepts(word) and has_code(root, word))
+      }
+    }
 }
 
 pub data Part { slot: Slot, node: read Node }
 
 // Follows the names of fields and cases down from the root.
 pub fn find(root: Node, trail: [Str]) -> Part? {
+  claim if result is some(part) {
+    part.slot.leads_to(root, trail)
+      and node_at(root, trail) is some(end)
+      and identical(part.node, end)
+  } else {
+    node_at(root, trail) is none
+  }
+
   descend(root, Window.of_root(root), trail, guards: [], is_conditional: false)
 }
 
@@ -31,6 +67,17 @@ fn descend(
   take guards: List<Window>,
   is_conditional: Bool,
 ) -> Part? {
+  proved require window.shows(node)
+  claim if result is some(part) {
+    part.is_below(node, window, trail, guards, is_conditional)
+  } else {
+    node_at(node, trail) is none
+  }
+
+  prove every word: u64 { window.has(word) == (window.code_in(word) <= node.last) } by {
+    span_test_is_exact(window, node, word)
+  }
+
   [name, ..] = trail else {
     first_guard = guards.pop() else any_word
     return Part { slot: Slot { window, first_guard, other_guards: guards }, node }
@@ -39,7 +86,9 @@ fn descend(
   match node.form {
     :number(_) => none
     :record(fields) => {
-      field = try fields.first_where(field => field.name == name)
+      at = try fields.find_where(field => field.name == name)
+      field = fields[at]
+      proof field_window_is_exact(window, node, fields, at)
       is_top = field.is_top_of(node)
       if is_conditional and not is_top { guards.push(window) }
       descend(
@@ -53,17 +102,76 @@ fn descend(
     :choice(choice) => {
       position = try choice.cases.position(name)
       case = choice.cases.value_at(position)
-      guards.append(guards_against_guests(choice, position, window))
+      proof case_window_is_exact(window, node, case)
+      guards.append(guards_against_guests(node, choice, position, window))
       descend(case.node, window.of_case(case), trail[1..], guards, is_conditional: true)
     }
   }
 }
 
 // Rules out each stretch of a case's span that other cases are hidden in.
-fn guards_against_guests(choice: Choice, position: Int, window: Window) -> List<Window> {
+fn guards_against_guests(
+  node: Node,
+  choice: Choice,
+  position: Int,
+  window: Window,
+) -> List<Window> {
+  proved require has_cases(node, choice), 0 <= position < choice.cases.size, window.shows(node)
+
+  spec own = choice.cases.value_at(position)
+
+  claim every word: u64 {
+    code = window.code_in(word)
+    if own.offset <= code <= own.offset + own.node.last {
+      passes(result, word) == is_owner(choice, position, code)
+    }
+  }
+
   case = choice.cases.value_at(position)
-  runs = choice.runs[choice.run_at(case.offset)..=choice.run_at(case.offset + case.node.last)]
-  runs
-    .split_where(run => run.position == position)
-    .filter_map(guests => window.except((try guests.first()).start, (try guests.last()).last))
+  first = choice.run_at(case.offset)
+  end = case.offset + case.node.last
+  last = choice.run_at(end)
+  proof zero_is_a_code(case.node)
+
+  // A case's first code is its own. `kept` is the last of its own codes so far.
+  var guards = List<Window>(), kept = choice.runs[first].last
+  for at in first + 1..last + 1 {
+    invariant case.offset <= kept <= choice.runs[at - 1].last
+    invariant every earlier in 0..at {
+      if choice.runs[earlier].position == position { choice.runs[earlier].last <= kept }
+    }
+
+    invariant every word: u64 {
+      code = window.code_in(word)
+      if code >= case.offset {
+        passes(guards, word) == (code > kept or is_owner(choice, position, code))
+      }
+    }
+
+    run = choice.runs[at]
+    if run.position == position {
+      rule_out(edit guards, window, kept, run.start - 1)
+      kept = run.last
+    }
+  }
+
+  rule_out(edit guards, window, kept, end)
+  guards
+}
+
+// Adds a guard against the codes after `kept`, up to `last`, if there are any.
+fn rule_out(edit guards: List<Window>, window: Window, kept: u64, last: u64) {
+  proved require window.is_sound(), (last + 1) << window.shift <= window.last + 1
+  claim every word: u64 {
+    passes(guards, word) == (passes(old guards, word) and not kept < window.code_in(word) <= last)
+  }
+
+  if kept < last {
+    guard = window.except(kept + 1, last)
+    prove every word: u64 { guard.has(word) == not (kept < window.code_in(word) <= last) } by {
+      guard_is_exact(window, kept + 1, last, word)
+    }
+
+    guards.push(guard)
+  }
 }

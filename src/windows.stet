@@ -2,7 +2,9 @@
 // and one shift. That works because a word is a sum: each case on the way down adds its offset, and
 // no part carries into the bits of another.
 
-import ./nodes { Case, Field, Node, Shift, low_mask }
+import ./nodes { Bits, Case, Field, Node, Shift, low_mask }
+import ./records { field_is_in_span }
+import ./soundness { field_code, has_fields }
 
 // `(word - base) & mask` is the node's code, with `shift` bits of other fields below it. That's at
 // most `last` if the code is in the node's span.
@@ -58,6 +60,128 @@ pub spec fn Window.is_sound(self) -> Bool {
     and (@last & low_mask(@shift)) == low_mask(@shift)
     and @last <= @mask
     and @last <= ~@base
+}
+
+// The window is one that this node can be seen through.
+pub spec fn Window.shows(self, node: Node) -> Bool {
+  @is_sound()
+    and @last + 1 == (node.last + 1) << @shift
+    and @shift + node.bits <= 64
+    and 1 << (@shift + node.bits) <= @mask + 1
+}
+
+pub proof fn span_test_is_exact(window: Window, node: Node, word: u64) {
+  require window.shows(node)
+  claim window.has(word) == (window.code_in(word) <= node.last)
+}
+
+proof fn scaled_last_is_exact(last: u64, shift: Shift) {
+  require (last + 1) << shift <= 1 << 64
+  claim scaled_last(last, shift) + 1 == (last + 1) << shift
+  claim (scaled_last(last, shift) & low_mask(shift)) == low_mask(shift)
+}
+
+pub proof fn case_window_is_exact(window: Window, choice: Node, case: Case) {
+  require window.shows(choice),
+    case.node.bits <= choice.bits,
+    case.offset + case.node.last <= choice.last
+
+  spec inner = window.of_case(case)
+
+  claim inner.shows(case.node) and inner.shift == window.shift
+  claim inner.base == window.base + (case.offset << window.shift)
+  claim every word: u64 {
+    inner.has(word) == (case.offset <= window.code_in(word) <= case.offset + case.node.last)
+      and if inner.has(word) { inner.code_in(word) == window.code_in(word) - case.offset }
+  }
+
+  prove (case.offset << window.shift) + ((case.node.last + 1) << window.shift) <= window.last + 1
+  scaled_last_is_exact(case.node.last, window.shift)
+  prove window.last >> window.shift == choice.last
+  prove every word: u64 {
+    inner.has(word) == (case.offset <= window.code_in(word) <= case.offset + case.node.last)
+      and if inner.has(word) { inner.code_in(word) == window.code_in(word) - case.offset }
+  } by {
+    tag_test_is_exact(window, case.offset, case.node.last, word)
+    if inner.has(word) {
+      offset_is_subtracted(word -% window.base, window.mask, case.offset, window.shift)
+    }
+  }
+}
+
+proof fn offset_is_subtracted(word: u64, mask: u64, offset: u64, shift: Shift) {
+  require (mask & (mask +% 1)) == 0, offset <= (word & mask) >> shift
+  claim ((word -% (offset <<% shift)) & mask) >> shift == ((word & mask) >> shift) - offset
+
+  start = offset <<% shift
+  prove start == offset << shift and start <= word & mask
+  mask_keeps_difference(word, mask, start)
+}
+
+proof fn mask_keeps_difference(word: u64, mask: u64, start: u64) {
+  require (mask & (mask +% 1)) == 0, start <= word & mask
+  claim (word -% start) & mask == (word & mask) -% start by bits
+}
+
+pub proof fn field_window_is_exact(window: Window, record: Node, fields: [Field], at: Int) {
+  require window.shows(record), has_fields(record, fields), 0 <= at < fields.size
+
+  spec field = fields[at]
+  spec inner = window.of_field(record, field)
+
+  claim window.shift + field.shift < 64
+  claim inner.shows(field.node)
+    and inner.shift == window.shift + field.shift
+    and inner.base == window.base
+  claim if field.is_top_of(record) { inner.mask == window.mask and inner.last == window.last }
+  claim every word: u64 {
+    if window.has(word) {
+      inner.code_in(word) == field_code(field, window.code_in(word))
+    }
+  }
+
+  shift = window.shift + field.shift
+  field_is_in_span(record, fields, at)
+  shift_of_sum(window.shift, field.shift)
+  shift_of_sum(shift, field.node.bits)
+  prove shift < 64
+  prove (field.node.last + 1) << shift <= window.last + 1
+  prove (field.node.last + 1) << shift <= 1 << (shift + field.node.bits)
+  scaled_last_is_exact(field.node.last, shift)
+  low_mask_is_a_mask(shift + field.node.bits)
+  if field.is_top_of(record) {
+    prove record.last + 1 == (field.node.last + 1) << field.shift
+    prove (field.node.last + 1) << shift == window.last + 1
+  }
+
+  shift_of_sum(window.shift, record.bits)
+  prove window.last <= low_mask(window.shift + record.bits)
+  prove every word: u64 {
+    if window.has(word) {
+      inner.code_in(word) == field_code(field, window.code_in(word))
+    }
+  } by {
+    prove field.code_in(window.code_in(word)) == field_code(field, window.code_in(word))
+    masks_nest(word -% window.base, window.mask, shift + field.node.bits)
+    field_of_seen((word -% window.base) & window.mask, window.shift, field.shift, field.node.bits)
+  }
+}
+
+proof fn low_mask_is_a_mask(bits: Bits) {
+  claim (low_mask(bits) & (low_mask(bits) +% 1)) == 0 by bits
+  claim low_mask(bits) + 1 == 1 << bits
+}
+
+proof fn masks_nest(word: u64, mask: u64, bits: Int) {
+  require (mask & (mask +% 1)) == 0, 0 <= bits <= 64, low_mask(bits) <= mask
+  claim (word & mask) & low_mask(bits) == word & low_mask(bits) by bits
+  claim if word & mask <= low_mask(bits) { word & low_mask(bits) == word & mask } by bits
+}
+
+proof fn field_of_seen(seen: u64, below: Int, shift: Int, bits: Int) {
+  require 0 <= below, 0 <= shift, below + shift < 64, 0 <= bits, below + shift + bits <= 64
+  claim ((seen >> below) >> shift) & low_mask(bits)
+    == (seen & low_mask(below + shift + bits)) >> (below + shift)
 }
 
 // A write can be read back, and leaves alone the fields below and above its own.
