@@ -3,7 +3,7 @@
 
 pub module
 
-import ./src/accessors
+import ./src/accessors { get_is_right, matches_is_right, position_is_right }
 import ./src/codec
 import ./src/counting { codes_below, count_is_exact }
 import ./src/diagram
@@ -14,7 +14,10 @@ import ./src/releases
 import ./src/separate_tags { bits_with_separate_tags }
 import ./src/shapes { has_shape, is_same }
 import ./src/soundness { has_code }
+import ./src/trails { code_at_means_part_at, node_at, number_in, part_at }
 import ./src/validity { Validator }
+
+part promises
 
 pub type Shape = shapes.Shape
 pub type Value = shapes.Value
@@ -81,7 +84,7 @@ InvalidWord is Shown {
 // The same shape always gets the same layout.
 pub fn plan(shape: Shape) -> Layout fails ShapeError {
   claim if succeeds {
-    every value: Value { result.has_value(value) == has_shape(value, shape) }
+    every value: Value { has_value(result.root, value) == has_shape(value, shape) }
   }
 
   claim if succeeds { result.bits() <= bits_with_separate_tags(shape) }
@@ -107,54 +110,22 @@ pub fn Layout.spare_count(self) -> i128 { @root.spare_count() }
 // A picture of where each part lives. README.md explains how to read it.
 pub fn Layout.diagram(self) -> Text { diagram.draw(@root) }
 
-// Says whether the word stands for this value. It's for claims, and no word or value is in two
-// pairs.
-pub spec fn Layout.means(self, word: u64, value: Value) -> Bool { means(@root, word, value) }
-
-// Says whether the value is one of this layout's. It's for claims.
-pub spec fn Layout.has_value(self, value: Value) -> Bool { has_value(@root, value) }
-
-pub proof fn Layout.pairs_off(self, word: u64, value: Value) {
-  require @means(word, value)
-  claim @has_value(value)
-  claim every other: Value {
-    if @means(word, other) { is_same(other, value) }
-  }
-
-  claim every other: u64 {
-    if @means(other, value) { other == word }
-  }
-
-  has_what_it_means(@root, word, value)
-  prove every other: Value {
-    if @means(word, other) { is_same(other, value) }
-  } by {
-    one_value_per_code(@root, word, other, value)
-  }
-
-  prove every other: u64 {
-    if @means(other, value) { other == word }
-  } by {
-    one_code_per_value(@root, other, word, value)
-  }
-}
-
 pub fn Layout.pack(self, value: Value) -> u64 fails ValueError {
-  claim succeeds == @has_value(value)
-  claim if succeeds { @means(result, value) and result < 1 << @bits() }
+  claim succeeds == has_value(@root, value)
+  claim if succeeds { means(@root, result, value) and result < 1 << @bits() }
 
   codec.encode(@root, value)
 }
 
 pub fn Layout.unpack(self, word: u64) -> Value fails InvalidWord {
   claim if succeeds {
-    @means(word, result)
+    means(@root, word, result)
   } else {
-    every value: Value { not @means(word, value) }
+    every value: Value { not means(@root, word, value) }
   }
 
   prove every value: Value {
-    if @means(word, value) { has_code(@root, word) }
+    if means(@root, word, value) { has_code(@root, word) }
   } by {
     has_what_it_means(@root, word, value)
   }

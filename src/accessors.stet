@@ -4,9 +4,13 @@
 // fields are valid. Check a word from outside with `Layout.is_valid` first. A write to a valid word
 // gives a valid word.
 
+import ./meaning { has_what_it_means, means, owner_has_code }
 import ./nodes { Choice, Node, number_at, number_code }
-import ./shapes { Trail, message_at }
+import ./shapes { Trail, Value, message_at }
 import ./slots { Slot }
+import ./trails { code_at, code_at_means_part_at, last_step, node_at, number_in, part_at }
+
+part proofs/accessors
 
 pub type PartKind = number | choice | case
 
@@ -35,6 +39,9 @@ pub WriteError is Shown {
 pub type NumberAccessor { slot: Slot, low: Int, high: Int }
 
 pub fn number(root: Node, trail: [Str]) -> NumberAccessor fails NoSuchPart {
+  claim succeeds == (node_at(root, trail) is some(node) and node.form is :number(_))
+  claim if succeeds { is_number_at(result, root, trail) }
+
   part = slots.find(root, trail) else fail no_such(:number, trail)
   :number(low) = part.node.form else fail no_such(:number, trail)
   NumberAccessor { slot: part.slot, low, high: number_at(low, part.node.last) }
@@ -56,7 +63,16 @@ pub inline fn NumberAccessor.set(self, word: u64, n: Int) -> u64 fails WriteErro
 pub type CaseAccessor { slot: Slot, choice_slot: Slot, offset: u64 }
 
 pub fn case(root: Node, trail: [Str]) -> CaseAccessor fails NoSuchPart {
+  claim succeeds
+    == (trail.size > 0
+      and node_at(root, trail[..trail.size - 1]) is some(node)
+      and node.form is :choice(choice)
+      and choice.cases.has(trail[trail.size - 1]))
+  claim if succeeds { is_case_at(result, root, trail) }
+
   [.., name] = trail else fail no_such(:case, trail)
+  prove trail == trail[..trail.size - 1] + [name]
+  proof last_step(root, 0, trail[..trail.size - 1], name)
   part = slots.find(root, trail) else fail no_such(:case, trail)
   parent = slots.find(root, trail[..trail.size - 1]) else panic("a part's parent exists")
   :choice(choice) = parent.node.form else fail no_such(:case, trail)
@@ -77,6 +93,9 @@ pub inline fn CaseAccessor.select(self, word: u64) -> u64 fails WriteError {
 pub type ChoiceAccessor { slot: Slot, lasts: List<u64>, positions: List<Int> }
 
 pub fn choice(root: Node, trail: [Str]) -> ChoiceAccessor fails NoSuchPart {
+  claim succeeds == (node_at(root, trail) is some(node) and node.form is :choice(_))
+  claim if succeeds { is_choice_at(result, root, trail) }
+
   part = slots.find(root, trail) else fail no_such(:choice, trail)
   :choice(Choice { runs, .. }) = part.node.form else fail no_such(:choice, trail)
   ChoiceAccessor {

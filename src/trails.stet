@@ -18,6 +18,10 @@ pub spec fn part_at(value: Value, trail: [Str]) -> Value? {
   }
 }
 
+pub spec fn number_in(value: Value, trail: [Str]) -> Int? {
+  if part_at(value, trail) is some(:number(number)) { number } else { none }
+}
+
 pub spec fn field_named(fields: [Field], name: Str) -> Int? {
   claim if result is some(at) {
     0 <= at < fields.size and fields[at].name == name
@@ -121,5 +125,29 @@ pub proof fn code_at_means_part_at(node: Node, code: Int, value: Value, trail: [
     has_what_it_means(case.node, code - case.offset, payload)
     owner_has_code(node, choice, position, code)
     code_at_means_part_at(case.node, code - case.offset, payload, trail[1..])
+  }
+}
+
+// The same steps, taken from the other end of the trail.
+pub proof fn last_step(node: Node, code: Int, trail: [Str], name: Str) {
+  decreases trail.size
+  claim if node_at(node, trail) is some(parent) {
+    identical(node_at(node, trail + [name]), child_named(parent, name))
+  } else {
+    node_at(node, trail + [name]) is none
+  }
+
+  claim if node_at(node, trail) is some(parent) and code_at(node, code, trail) is some(found) {
+    code_at(node, code, trail + [name]) == code_at(parent, found, [name])
+  } else {
+    code_at(node, code, trail + [name]) is none
+  }
+
+  if trail.size == 0 {
+    prove trail + [name] == [name]
+    unfold node_at(node, [name]) 2
+  } else if child_named(node, trail[0]) is some(child) {
+    prove (trail + [name])[1..] == trail[1..] + [name]
+    last_step(child, child_code(node, code, trail[0]) else 0, trail[1..], name)
   }
 }
