@@ -66,6 +66,50 @@ pub proof fn position_reads_what_unpack_would(layout: Layout, trail: [Str], word
   position_is_right(layout.choice(trail), layout.root, trail, word, layout.unpack(word))
 }
 
+pub proof fn set_changes_only_its_number(layout: Layout, trail: [Str], word: u64, n: Int) {
+  require layout.unpack(word) succeeds, layout.number(trail) succeeds
+  claim if layout.number(trail).set(word, n) returns changed {
+    number_in(layout.unpack(changed), trail) == n
+      and differ_only_at(layout.unpack(word), layout.unpack(changed), trail)
+  }
+
+  set_is_right(layout.number(trail), layout.root, trail, word, layout.unpack(word), n)
+}
+
+// If the word has the part, it can be set to any number that some valid word has there.
+pub proof fn set_takes_any_number_of_the_range(
+  layout: Layout,
+  trail: [Str],
+  word: u64,
+  other: u64,
+) {
+  require layout.unpack(word) succeeds, layout.unpack(other) succeeds, layout.number(trail) succeeds
+  require part_at(layout.unpack(word), trail) is not none
+  claim if number_in(layout.unpack(other), trail) is some(n) {
+    layout.number(trail).set(word, n) succeeds
+  }
+
+  code_at_means_part_at(layout.root, other, layout.unpack(other), trail)
+  if number_in(layout.unpack(other), trail) is some(n) {
+    set_is_right(layout.number(trail), layout.root, trail, word, layout.unpack(word), n)
+  }
+}
+
+pub proof fn select_changes_only_its_choice(layout: Layout, trail: [Str], word: u64) {
+  require layout.unpack(word) succeeds, layout.case(trail) succeeds, trail.size > 0
+
+  spec choice_trail = trail[..trail.size - 1]
+
+  claim (layout.case(trail).select(word) succeeds)
+    == (part_at(layout.unpack(word), choice_trail) is not none)
+  claim if layout.case(trail).select(word) returns changed {
+    is_reset_at(layout.root, layout.unpack(changed), trail)
+      and differ_only_at(layout.unpack(word), layout.unpack(changed), choice_trail)
+  }
+
+  select_is_right(layout.case(trail), layout.root, trail, word, layout.unpack(word))
+}
+
 // A part that any value has can be looked up, so the promises above aren't met by refusing.
 pub proof fn every_part_has_an_accessor(layout: Layout, trail: [Str], word: u64) {
   require layout.unpack(word) succeeds

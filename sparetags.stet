@@ -3,7 +3,9 @@
 
 pub module
 
-import ./src/accessors { get_is_right, matches_is_right, position_is_right }
+import ./src/accessors {
+  get_is_right, is_reset_at, matches_is_right, position_is_right, select_is_right, set_is_right,
+}
 import ./src/codec
 import ./src/counting { codes_below, count_is_exact }
 import ./src/diagram
@@ -16,6 +18,7 @@ import ./src/shapes { has_shape, is_same }
 import ./src/soundness { has_code }
 import ./src/trails { code_at_means_part_at, node_at, number_in, part_at }
 import ./src/validity { Validator }
+import ./src/writes { differ_only_at }
 
 part promises
 
@@ -118,6 +121,7 @@ pub fn Layout.pack(self, value: Value) -> u64 fails ValueError {
 }
 
 pub fn Layout.unpack(self, word: u64) -> Value fails InvalidWord {
+  claim succeeds == has_code(@root, word)
   claim if succeeds {
     means(@root, word, result)
   } else {

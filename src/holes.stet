@@ -5,6 +5,7 @@
 // are being searched, one for each pattern of the fields below it.
 
 import ./nodes { Choice, Field, Node, Run }
+import ./records { shifts_add_up }
 import ./soundness { field_code, has_cases, has_code, runs_are_in_spans }
 
 part proofs/holes

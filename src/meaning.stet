@@ -109,6 +109,17 @@ pub proof fn owner_has_code(node: Node, choice: Choice, position: Int, code: Int
   some_run_has(choice.runs, node.last + 1, code)
 }
 
+pub proof fn case_decides_name(node: Node, choice: Choice, position: Int, code: Int, value: Value) {
+  require has_cases(node, choice), case_has(choice, position, code), means(node, code, value)
+  claim value is :case(name, _) and choice.cases.position(name) == position
+
+  if value is :case(name, payload) {
+    case = choice.cases[name]
+    has_what_it_means(case.node, code - case.offset, payload)
+    one_case_per_code(node, choice, code, position, choice.cases.position(name) else 0)
+  }
+}
+
 pub proof fn zero_is_a_code(node: Node) {
   claim has_code(node, 0)
 

@@ -154,3 +154,89 @@ pub proof fn field_is_in_span(node: Node, fields: [Field], at: Int) {
     prove 1 << (field.shift + field.node.bits) <= 1 << fields[top].shift
   }
 }
+
+// `after` is `code` with the field at `at` set to `part`.
+pub spec fn is_replacement(
+  node: Node,
+  fields: [Field],
+  at: Int,
+  code: Int,
+  part: Int,
+  after: Int,
+) -> Bool {
+  0 <= after < 1 << node.bits and every index, field in fields {
+    field_code(field, after) == if index == at { part } else { field_code(field, code) }
+  }
+}
+
+pub proof fn replace_field(node: Node, fields: [Field], at: Int, code: Int, part: Int) {
+  require has_fields(node, fields), 0 <= at < fields.size
+  require 0 <= code < 1 << node.bits, 0 <= part < 1 << fields[at].node.bits
+
+  spec field = fields[at]
+  spec after = code + ((part - field_code(field, code)) << field.shift)
+
+  claim is_replacement(node, fields, at, code, part, after)
+
+  if field.node.bits == 0 { return }
+  end = field.shift + field.node.bits
+  replace_bits(field, code, part)
+  shift_of_sum(end, node.bits - end)
+  prove code >> end < 1 << (node.bits - end)
+  prove after < 1 << node.bits
+  prove every index, other in fields {
+    index == at or field_code(other, after) == field_code(other, code)
+  } by {
+    if other.node.bits > 0 and index < at {
+      is_below(node, fields, index, at)
+      add_above(other, code, part - field_code(field, code), field.shift)
+    }
+
+    if other.node.bits > 0 and index > at {
+      is_below(node, fields, at, index)
+      ignores_bits_below(other, code, after, end)
+    }
+  }
+}
+
+proof fn replace_bits(field: Field, code: Int, part: Int) {
+  require code >= 0, 0 <= part < 1 << field.node.bits
+
+  spec end = field.shift + field.node.bits
+  spec after = code + ((part - field_code(field, code)) << field.shift)
+
+  claim after >= 0 and field_code(field, after) == part and after >> end == code >> end
+
+  unfold field_code(field, code)
+  unfold field_code(field, after)
+  prove after >> field.shift == (code >> field.shift) + part - field_code(field, code)
+  prove after >> field.shift
+    == ((code >> field.shift) >> field.node.bits) * (1 << field.node.bits) + part
+  prove after >= 0
+  shifts_add_up(code, field.shift, field.node.bits)
+  shifts_add_up(after, field.shift, field.node.bits)
+}
+
+proof fn ignores_bits_below(field: Field, a: Int, b: Int, end: Int) {
+  require a >= 0, b >= 0, 0 <= end <= field.shift, a >> end == b >> end
+  claim field_code(field, a) == field_code(field, b)
+
+  unfold field_code(field, a)
+  unfold field_code(field, b)
+  shifts_add_up(a, end, field.shift - end)
+  shifts_add_up(b, end, field.shift - end)
+}
+
+pub proof fn shifts_add_up(code: Int, first: Int, second: Int) {
+  require code >= 0, first >= 0, second >= 0
+  claim (code >> first) >> second == code >> (first + second)
+
+  shift_of_sum(first, second)
+}
+
+pub proof fn shifts_compose(amount: Int, first: Int, second: Int) {
+  require first >= 0, second >= 0
+  claim (amount << first) << second == amount << (first + second)
+
+  shift_of_sum(first, second)
+}

@@ -184,6 +184,27 @@ proof fn field_of_seen(seen: u64, below: Int, shift: Int, bits: Int) {
     == (seen & low_mask(below + shift + bits)) >> (below + shift)
 }
 
+// The wraps in a write are exact whenever the sum is a word.
+pub proof fn write_is_a_sum(window: Window, word: u64, code: u64) {
+  spec sum = word + ((code - window.code_in(word)) << window.shift)
+
+  require 0 <= sum < 1 << 64
+
+  claim window.with_code(word, code) == sum
+
+  old_code = window.code_in(word)
+  if code >= old_code {
+    prove (code -% old_code) <<% window.shift == (code - old_code) << window.shift
+  } else {
+    prove (old_code -% code) <<% window.shift == (old_code - code) << window.shift
+    shift_of_negative(code, old_code, window.shift)
+  }
+}
+
+proof fn shift_of_negative(a: u64, b: u64, shift: Shift) {
+  claim (a -% b) <<% shift == u64(0) -% ((b -% a) <<% shift) by bits
+}
+
 // A write can be read back, and leaves alone the fields below and above its own.
 pub proof fn write_is_exact(window: Window, word: u64, code: u64) {
   require window.is_sound(), code <= window.last >> window.shift

@@ -46,13 +46,6 @@ proof fn hole_in_field(record: Node, field: Field, shift: Int, hole: Int, size: 
   }
 }
 
-proof fn shifts_add_up(code: Int, first: Int, second: Int) {
-  require code >= 0, first >= 0, second >= 0
-  claim (code >> first) >> second == code >> (first + second)
-
-  shift_of_sum(first, second)
-}
-
 proof fn hole_in_choice(node: Node, choice: Choice, shift: Int, hole: Int, size: Int) {
   require has_cases(node, choice)
   require shift >= 0, any run in choice.runs { is_hole_in_run(choice, run, shift, hole, size) }
