@@ -36,6 +36,10 @@ pub proof fn only_packed_words_unpack(layout: Layout, word: u64) {
   }
 }
 
+pub proof fn is_valid_agrees_with_unpack(layout: Layout, word: u64) {
+  claim layout.is_valid(word) == (layout.unpack(word) succeeds)
+}
+
 // Accessors, on any valid word. `part_at` follows a trail through the unpacked value.
 
 pub proof fn get_reads_what_unpack_would(layout: Layout, trail: [Str], word: u64) {

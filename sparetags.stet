@@ -76,6 +76,7 @@ pub fn case(take name: Text, take payload: Value = fields([])) -> Value { :case(
 // Layouts
 
 pub type Layout { root: Node, validator: Validator }
+  claim @validator.is_for(@root)
 
 // A word that stands for no value.
 pub data InvalidWord { word: u64 }
@@ -138,7 +139,11 @@ pub fn Layout.unpack(self, word: u64) -> Value fails InvalidWord {
 }
 
 // Says whether `unpack` would succeed, and allocates nothing.
-pub inline fn Layout.is_valid(self, word: u64) -> Bool { @validator.accepts(@root, word) }
+pub inline fn Layout.is_valid(self, word: u64) -> Bool {
+  claim result == has_code(@root, word)
+
+  @validator.accepts(@root, word)
+}
 
 // Accessors. A trail is the names of the fields and cases that lead to a part, such as
 // ["move", "x"], and [] is the whole shape. Look an accessor up once, and use it on many words.

@@ -151,3 +151,21 @@ pub proof fn last_step(node: Node, code: Int, trail: [Str], name: Str) {
     last_step(child, child_code(node, code, trail[0]) else 0, trail[1..], name)
   }
 }
+
+pub spec fn is_node_at(root: Node, trail: [Str], node: Node) -> Bool {
+  node_at(root, trail) is some(end) and identical(node, end)
+}
+
+pub proof fn parts_are_valid(node: Node, code: Int, trail: [Str]) {
+  require has_code(node, code)
+  decreases trail.size
+  claim if code_at(node, code, trail) is some(found) {
+    node_at(node, trail) is some(end) and has_code(end, found)
+  }
+
+  if trail.size > 0
+      and child_named(node, trail[0]) is some(child)
+      and child_code(node, code, trail[0]) is some(inner) {
+    parts_are_valid(child, inner, trail[1..])
+  }
+}
