@@ -132,3 +132,21 @@ pub proof fn every_part_has_an_accessor(layout: Layout, trail: [Str], word: u64)
     code_at_means_part_at(layout.root, word, layout.unpack(word), trail[..trail.size - 1])
   }
 }
+
+// Releases
+
+pub proof fn compatible_releases_keep_every_word(before: Layout, after: Layout, word: u64) {
+  require compare(before, after) is :compatible, before.unpack(word) succeeds
+  claim is_same(after.unpack(word), before.unpack(word))
+
+  value = before.unpack(word)
+  alike_keeps_meaning(before.root, word, after.root, word, value)
+  one_value_per_code(after.root, word, after.unpack(word), value)
+}
+
+// So a release is called incompatible only if some word really changes its meaning.
+pub proof fn every_reported_change_is_real(before: Layout, after: Layout) {
+  claim if compare(before, after) is :incompatible(changes) {
+    changes.size > 0 and every change in changes { is_real(change, before.root, after.root) }
+  }
+}

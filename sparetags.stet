@@ -9,10 +9,11 @@ import ./src/accessors {
 import ./src/codec
 import ./src/counting { codes_below, count_is_exact }
 import ./src/diagram
+import ./src/likeness { alike_keeps_meaning }
 import ./src/meaning { has_value, has_what_it_means, means, one_code_per_value, one_value_per_code }
 import ./src/nodes { Node, word_bits }
 import ./src/planner
-import ./src/releases
+import ./src/releases { is_real }
 import ./src/separate_tags { bits_with_separate_tags }
 import ./src/shapes { has_shape, is_same }
 import ./src/soundness { has_code }

@@ -34,6 +34,20 @@ pub spec fn is_same(a: Value, b: Value) -> Bool {
   }
 }
 
+// The same as `a == b`, for code whose proof depends on the answer.
+pub fn are_equal(a: Value, b: Value) -> Bool {
+  claim result == is_same(a, b)
+
+  match a {
+    :number(number) => b is :number(other) and other == number
+    :fields(parts) => b is :fields(others)
+      and others.all((name, _) => parts.has(name))
+      and parts.all((name, part) => others.get(name) is some(other) and are_equal(part, other))
+    :case(name, payload) =>
+      b is :case(chosen, other) and chosen == name and are_equal(payload, other)
+  }
+}
+
 Value is Shown {
   fn text(self) -> Text {
     match self {

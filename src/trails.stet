@@ -4,7 +4,7 @@
 import ./meaning { has_what_it_means, is_owner, means, owner_has_code }
 import ./nodes { Field, Node }
 import ./shapes { Value }
-import ./soundness { field_code, has_code }
+import ./soundness { field_code, has_code, has_fields }
 
 // Returns none if the value is in another case, or has no such part.
 pub spec fn part_at(value: Value, trail: [Str]) -> Value? {
@@ -30,6 +30,12 @@ pub spec fn field_named(fields: [Field], name: Str) -> Int? {
   }
 
   fields.find_where(field => field.name == name)
+}
+
+// No other field of the record has its name.
+pub proof fn field_is_found(node: Node, fields: [Field], at: Int) {
+  require has_fields(node, fields), 0 <= at < fields.size
+  claim field_named(fields, fields[at].name) == at
 }
 
 // The field or case with this name.
