@@ -116,6 +116,7 @@ pub fn Layout.spare_count(self) -> i128 { @root.spare_count() }
 pub fn Layout.diagram(self) -> Text { diagram.draw(@root) }
 
 pub fn Layout.pack(self, value: Value) -> u64 fails ValueError {
+  claim never panics except ["deep recursion"]
   claim succeeds == has_value(@root, value)
   claim if succeeds { means(@root, result, value) and result < 1 << @bits() }
 
@@ -123,6 +124,7 @@ pub fn Layout.pack(self, value: Value) -> u64 fails ValueError {
 }
 
 pub fn Layout.unpack(self, word: u64) -> Value fails InvalidWord {
+  claim never panics except ["deep recursion"]
   claim succeeds == has_code(@root, word)
   claim if succeeds {
     means(@root, word, result)
@@ -141,6 +143,7 @@ pub fn Layout.unpack(self, word: u64) -> Value fails InvalidWord {
 
 // Says whether `unpack` would succeed, and allocates nothing.
 pub inline fn Layout.is_valid(self, word: u64) -> Bool {
+  claim never panics except ["deep recursion"]
   claim result == has_code(@root, word)
 
   @validator.accepts(@root, word)

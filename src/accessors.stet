@@ -52,11 +52,15 @@ pub fn number(root: Node, trail: [Str]) -> NumberAccessor fails NoSuchPart {
 
 // Returns none if the word is in a case that doesn't have this number.
 pub inline fn NumberAccessor.get(self, word: u64) -> Int? {
+  claim never panics
+
   if @slot.is_in(word) { number_at(@low, @slot.window.code_in(word)) } else { none }
 }
 
 // Returns the word with this number replaced, and all else as it was.
 pub inline fn NumberAccessor.set(self, word: u64, n: Int) -> u64 fails WriteError {
+  claim never panics
+
   if not @low <= n <= @high { fail :out_of_range(n) }
   if not @slot.is_in(word) { fail :absent }
 
@@ -82,11 +86,17 @@ pub fn case(root: Node, trail: [Str]) -> CaseAccessor fails NoSuchPart {
   CaseAccessor { slot: part.slot, choice_slot: parent.slot, offset: choice.cases[name].offset }
 }
 
-pub inline fn CaseAccessor.matches(self, word: u64) -> Bool { @slot.is_in(word) }
+pub inline fn CaseAccessor.matches(self, word: u64) -> Bool {
+  claim never panics
+
+  @slot.is_in(word)
+}
 
 // Returns the word with its choice switched to this case, and all else as it was. The payload is
 // reset to the value that it would pack as 0, even if the word was already in this case.
 pub inline fn CaseAccessor.select(self, word: u64) -> u64 fails WriteError {
+  claim never panics
+
   if not @choice_slot.is_in(word) { fail :absent }
 
   @choice_slot.window.with_code(word, @offset)
@@ -94,6 +104,8 @@ pub inline fn CaseAccessor.select(self, word: u64) -> u64 fails WriteError {
 
 // `lasts` and `positions` are the choice's runs, in two lists so that the search reads less.
 pub type ChoiceAccessor { slot: Slot, lasts: List<u64>, positions: List<Int> }
+  claim @lasts.size == @positions.size and @lasts.size > 0
+  claim @slot.window.last >> @slot.window.shift == @lasts[@lasts.size - 1]
 
 pub fn choice(root: Node, trail: [Str]) -> ChoiceAccessor fails NoSuchPart {
   claim succeeds == (node_at(root, trail) is some(node) and node.form is :choice(_))
@@ -111,6 +123,8 @@ pub fn choice(root: Node, trail: [Str]) -> ChoiceAccessor fails NoSuchPart {
 // Says which case the word is in, counting from 0 in the order they were declared. Returns none if
 // the word doesn't have this choice.
 pub inline fn ChoiceAccessor.position(self, word: u64) -> Int? {
+  claim never panics
+
   if not @slot.is_in(word) { return none }
 
   code = @slot.window.code_in(word)

@@ -53,7 +53,11 @@ pub data Run { start: u64, last: u64, position: Int }
 pub fn Choice.run_at(self, code: u64) -> Int { @runs.partition_point(run => run.last < code) }
 
 // The position of the only case that could have this code.
-pub fn Choice.position_of(self, code: u64) -> Int { @runs[@run_at(code)].position }
+pub fn Choice.position_of(self, code: u64) -> Int {
+  proved require @runs.size > 0 and code <= @runs[@runs.size - 1].last
+
+  @runs[@run_at(code)].position
+}
 
 // How many codes there are from 0 to `last`, holes included.
 pub fn Node.span(self) -> i128 { i128(@last) + 1 }

@@ -123,7 +123,13 @@ test "a bare case at the end of the outer choice is compatible while a pattern i
   seed: Int,
 ) {
   var rng = random.new(seed)
-  :choice(cases) = small_shape(edit rng, rng.between(2, 12)) else return
+  shape = if each(false, true) {
+    wide_shape(edit rng)
+  } else {
+    small_shape(edit rng, rng.between(2, 12))
+  }
+
+  :choice(cases) = shape else return
   before = plan(choice(cases))
   if before.spare_count() > 0 {
     after = plan(choice(cases + [("added", nothing())]))
