@@ -78,7 +78,6 @@ pub fn case(root: Node, trail: [Str]) -> CaseAccessor fails NoSuchPart {
   claim if succeeds { is_case_at(result, root, trail) }
 
   [.., name] = trail else fail no_such(:case, trail)
-  prove trail == trail[..trail.size - 1] + [name]
   proof last_step(root, 0, trail[..trail.size - 1], name)
   part = slots.find(root, trail) else fail no_such(:case, trail)
   parent = slots.find(root, trail[..trail.size - 1]) else panic("a part's parent exists")

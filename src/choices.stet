@@ -35,7 +35,6 @@ pub fn place_cases(take parts: List<(Text, Node)>) -> Node? {
   widest = parts.map(((_, node)) => node.bits).max() else 0
   declared =
     List.filled_by(parts.size, position => Request { position, size: parts[position].1.span() })
-  prove declared.sum(request => request.size) == parts.sum(((_, node)) => node.last + 1)
 
   spec planned = parts
   var choice = unplaced_choice(parts)
@@ -64,11 +63,7 @@ fn unplaced_choice(take parts: List<(Text, Node)>) -> Choice {
   claim is_choice_of(result, parts)
 
   var choice = Choice { cases: Map(), runs: [] }
-  for done, (name, node) in take parts {
-    invariant is_choice_of(choice, (old parts)[..done])
-
-    choice.cases[name] = Case { offset: 0, node }
-  }
+  for (name, node) in take parts { choice.cases[name] = Case { offset: 0, node } }
 
   choice
 }
@@ -88,7 +83,6 @@ fn place_all(edit choice: Choice, requests: [Request], limit: i128) -> Bool {
   var end: i128 = 0
   for done, Request { position, size } in requests {
     invariant end <= requests[..done].sum(request => request.size)
-    invariant has_same_cases(choice, old choice)
     invariant 0 <= end <= limit and tile(choice.runs, end) and runs_are_in_spans(choice)
     invariant every at in 0..done { is_placed(choice, requests[at].position, end) }
     invariant every at in done..requests.size { has_no_run(choice, requests[at].position) }

@@ -53,6 +53,8 @@ fn encode_record(node: Node, fields: [Field], given: Map<Text, Value>) -> u64 fa
   var code: u64 = 0
   for done, field in fields {
     invariant code < 1 << bits_below(fields, done)
+
+    // Each field that's done keeps its code as the later ones are stacked above it.
     invariant every at in 0..done {
       given.get(fields[at].name) is some(part)
         and has_value(fields[at].node, part)

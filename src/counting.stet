@@ -49,7 +49,6 @@ pub proof fn count_is_exact(node: Node, end: Int) {
 
     count_fields(node, fields, fields.size)
     count_record(node, fields, 1 << node.bits)
-    none_past_last(node, 1 << node.bits)
   }
 
   if node.form is :choice(choice) {
@@ -121,15 +120,10 @@ proof fn count_fields(node: Node, fields: [Field], count: Int) {
   claim field_codes_below(fields, count, 1 << bits_below(fields, count))
     == product_of_counts(fields[..count])
 
-  if count == 0 {
-    unfold field_codes_below(fields, 0, 1) 2
-  } else {
+  if count > 0 {
     at = count - 1
     count_fields(node, fields, at)
     count_rows(node, fields, at, 1 << fields[at].node.bits)
-    prove bits_below(fields, count) == bits_below(fields, at) + fields[at].node.bits
-    shift_of_sum(bits_below(fields, at), fields[at].node.bits)
-    prove identical(fields[..count][..at], fields[..at])
   }
 }
 
@@ -163,8 +157,6 @@ proof fn count_row(node: Node, fields: [Field], at: Int, row: Int, end: Int) {
     count_row(node, fields, at, row, end - 1)
     stack_code(node, fields, at, end - 1, row)
     prove start == row << fields[at].shift
-    prove first_fields_have(fields, at + 1, start + end - 1)
-      == (has_code(fields[at].node, row) and first_fields_have(fields, at, end - 1))
   }
 }
 

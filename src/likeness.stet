@@ -58,7 +58,6 @@ pub proof fn same_values_are_alike(
           field_code(b_fields[at], b_code),
         )
     } by {
-      prove b_parts.has(field.name)
       other = b_fields[field_named(b_fields, field.name) else 0]
       same_values_are_alike(
         field.node,

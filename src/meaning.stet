@@ -125,7 +125,6 @@ pub proof fn zero_is_a_code(node: Node) {
 
   if node.form is :record(fields) {
     prove every field in fields { has_code(field.node, field_code(field, 0)) } by {
-      unfold field_code(field, 0)
       zero_is_a_code(field.node)
     }
   }
@@ -154,9 +153,7 @@ pub proof fn one_value_per_code(node: Node, code: Int, a: Value, b: Value) {
       and a is :case(a_name, a_payload)
       and b is :case(b_name, b_payload) {
     a_case = choice.cases[a_name]
-    b_case = choice.cases[b_name]
     has_what_it_means(a_case.node, code - a_case.offset, a_payload)
-    has_what_it_means(b_case.node, code - b_case.offset, b_payload)
     one_case_per_code(
       node,
       choice,

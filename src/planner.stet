@@ -43,7 +43,6 @@ pub fn plan(shape: Shape, is_in_choice: Bool = false) -> Node fails ShapeError {
     :choice(cases) => {
       parts = plan_parts(cases, is_in_choice: true)
       proof cases_fit(parts, widest_bits(cases), bits_for(cases.size))
-      prove every value: Value { has_one_part(value, parts) == has_shape(value, shape) }
       plan_choice(parts)
     }
   }
@@ -122,7 +121,6 @@ fn plan_record(take parts: List<(Text, Node)>) -> Node fails ShapeError {
   var fields = List<Field>(), bits = 0, last: u64 = 0, value_count: i128 = 1
   for done, (name, node) in take parts {
     invariant fields.size == done and is_record(fields, bits, last) and last < 1 << bits
-    invariant value_count == product_of_counts(fields)
     invariant every at in 0..done {
       fields[at].name == (old parts)[at].0 and identical(fields[at].node, (old parts)[at].1)
     }

@@ -16,8 +16,8 @@ pub proof fn next_field(node: Node, fields: [Field], at: Int, code: Int) {
   claim low_part(fields, at + 1, code)
     == low_part(fields, at, code) + (field_code(fields[at], code) << fields[at].shift)
 
-  unfold field_code(fields[at], code)
   prove bits_below(fields, at + 1) == bits_below(fields, at) + fields[at].node.bits
+
   split_remainder(code, bits_below(fields, at), fields[at].node.bits)
 }
 
@@ -25,8 +25,6 @@ proof fn split_remainder(code: Int, shift: Int, bits: Int) {
   require code >= 0, shift >= 0, bits >= 0
   claim code % (1 << (shift + bits))
     == code % (1 << shift) + (((code >> shift) % (1 << bits)) << shift)
-
-  shift_of_sum(shift, bits)
 }
 
 // A record has no bits besides its fields'.
@@ -38,13 +36,12 @@ pub proof fn fields_make_code(node: Node, fields: [Field], a: Int, b: Int) {
   prove every count in 0..=fields.size {
     low_part(fields, count, a) == low_part(fields, count, b)
   } by {
+    // Both codes are built from the same fields, one at a time.
     if count > 0 {
       next_field(node, fields, count - 1, a)
       next_field(node, fields, count - 1, b)
     }
   }
-
-  prove low_part(fields, fields.size, a) == a and low_part(fields, fields.size, b) == b
 }
 
 // A record's span has every code whose fields are all in theirs.
@@ -67,9 +64,6 @@ pub proof fn is_in_record_span(node: Node, fields: [Field], code: Int) {
 pub proof fn top_field(field: Field, code: Int) {
   require 0 <= code < 1 << (field.shift + field.node.bits)
   claim field_code(field, code) == code >> field.shift
-
-  unfold field_code(field, code)
-  shift_of_sum(field.shift, field.node.bits)
 }
 
 // Adding to the bits above a field leaves it alone.
@@ -78,8 +72,6 @@ pub proof fn add_above(field: Field, code: Int, amount: Int, shift: Int) {
   claim field_code(field, code + (amount << shift)) == field_code(field, code)
 
   gap = shift - field.shift - field.node.bits
-  unfold field_code(field, code)
-  unfold field_code(field, code + (amount << shift))
   shift_of_sum(field.shift, field.node.bits + gap)
   shift_of_sum(field.node.bits, gap)
   add_multiple(code, amount * (1 << gap), 1 << field.shift, 1 << field.node.bits)
@@ -110,7 +102,6 @@ pub proof fn stack_code(node: Node, fields: [Field], at: Int, below: Int, part: 
   bits_only_grow(fields, at + 1, fields.size)
   if field.node.bits > 0 {
     shift_of_sum(field.shift, field.node.bits)
-    prove code < 1 << (field.shift + field.node.bits)
     top_field(field, code)
     prove every lower in 0..at {
       field_code(fields[lower], code) == field_code(fields[lower], below)
@@ -150,8 +141,6 @@ pub proof fn field_is_in_span(node: Node, fields: [Field], at: Int) {
     top = fields.find_where(other => other.shift + other.node.bits == node.bits) else 0
     if top < at { is_below(node, fields, top, at) } else { is_below(node, fields, at, top) }
     shift_of_sum(field.shift, field.node.bits)
-    prove (field.node.last + 1) << field.shift <= 1 << (field.shift + field.node.bits)
-    prove 1 << (field.shift + field.node.bits) <= 1 << fields[top].shift
   }
 }
 
@@ -188,14 +177,10 @@ pub proof fn replace_field(node: Node, fields: [Field], at: Int, code: Int, part
     index == at or field_code(other, after) == field_code(other, code)
   } by {
     if other.node.bits > 0 and index < at {
-      is_below(node, fields, index, at)
       add_above(other, code, part - field_code(field, code), field.shift)
     }
 
-    if other.node.bits > 0 and index > at {
-      is_below(node, fields, at, index)
-      ignores_bits_below(other, code, after, end)
-    }
+    if other.node.bits > 0 and index > at { ignores_bits_below(other, code, after, end) }
   }
 }
 
@@ -207,12 +192,9 @@ proof fn replace_bits(field: Field, code: Int, part: Int) {
 
   claim after >= 0 and field_code(field, after) == part and after >> end == code >> end
 
-  unfold field_code(field, code)
-  unfold field_code(field, after)
   prove after >> field.shift == (code >> field.shift) + part - field_code(field, code)
   prove after >> field.shift
     == ((code >> field.shift) >> field.node.bits) * (1 << field.node.bits) + part
-  prove after >= 0
   shifts_add_up(code, field.shift, field.node.bits)
   shifts_add_up(after, field.shift, field.node.bits)
 }
@@ -221,8 +203,6 @@ proof fn ignores_bits_below(field: Field, a: Int, b: Int, end: Int) {
   require a >= 0, b >= 0, 0 <= end <= field.shift, a >> end == b >> end
   claim field_code(field, a) == field_code(field, b)
 
-  unfold field_code(field, a)
-  unfold field_code(field, b)
   shifts_add_up(a, end, field.shift - end)
   shifts_add_up(b, end, field.shift - end)
 }
@@ -237,6 +217,4 @@ pub proof fn shifts_add_up(code: Int, first: Int, second: Int) {
 pub proof fn shifts_compose(amount: Int, first: Int, second: Int) {
   require first >= 0, second >= 0
   claim (amount << first) << second == amount << (first + second)
-
-  shift_of_sum(first, second)
 }

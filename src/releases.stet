@@ -85,13 +85,9 @@ fn add_telling_words(edit words: Set<u64>, node: Node, window: Window) {
 
   words.add(window.base)
   match node.form {
-    :number(_) => {
-      proof write_is_a_sum(window, window.base, node.last)
-      words.add(window.with_code(window.base, node.last))
-    }
+    :number(_) => words.add(window.with_code(window.base, node.last))
     :record(fields) => {
       for at, field in fields {
-        invariant words.has(window.base) and every word in old words { words.has(word) }
         invariant every done in 0..at {
           has_telling_words(
             words,
@@ -109,7 +105,6 @@ fn add_telling_words(edit words: Set<u64>, node: Node, window: Window) {
     }
     :choice(choice) => {
       for at in 0..choice.cases.size {
-        invariant words.has(window.base) and every word in old words { words.has(word) }
         invariant every done in 0..at { has_case_words(words, choice.cases.value_at(done), window) }
 
         case = choice.cases.value_at(at)

@@ -85,7 +85,6 @@ pub proof fn stack_field(below: [Field], fields: [Field], last_below: Int, last:
   claim last < 1 << (bits + fields[below.size].node.bits)
 
   shift_of_sum(bits, fields[below.size].node.bits)
-  prove every at in 0..=below.size { bits_below(fields, at) == bits_below(below, at) }
 }
 
 pub spec fn has_distinct_names(parts: [(Text, Node)]) -> Bool {

@@ -35,9 +35,6 @@ pub proof fn telling_words_settle_it(before: Node, after: Node, word: Int) {
   claim alike(before, word, after, word)
 
   same = Scale { old_shift: 0, new_shift: 0, zero: 0 }
-  prove every code in 0..before.last + 1 { same.image(code) == code } by {
-    image_is(same, code, code)
-  }
 
   keeps_every_code(before, after, same, word)
 }
@@ -61,8 +58,6 @@ spec fn Scale.image(self, old_code: Int) -> Int {
 proof fn image_is(scale: Scale, old_code: Int, new_code: Int) {
   require scale.maps(old_code, new_code)
   claim scale.image(old_code) == new_code
-
-  unfold scale.image(old_code)
 }
 
 spec fn keeps(a: Node, b: Node, scale: Scale, code: Int) -> Bool {
@@ -80,8 +75,6 @@ proof fn zero_is_kept(a: Node, b: Node, scale: Scale) {
   claim keeps(a, b, scale, 0) and alike(a, 0, b, scale.zero)
 
   zero_is_a_code(a)
-  prove is_telling(a, 0)
-  image_is(scale, 0, scale.zero)
 }
 
 proof fn keeps_every_code(a: Node, b: Node, scale: Scale, code: Int) {
@@ -123,7 +116,6 @@ proof fn keeps_every_code(a: Node, b: Node, scale: Scale, code: Int) {
         code - a_case.offset,
         inner.image(code - a_case.offset),
       )
-      image_is(scale, code, b_case.offset + inner.image(code - a_case.offset))
     }
   }
 }
@@ -137,9 +129,7 @@ proof fn keeps_numbers(a: Node, b: Node, scale: Scale, code: Int) {
   if code > 0 {
     prove is_telling(a, a.last)
     prove scale.image(a.last) == scale.zero + a.last
-    prove a.last << scale.new_shift == a.last << scale.old_shift
     prove 1 << scale.new_shift == 1 << scale.old_shift
-    image_is(scale, code, scale.zero + code)
   }
 }
 
@@ -185,7 +175,6 @@ proof fn case_keeps_telling(
     prove is_telling(a, whole)
     case_is_alike(a, a_choice, at, whole, b, scale.image(whole))
     case_scale_agrees(scale, a_case, b_case, code, scale.image(whole) - b_case.offset)
-    image_is(inner, code, scale.image(whole) - b_case.offset)
   }
 }
 
@@ -285,11 +274,7 @@ proof fn replace_alike(
 
   prove every field in a_fields { field_code(field, a_after) <= field.node.last }
   prove every index, field in b_fields { field_code(field, b_after) <= field.node.last } by {
-    prove field_code(field, b_code) <= field.node.last by {
-      own = field_named(a_fields, field.name) else 0
-      prove a_fields[own].name == field.name
-      field_is_found(b, b_fields, index)
-    }
+    prove field_code(field, b_code) <= field.node.last by { field_is_found(b, b_fields, index) }
   }
 
   is_in_record_span(a, a_fields, a_after)
@@ -347,7 +332,7 @@ proof fn field_is_telling(node: Node, fields: [Field], at: Int, part: Int) {
     and field_code(fields[at], 0) == 0
 
   zero_is_a_code(node)
-  prove every field in fields { field_code(field, 0) == 0 } by { unfold field_code(field, 0) }
+  prove every field in fields { field_code(field, 0) == 0 }
   replace_field(node, fields, at, 0, part)
   is_in_record_span(node, fields, code)
 }
@@ -375,7 +360,6 @@ proof fn keeps_fields(
   claim keeps(a, b, scale, built)
   claim every at in count..a_fields.size { field_code(a_fields[at], built) == 0 }
 
-  prove every field in a_fields { field_code(field, 0) == 0 } by { unfold field_code(field, 0) }
   if count == 0 { return }
   at = count - 1
   keeps_fields(a, a_fields, b, b_fields, scale, code, at)

@@ -149,11 +149,7 @@ pub proof fn last_step(node: Node, code: Int, trail: [Str], name: Str) {
     code_at(node, code, trail + [name]) is none
   }
 
-  if trail.size == 0 {
-    prove trail + [name] == [name]
-    unfold node_at(node, [name]) 2
-  } else if child_named(node, trail[0]) is some(child) {
-    prove (trail + [name])[1..] == trail[1..] + [name]
+  if trail.size > 0 and child_named(node, trail[0]) is some(child) {
     last_step(child, child_code(node, code, trail[0]) else 0, trail[1..], name)
   }
 }

@@ -56,7 +56,6 @@ fn add_checks(edit checks: List<FieldCheck>, root: Node, node: Node, trail: [Str
   match node.form {
     :number(_) => {}
     :record(fields) => for at, field in fields {
-      invariant extends(checks, old checks, root)
       invariant every done in 0..at { covers_field(checks, root, trail, fields[done]) }
 
       spec earlier = checks
@@ -67,7 +66,6 @@ fn add_checks(edit checks: List<FieldCheck>, root: Node, node: Node, trail: [Str
     }
     :choice(choice) => {
       for position in 0..choice.cases.size {
-        invariant extends(checks, old checks, root)
         invariant every done in 0..position { covers_case(checks, root, trail, choice, done) }
 
         name = choice.cases.key_at(position)

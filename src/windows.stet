@@ -97,7 +97,6 @@ pub proof fn case_window_is_exact(window: Window, choice: Node, case: Case) {
 
   prove (case.offset << window.shift) + ((case.node.last + 1) << window.shift) <= window.last + 1
   scaled_last_is_exact(case.node.last, window.shift)
-  prove window.last >> window.shift == choice.last
   prove every word: u64 {
     inner.has(word) == (case.offset <= window.code_in(word) <= case.offset + case.node.last)
       and if inner.has(word) { inner.code_in(word) == window.code_in(word) - case.offset }
@@ -143,8 +142,6 @@ pub proof fn field_window_is_exact(window: Window, record: Node, fields: [Field]
   shift = window.shift + field.shift
   field_is_in_span(record, fields, at)
   shift_of_sum(window.shift, field.shift)
-  shift_of_sum(shift, field.node.bits)
-  prove shift < 64
   prove (field.node.last + 1) << shift <= window.last + 1
   prove (field.node.last + 1) << shift <= 1 << (shift + field.node.bits)
   scaled_last_is_exact(field.node.last, shift)
@@ -154,8 +151,6 @@ pub proof fn field_window_is_exact(window: Window, record: Node, fields: [Field]
     prove (field.node.last + 1) << shift == window.last + 1
   }
 
-  shift_of_sum(window.shift, record.bits)
-  prove window.last <= low_mask(window.shift + record.bits)
   prove every word: u64 {
     if window.has(word) {
       inner.code_in(word) == field_code(field, window.code_in(word))
@@ -191,18 +186,6 @@ pub proof fn write_is_a_sum(window: Window, word: u64, code: u64) {
   require 0 <= sum < 1 << 64
 
   claim window.with_code(word, code) == sum
-
-  old_code = window.code_in(word)
-  if code >= old_code {
-    prove (code -% old_code) <<% window.shift == (code - old_code) << window.shift
-  } else {
-    prove (old_code -% code) <<% window.shift == (old_code - code) << window.shift
-    shift_of_negative(code, old_code, window.shift)
-  }
-}
-
-proof fn shift_of_negative(a: u64, b: u64, shift: Shift) {
-  claim (a -% b) <<% shift == u64(0) -% ((b -% a) <<% shift) by bits
 }
 
 // A write can be read back, and leaves alone the fields below and above its own.
@@ -251,9 +234,6 @@ pub proof fn guard_is_exact(window: Window, start: u64, last: u64, word: u64) {
   claim window.except(start, last).has(word) == not (start <= window.code_in(word) <= last)
 
   tag_test_is_exact(window, start, last - start, word)
-  extent = last -% start
-  end = (extent <<% window.shift) | low_mask(window.shift)
-  prove end < window.mask by bits
   complement_is_opposite(window.narrowed(start, last - start), word)
 }
 

@@ -130,8 +130,6 @@ proof fn write_in_field(node: Node, fields: [Field], at: Int, code: Int, trail: 
   claim is_replacement(node, fields, at, code, inner, written(node, code, trail, part))
 
   change = part - (code_at(node, code, trail) else part)
-  prove inner - field_code(field, code) == change << shift_at(field.node, trail[1..])
-  prove shift_at(node, trail) == field.shift + shift_at(field.node, trail[1..])
   shifts_compose(change, shift_at(field.node, trail[1..]), field.shift)
   replace_field(node, fields, at, code, inner)
 }
@@ -154,6 +152,4 @@ proof fn write_in_case(
     == case.offset + written(case.node, code - case.offset, trail[1..], part)
 
   prove is_owner(choice, position, code) and case_has(choice, position, code)
-  prove code_at(node, code, trail) == code_at(case.node, code - case.offset, trail[1..])
-  prove shift_at(node, trail) == shift_at(case.node, trail[1..])
 }

@@ -126,7 +126,6 @@ proof fn slot_writes_part(
   write_is_valid(root, word, trail, part)
   prove code_at(root, word, trail) == slot.window.code_in(word)
   write_is_a_sum(slot.window, word, part)
-  prove changed == written(root, word, trail, part)
   prove every after: Value {
     if means(root, changed, after) { differ_only_at(before, after, trail) }
   } by {
@@ -198,11 +197,8 @@ pub proof fn select_is_right(
     zero_is_a_code(choice.cases.value_at(position).node)
     owner_has_code(node, choice, position, accessor.offset)
     slot_writes_part(accessor.choice_slot, root, choice_trail, word, before, accessor.offset)
-    prove trail == choice_trail + [name]
     last_step(root, changed, choice_trail, name)
-    prove code_at(node, accessor.offset, [name]) == 0 by {
-      unfold code_at(node, accessor.offset, [name]) 2
-    }
+    prove code_at(node, accessor.offset, [name]) == 0
 
     prove every after: Value {
       if means(root, changed, after) { is_reset_at(root, after, trail) }

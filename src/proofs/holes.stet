@@ -31,7 +31,6 @@ proof fn bits_in_period(code: Int, periods: Int, shift: Int, bits: Int) {
   claim ((periods * (1 << (shift + bits)) + code) >> shift) % (1 << bits) == code >> shift
 
   shift_of_sum(shift, bits)
-  prove code >> shift < 1 << bits
   prove (periods * (1 << (shift + bits)) + code) >> shift == periods * (1 << bits) + (code >> shift)
 }
 
@@ -57,7 +56,6 @@ proof fn hole_in_choice(node: Node, choice: Choice, shift: Int, hole: Int, size:
     offset = choice.cases.value_at(run.position).offset
     prove every code in hole..hole + size { not has_code(node, code >> shift) } by {
       prove (code - (offset << shift)) >> shift == (code >> shift) - offset
-      prove run.start <= code >> shift <= run.last
     }
   }
 }

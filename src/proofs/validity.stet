@@ -125,7 +125,6 @@ proof fn step_to_field(root: Node, trail: [Str], node: Node, fields: [Field], at
 
   prove field_named(fields, name) == at
 
-  last_step(root, 0, trail, name)
   prove every word: u64 {
     if code_at(root, word, trail) is some(code)
         and field_code(fields[at], code) <= fields[at].node.last {
@@ -133,7 +132,6 @@ proof fn step_to_field(root: Node, trail: [Str], node: Node, fields: [Field], at
     }
   } by {
     last_step(root, word, trail, name)
-    unfold code_at(node, code_at(root, word, trail) else 0, [name]) 2
   }
 }
 
