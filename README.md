@@ -73,15 +73,24 @@ A record's fields lie side by side. A choice has no tag bits of its own: each ca
 On an event of five cases, bench/main.stet measures 1 to 3 ns for `get`, `set` and `matches`, 3 to 6 ns for `position` and `is_valid`, and 60 ns to unpack and pack again. It plans a choice of 100,000 cases in about 50 ms. An accessor for a case makes one more test for each stretch of codes that other cases hide in.
 
 ## What's proved
-- A layout's `bits()` is never more than separate tags would take, and a shape that would fit in 64 bits with separate tags is never refused as too wide. That every word fits in `bits()` is only tested.
-- The arithmetic inside the accessors is right for every word, given well-formed masks: a tag test accepts exactly its own codes, and a write can be read back and leaves the bits above and below it alone. That each accessor gets the right masks is only tested.
-- A number's code turns back into that number.
+These hold for every shape, value and word. promises.stet and the claims in sparetags.stet state them.
+- `pack` takes exactly the values of the shape. Different values never share a word, every value unpacks unchanged, and every word fits in `bits()`.
+- `unpack` and `is_valid` accept the words that `pack` gives, and reject all others. `value_count()` is how many those are.
+- A layout's `bits()` is never more than separate tags would take, and a shape that would fit in 64 bits with separate tags is never refused as too wide.
+- Every part of a value has an accessor. On a valid word, `get`, `matches` and `position` read what unpacking would. `set` and `select` give a valid word with the new number or case, and change nothing else. They only refuse a part that's absent, or a number that's out of range.
+- A release is called compatible only if every old word keeps its meaning. Otherwise there's at least one example, and each is a word whose meaning really changes.
+- No word or value makes `pack`, `unpack`, `is_valid` or an accessor panic, unless the shape is nested deeply enough to run out of stack.
 
-These cover the calls that return. Overflows and indexes are checked at run time.
+Where the proofs stop:
+- For `plan`, `compare` and looking up an accessor, they cover the calls that return. Overflows and indexes in those, and in `diagram`, are checked at run time.
+- They call two values the same if they have the same names and numbers. That `==` means just that is only tested.
+- `position` is proved to be the case's place in the layout's list of cases. That this is the order they were declared in is only tested.
+- `select` is proved to reset a payload to the value whose code is 0. Which value that is, is only tested.
 
 ## What's only tested
-The tests compare the package with a plain model on random shapes. Packing is tried on every value and word of small shapes, and on samples of shapes up to 64 bits.
-- Different values never share a word, every value unpacks unchanged, and every other word is rejected.
+The tests compare the package with a plain model on random shapes of up to 64 bits, and try every value and word of small ones.
+- A shape keeps its layout in every version. tests/pinned_layouts.txt says where each part of 89 shapes goes, and a digest covers 300 larger ones.
 - A case with no payload, added to the end of a choice, doesn't widen that choice while it has a spare pattern.
-- Accessors and diagrams agree with unpacking.
-- A release is called compatible exactly if every old word keeps its meaning.
+- `plan` accepts a shape that has no empty range or choice and no repeated name, and refuses one that has.
+- Diagrams agree with unpacking, and `spare_count()` and the messages are right.
+- The calls that build shapes and values, such as `optional` and `fields`, give what they say.

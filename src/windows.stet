@@ -53,8 +53,8 @@ pub fn Window.with_code(self, word: u64, code: u64) -> u64 {
   word +% ((code -% @code_in(word)) <<% @shift)
 }
 
-// What the claims below take for granted. The mask is a word's low bits, and the span is made of
-// whole codes, and fits in both the mask and the word.
+// The mask is a word's low bits, and the span is made of whole codes, and fits in both the mask and
+// the word. slots.stet proves this of the window that each accessor reads and writes through.
 pub spec fn Window.is_sound(self) -> Bool {
   (@mask & (@mask +% 1)) == 0
     and (@last & low_mask(@shift)) == low_mask(@shift)
