@@ -72,8 +72,16 @@ pub proof fn add_above(field: Field, code: Int, amount: Int, shift: Int) {
   claim field_code(field, code + (amount << shift)) == field_code(field, code)
 
   gap = shift - field.shift - field.node.bits
-  shift_of_sum(field.shift, field.node.bits + gap)
-  shift_of_sum(field.node.bits, gap)
+
+  // The amount is a whole number of the field's periods.
+  shifts_compose(amount, gap, field.node.bits)
+  prove amount << shift == amount * (1 << gap) * (1 << field.node.bits) * (1 << field.shift) by {
+    shifts_compose(amount, gap + field.node.bits, field.shift)
+  }
+
+  // So it drops out of the remainder.
+  unfold field_code(field, code)
+  unfold field_code(field, code + (amount << shift))
   add_multiple(code, amount * (1 << gap), 1 << field.shift, 1 << field.node.bits)
 }
 

@@ -128,7 +128,11 @@ fn is_used(node: Node, code: u64) -> Bool {
     :number(_) => true
     :record(fields) => fields.all(field => is_used(field.node, field.code_in(code)))
     :choice(choice) => {
-      case = choice.cases.value_at(choice.position_of(code))
+      position = choice.position_of(code)
+
+      // No other case can have a code in this one's run.
+      prove has_code(node, code) == case_has(choice, position, code)
+      case = choice.cases.value_at(position)
       is_used(case.node, code - case.offset)
     }
   }
