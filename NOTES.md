@@ -1,10 +1,7 @@
 # Notes
 
 ## Open questions
-- **Does a record that gains a field keep its meaning?** An old word would read as the old value
-  plus a field that nobody stored. We call that a change, so the release isn't compatible.
-- **Does a renamed field or case keep its meaning?** A rename can't be told from a swap of two
-  meanings, so names are part of a value, and the release isn't compatible.
+None.
 
 ## Rules that must always hold
 1. Two different values never get the same word.
@@ -18,6 +15,10 @@
 ## Other rules
 - A shape gets the same layout in every version of this package, since users' stored words depend
   on that.
+- A release in which a record gains a field isn't compatible, since an old word would read as the
+  old value plus a field that nobody stored.
+- A release that renames a field or a case isn't compatible. A rename can't be told from a swap of
+  two meanings, so names are part of a value.
 - Fields go from the lowest bit up in the order they were declared, apart from the roomiest one of a
   record inside a choice. Cases go in the order they were declared, unless largest first saves a bit.
 - A range's ends are Ints, so a full unsigned word is described as the range of all Ints.
