@@ -1,0 +1,115 @@
+#!/bin/sh
+# Releases programs that import the package, each in a project of its own, and checks their answers.
+set -eu
+. test/support/projects.sh
+
+# Prints README.md's block of code in this language.
+readme_block() {
+  sed -n '/^```'"$1"'$/,/^```$/p' "$package/README.md" | grep -v '^```'
+}
+
+releases one_range <<'END'
+import you/sparetags { plan, range }
+
+fn main() { Console.print("{plan(range(0, 4)).bits()}") }
+END
+prints <<'END'
+3
+END
+passes prove --thorough
+
+releases readme <<END
+$(readme_block stet)
+END
+prints <<END
+$(readme_block text)
+
+some({level: 99, color: blue})
+incompatible:
+  word 1280 meant none, and now means some({level: 0, color: pink})
+END
+
+releases colors <<'END'
+import you/sparetags { one_of, optional, plan }
+
+fn main() {
+  layout = plan(optional(one_of(["red", "green", "blue", "black", "white"])))
+  Console.print("valid: {layout.is_valid(5)} {layout.is_valid(6)}")
+  if layout.choice(["some"]).position(3) is some(at) { Console.print("color: {at}") }
+  if layout.choice([]).position(5) is some(at) { Console.print("outer: {at}") }
+
+  blue = layout.case(["some", "blue"])
+  Console.print("selected: {blue.select(0)}")
+  Console.print("matches: {blue.matches(2)} {blue.matches(5)}")
+}
+END
+prints <<'END'
+valid: true false
+color: 3
+outer: 1
+selected: 2
+matches: true false
+END
+
+releases demo <<END
+$(sed 's|^import sparetags|import you/sparetags|' "$package/demo/main.stet")
+END
+prints <<'END'
+25776 values in 15 bits, with 6992 to spare
+            11111
+bit         4321098 76543210
+click       ******* ********  codes 0 to 25599
+  row       ####### #.......  1 to 200
+  column    ....... .#######  1 to 128
+paint       1100100 00000***  codes 25600 to 25605
+  some      ....... .....***  codes 0 to 4
+    red     ....... .....000  code 0
+    green   ....... .....001  code 1
+    blue    ....... .....010  code 2
+    black   ....... .....011  code 3
+    white   ....... .....100  code 4
+  none      ....... .....101  code 5
+key         1100100 ********  codes 25606 to 25733
+  (number)  ....... .#######  0 to 127, in word - 25606
+scroll      1100100 10******  codes 25734 to 25774
+  (number)  ....... ..######  -20 to 20, in word - 25734
+quit        1100100 10101111  code 25775
+(spare)     11***** ********  codes 25776 to 32767
+
+5003 is click({column: 12, row: 40})
+5131 is click({column: 12, row: 41})
+the word 30000 stands for no value
+
+Adding an event is compatible: every stored word keeps its meaning
+Adding a color is incompatible:
+  word 25605 meant paint(none), and now means paint(some(pink))
+  word 25606 meant key(0), and now means paint(none)
+  word 25733 meant key(127), and now means key(126)
+  word 25734 meant scroll(-20), and now means key(127)
+  word 25774 meant scroll(20), and now means scroll(19)
+  word 25775 meant quit, and now means scroll(20)
+END
+
+releases numbers <<'END'
+import you/sparetags { optional, plan, range }
+
+fn main() {
+  layout = plan(optional(range(10, 14)))
+  Console.print("{layout.value_count()} values, {layout.spare_count()} to spare")
+
+  number = layout.number(["some"])
+  if number.get(3) is some(n) { Console.print("word 3 has {n}") }
+  if number.get(5) is none { Console.print("word 5 has none") }
+  Console.print("set: {number.set(3, 11)}")
+  _ = number.set(3, 15) catch e { Console.print("refused: {e}") }
+}
+END
+prints <<'END'
+6 values, 2 to spare
+word 3 has 13
+word 5 has none
+set: 1
+refused: 15 is out of range
+END
+
+exit $status

@@ -1,0 +1,39 @@
+# Helpers for scripts that add the package to new projects, as a user would. End with `exit $status`.
+#
+# An importer's release proves the package's `proved require` lines and type claims again, along with
+# the lemmas behind them. It takes less for granted than `stet prove` does here, so only a separate
+# project shows that they pass.
+
+package=$PWD
+projects=$(mktemp -d)
+trap 'rm -rf "$projects"' EXIT
+status=0
+
+fail() {
+  echo "FAILED: $1" >&2
+  status=1
+}
+
+# Runs stet in the current project, and shows its output only if it fails.
+passes() {
+  stet "$@" >"$projects/log" 2>&1 || {
+    fail "stet $* in $name"
+    cat "$projects/log" >&2
+  }
+}
+
+# Makes a project with this name, whose program is on standard input, and releases it.
+releases() {
+  name=$1
+  cd "$projects"
+  passes new "$name" tool empty
+  cd "$name"
+  cat >src/main.stet
+  passes add "$package" you/sparetags
+  passes release
+}
+
+# The program that was just released prints exactly what's on standard input.
+prints() {
+  { out/main >"$projects/printed" && diff -u - "$projects/printed"; } || fail "what $name prints"
+}
