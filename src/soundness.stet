@@ -108,11 +108,13 @@ pub spec fn case_has(choice: Choice, position: Int, code: Int) -> Bool {
     )
 }
 
-// The number of values in the first `count` cases.
+// The number of values in the first `count` cases. It recurses because an importer has to prove
+// that `value_at` can't panic, and that fails in the closure of a `sum` over `range_list`.
 pub spec fn sum_of_counts(choice: Choice, count: Int) -> Int {
   require 0 <= count <= choice.cases.size
 
-  range_list(0, count).sum(at => choice.cases.value_at(at).node.value_count)
+  if count == 0 { return 0 }
+  sum_of_counts(choice, count - 1) + choice.cases.value_at(count - 1).node.value_count
 }
 
 pub spec fn is_choice(choice: Choice, bits: Int, last: Int) -> Bool {
