@@ -156,7 +156,9 @@ pub proof fn set_is_right(
   }
 
   slot_finds_part(accessor.slot, root, trail, word, before)
-  if accessor.set(word, n) succeeds {
+
+  // A proof's `n` has no limit, and an importer needs the range to see that it fits in an Int.
+  if accessor.low <= n <= accessor.high and accessor.set(word, n) succeeds {
     changed = accessor.set(word, n)
     slot_writes_part(accessor.slot, root, trail, word, before, number_code(accessor.low, n))
     prove every after: Value {
