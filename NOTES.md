@@ -11,6 +11,8 @@ None.
 5. Adding a case with no payload to the end of a choice never widens it while it has a spare pattern.
 6. An accessor reads what unpacking would, and changes nothing but its own part.
 7. A release is called compatible only if every old word keeps its meaning.
+8. A program that adds the package as README.md says can be released, whichever public calls it
+   makes. Its author needn't write a claim, pass an option, copy a file or edit the package.
 
 ## Other rules
 - A shape gets the same layout in every version of this package, since users' stored words depend

@@ -1,7 +1,7 @@
 # sparetags
 A layout planner that packs nested choices and records into one 64-bit word. It hides tags in the bit patterns that fields never use, such as the three that a five-way choice leaves, before it spends a new bit. You get packing and unpacking, a diagram, accessors that take a few instructions, and a check that a new release still reads old words.
 
-Add it with `stet add DIR you/sparetags`, where DIR is this folder.
+Add it with `stet add DIR you/sparetags`, where DIR is this folder. Your first `stet release` proves some of the package's claims again, which takes about half a minute on four cores.
 
 ```stet
 import you/sparetags { case, compare, fields, number, one_of, optional, plan, range, record }
@@ -94,3 +94,4 @@ The tests compare the package with a plain model on random shapes of up to 64 bi
 - `plan` accepts a shape that has no empty range or choice and no repeated name, and refuses one that has.
 - Diagrams agree with unpacking, and `spare_count()` and the messages are right.
 - The calls that build shapes and values, such as `optional` and `fields`, give what they say.
+- A program that adds the package can be released. In new projects, the scripts in test/ prove each public call alone, and release the examples and a program that uses every call and promise.
