@@ -74,12 +74,16 @@ fn bare_cases(count: Int) -> List<(Text, Shape)> {
   List.filled_by(count, at => ("case{at}", nothing()))
 }
 
+// The first two cases take every code, so the rest have to hide in the holes of `low`.
+fn hiding(count: Int) -> Shape {
+  host = record([("low", range(0, 2)), ("high", range(1, 3 << 16))])
+  choice([("host", host), ("filler", range(1, 1 << 18))] + bare_cases(count))
+}
+
 fn main() {
   time_words()
   time_planning("A choice of 100,000 cases", choice(bare_cases(100_000)))
-
-  host = record([("low", range(0, 2)), ("high", range(0, 131_070))])
-  time_planning("A choice with 100,000 hidden", choice([("host", host)] + bare_cases(100_000)))
+  time_planning("A choice with 100,000 hidden", hiding(100_000))
 
   var deep = range(0, 4)
   for _ in 0..1000 { deep = optional(deep) }

@@ -36,9 +36,10 @@ test "a hole is found in a full word, without listing the 2^60 others" {
 }
 
 test "thousands of cases can hide in one" {
-  host = record([("low", range(0, 2)), ("high", range(0, 4094))])
-  layout = plan(with_bare_cases([("host", host)], 4099))
+  host = record([("low", range(0, 2)), ("high", range(1, 3072))])
+  layout = plan(with_bare_cases([("host", host)], 4096 + 3072))
   expect layout.bits() == 14 and layout.spare_count() == 0
+  expect layout.diagram().count("hidden in host") == 3072
 
   is_host = layout.case(["host"])
   for word in u64(0)..1 << 14 by 7 {
