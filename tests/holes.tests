@@ -35,6 +35,16 @@ test "a hole is found in a full word, without listing the 2^60 others" {
   expect layout.unpack(3) == case("none") and not layout.is_valid(7)
 }
 
+test "a case that fits no hole of a deeply nested shape takes a new bit, without a long search" {
+  var flags = choice([("square", square()), ("four", range(0, 3))])
+  for _ in 0..40 {
+    flags = optional(record([("rest", flags), ("flag", range(0, 1))]))
+  }
+
+  expect plan(flags).bits() == 44
+  expect plan(choice([("flags", flags), ("two", range(0, 1))])).bits() == 45
+}
+
 test "thousands of cases can hide in one" {
   host = record([("low", range(0, 2)), ("high", range(1, 3072))])
   layout = plan(with_bare_cases([("host", host)], 4096 + 3072))
