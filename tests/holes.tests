@@ -1,6 +1,8 @@
 import random
 import sparetags { Shape, case, choice, fields, nothing, number, optional, plan, range, record }
-import ./model { crowded_shape, full_shape, random_value, small_shape, values_of_every_part }
+import ./model {
+  DeepShape, crowded_shape, deep_shape, full_shape, random_value, small_shape, values_of_every_part,
+}
 import ./rules { expect_exact_layout }
 
 // Nine values in four bits. The codes 3, 7 and 11 are holes, and 12 to 15 are past the end.
@@ -99,5 +101,21 @@ test "cases hide in a wide choice that has no code left at its end" (seed: Int) 
   for value in values_of_every_part(edit rng, shape) {
     word = layout.pack(value)
     expect layout.is_valid(word) and layout.unpack(word) == value
+  }
+}
+
+test "at any depth, a case hides if a hole is large enough, and otherwise takes one bit" (
+  seed: Int,
+) {
+  var rng = random.new(seed)
+  bits = rng.between(6, 63)
+  DeepShape { shape, hole } = deep_shape(edit rng, bits)
+  for excess in 0..=1 {
+    whole = choice([("deep", shape), ("extra", range(1, hole + excess))])
+    layout = plan(whole)
+    expect layout.bits() == bits + excess
+
+    value = random_value(edit rng, whole)
+    expect layout.unpack(layout.pack(value)) == value
   }
 }

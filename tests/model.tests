@@ -150,6 +150,39 @@ pub fn wide_shape(edit rng: Rng) -> Shape {
   }
 }
 
+// `hole` is the most unused codes that the shape has in a row.
+pub data DeepShape { shape: Shape, hole: Int }
+
+// A choice of exactly this many bits, at least 6, with no code left at its end. Each level adds a
+// field of one bit and a few cases that have to hide, so it's nearly as deep as it is wide.
+pub fn deep_shape(edit rng: Rng, bits: Int) -> DeepShape {
+  square = Shape.record([("x", :range(0, 4)), ("y", :range(0, 4))])
+  var shape = Shape.choice([("square", square), ("filler", :range(1, 24))])
+  var hole = 3, untouched_holes = 5
+  for _ in 6..bits {
+    var fields: List<(Text, Shape)> = [("rest", shape), ("flag", :range(0, 1))]
+
+    // A field below makes each hole twice as large, and one above makes twice as many.
+    if rng.chance(0.2) {
+      fields.reverse()
+      hole *= 2
+    } else {
+      untouched_holes *= 2
+    }
+
+    var cases: List<(Text, Shape)> = [("host", :record(fields))]
+    for at in 0..rng.between(0, min(3, untouched_holes - 1)) {
+      cases.push(("guest{at}", :range(1, rng.between(1, hole))))
+      untouched_holes -= 1
+    }
+
+    rng.shuffle(edit cases)
+    shape = :choice(cases)
+  }
+
+  DeepShape { shape, hole }
+}
+
 // Values that between them have every case, and the ends and the inside of every range. The fields
 // beside the one that's being varied are random.
 pub fn values_of_every_part(edit rng: Rng, shape: Shape) -> List<Value> {

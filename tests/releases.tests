@@ -2,7 +2,8 @@ import random { Rng }
 import sparetags { Layout, Shape, Value, choice, compare, nothing, one_of, optional, plan, range }
 import sparetags { ShapeError, record }
 import ./model {
-  all_values, bits_with_separate_tags, random_value, small_shape, values_of_every_part, wide_shape,
+  all_values, bits_with_separate_tags, deep_shape, random_value, small_shape, values_of_every_part,
+  wide_shape,
 }
 
 fn verdict(before: Shape, after: Shape) -> Text { "{compare(plan(before), plan(after))}" }
@@ -153,4 +154,17 @@ test "the planner keeps placing things where it always has" {
   }
 
   expect digest == 3_740_111_027_917_844_865
+}
+
+test "the planner keeps the places in deeply nested shapes too" {
+  var rng = random.new(2027), digest: u64 = 0
+  for _ in 0..100 {
+    shape = deep_shape(edit rng, rng.between(7, 20)).shape
+    layout = plan(shape)
+    for value in values_of_every_part(edit rng, shape) {
+      digest = digest *% 1_000_003 +% layout.pack(value)
+    }
+  }
+
+  expect digest == 7_778_051_257_335_486_534
 }
