@@ -95,7 +95,7 @@ fn place_all(edit choice: Choice, requests: [Request], limit: i128) -> Bool {
     }
 
     area = Stretch { start: searched.get(size) else 0, end }
-    hole = holes.find_in_choice(choice, 0, area, size) else return false
+    hole = holes.search(choice, area, size) else return false
     at = choice.run_at(u64(hole))
     searched[size] = choice.runs[at].start
     prove is_hole_in_run(choice, choice.runs[at], 0, hole, size)
