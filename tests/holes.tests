@@ -61,6 +61,20 @@ test "thousands of cases can hide in one" {
   }
 }
 
+// It would run out of steps if each call made a test for each hidden case.
+test "a word is quick to check and read, even with 49,152 cases hidden in its own" {
+  host = record([("low", range(0, 2)), ("high", range(1, 49_152))])
+  layout = plan(with_bare_cases([("host", host), ("filler", range(1, 65_536))], 49_152))
+  is_host = layout.case(["host"])
+  high = layout.number(["host", "high"])
+  for word in u64(0)..1 << 18 {
+    is_in_host = word < 4 * 49_152 and word % 4 != 3
+    expect layout.is_valid(word)
+    expect is_host.matches(word) == is_in_host
+    expect high.get(word) == if is_in_host { Int(word / 4) + 1 } else { none }
+  }
+}
+
 test "bare cases take every spare pattern before they take a bit" (seed: Int) {
   var rng = random.new(seed)
   shape = small_shape(edit rng, rng.between(0, 7))
