@@ -14,6 +14,8 @@ part proofs/slots
 // parts have more than one guard, so the first is kept out of the list.
 pub type Slot { pub readonly window: Window, first_guard: Window, other_guards: List<Window> }
 
+const max_guards_per_name = 8
+
 const any_word = Window { base: 0, mask: 0, last: 0, shift: 0 }
 
 // This uses `&` because a word's case is hard to predict, so each branch would be costly.
@@ -56,6 +58,11 @@ pub fn find(root: Node, trail: [Str]) -> Part? {
     node_at(root, trail) is none
   }
 
+  // The number of tests depends on how deep the part is, and not on how many cases there are.
+  claim if result is some(part) {
+    part.slot.other_guards.size <= max_guards_per_name * trail.size
+  }
+
   descend(root, Window.of_root(root), trail, guards: [], is_conditional: false)
 }
 
@@ -72,6 +79,10 @@ fn descend(
     part.is_below(node, window, trail, guards, is_conditional)
   } else {
     node_at(node, trail) is none
+  }
+
+  claim if result is some(part) {
+    part.slot.other_guards.size <= guards.size + max_guards_per_name * trail.size
   }
 
   prove every word: u64 { window.has(word) == (window.code_in(word) <= node.last) } by {
@@ -120,6 +131,7 @@ fn guards_against_guests(
 
   spec own = choice.cases.value_at(position)
 
+  claim result.size <= max_guards_per_name
   claim every word: u64 {
     code = window.code_in(word)
     if own.offset <= code <= own.offset + own.node.last {
