@@ -70,7 +70,9 @@ To compare releases, keep the old release's shape in your tests, and plan both.
 ## How it packs
 A record's fields lie side by side. A choice has no tag bits of its own: each case starts at the code where the one before it ran out, so 101 percentages, 26 letters and "off" share 7 bits. Inside a choice, a record's roomiest field goes on top, to leave the longest stretch for the next case. A case that would still overflow into a new bit is offered the holes that other cases' fields leave. That search is greedy, so cases with payloads may not get the tightest packing there is.
 
-On an event of five cases, bench/main.stet measures 1 to 3 ns for `get`, `set` and `matches`, 3 to 6 ns for `position` and `is_valid`, and 60 ns to unpack and pack again. It plans a choice of 100,000 cases in about 50 ms. An accessor for a case makes one more test for each stretch of codes that other cases hide in.
+On an event of five cases, bench/main.stet measures 1 to 3 ns for `get`, `set` and `matches`, 3 to 6 ns for `position` and `is_valid`, and 60 ns to unpack and pack again. If other cases hide in one, `is_valid` and the accessors for that case and its parts make one more test for each stretch of hidden codes, or a binary search if there are over 32. That takes about 20 ns with 200 stretches, and under 100 ns with 100,000.
+
+It plans a choice of 100,000 cases in about 50 ms.
 
 ## What's proved
 These hold for every shape, value and word. promises.stet and the claims in sparetags.stet state them.

@@ -56,6 +56,16 @@ fn time_words() {
   time_each("unpack, then pack", words, word => Int(layout.pack(layout.unpack(word))))
 }
 
+fn time_crowded_words(count: Int) {
+  layout = plan(hiding(count))
+  words = random_words(layout)
+  high = layout.number(["host", "high"])
+
+  Console.print("With {count.with_commas()} hidden cases:")
+  time_each("  get", words, word => high.get(word) else 0)
+  time_each("  is_valid", words, word => Int(layout.is_valid(word)))
+}
+
 fn time_planning(name: Str, shape: Shape) {
   start = Clock.monotonic()
   layout = plan(shape)
@@ -82,6 +92,7 @@ fn hiding(count: Int) -> Shape {
 
 fn main() {
   time_words()
+  for count in [8, 32, 33, 200, 100_000] { time_crowded_words(count) }
   time_planning("A choice of 100,000 cases", choice(bare_cases(100_000)))
   time_planning("A choice with 100,000 hidden", hiding(100_000))
 

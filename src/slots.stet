@@ -1,7 +1,7 @@
 // Works out the few tests that say whether a word has some part of a shape.
 
 import ./meaning { is_owner, zero_is_a_code }
-import ./nodes { Choice, Node }
+import ./nodes { Choice, Node, Run }
 import ./soundness { has_cases, has_code }
 import ./trails { code_at, field_named, node_at, shift_at }
 import ./windows {
@@ -10,11 +10,29 @@ import ./windows {
 
 part proofs/slots
 
-// A valid word has the part exactly if it's in the part's window and in all of its guards. Few
-// parts have more than one guard, so the first is kept out of the list.
-pub type Slot { pub readonly window: Window, first_guard: Window, other_guards: List<Window> }
+// A valid word has the part exactly if it's in the part's window and passes all of its guards. Few
+// parts need more than one mask as a guard, so that one is kept out of the list.
+pub type Slot { pub readonly window: Window, first_guard: Window, other_guards: List<Guard> }
 
-const max_guards_per_name = 8
+type Guard = mask(Window) | search(RunSearch)
+
+inline fn Guard.has(self, word: u64) -> Bool {
+  match self {
+    :mask(window) => window.has(word)
+    :search(search) => search.has(word)
+  }
+}
+
+// Accepts the words whose code in `window` is in a run of the case at this position.
+type RunSearch { window: Window, runs: List<Run>, position: Int }
+
+fn RunSearch.has(self, word: u64) -> Bool {
+  code = @window.code_in(word)
+  @runs.get(@runs.partition_point(run => run.last < code))?.position == @position
+}
+
+// A case that would need more masks than this gets one search, which is then quicker.
+const max_guards_per_name = 32
 
 const any_word = Window { base: 0, mask: 0, last: 0, shift: 0 }
 
@@ -71,7 +89,7 @@ fn descend(
   node: Node,
   window: Window,
   trail: [Str],
-  take guards: List<Window>,
+  take guards: List<Guard>,
   is_conditional: Bool,
 ) -> Part? {
   proved require window.shows(node)
@@ -90,7 +108,7 @@ fn descend(
   }
 
   [name, ..] = trail else {
-    first_guard = guards.pop() else any_word
+    first_guard = pop_mask(edit guards) else any_word
     return Part { slot: Slot { window, first_guard, other_guards: guards }, node }
   }
 
@@ -101,7 +119,7 @@ fn descend(
       field = fields[at]
       proof field_window_is_exact(window, node, fields, at)
       is_top = field.is_top_of(node)
-      if is_conditional and not is_top { guards.push(window) }
+      if is_conditional and not is_top { guards.push(:mask(window)) }
       descend(
         field.node,
         window.of_field(node, field),
@@ -120,13 +138,19 @@ fn descend(
   }
 }
 
+// Removes the last guard, if it's a mask.
+fn pop_mask(edit guards: List<Guard>) -> Window? {
+  claim every word: u64 {
+    passes(old guards, word) == (passes(guards, word) and (result else any_word).has(word))
+  }
+
+  some(:mask(window)) = guards.last() else return none
+  _ = guards.pop()
+  window
+}
+
 // Rules out each stretch of a case's span that other cases are hidden in.
-fn guards_against_guests(
-  node: Node,
-  choice: Choice,
-  position: Int,
-  window: Window,
-) -> List<Window> {
+fn guards_against_guests(node: Node, choice: Choice, position: Int, window: Window) -> List<Guard> {
   proved require has_cases(node, choice), 0 <= position < choice.cases.size, window.shows(node)
 
   spec own = choice.cases.value_at(position)
@@ -146,7 +170,7 @@ fn guards_against_guests(
   proof zero_is_a_code(case.node)
 
   // A case's first code is its own. `kept` is the last of its own codes so far.
-  var guards = List<Window>(), kept = choice.runs[first].last
+  var guards = List<Guard>(), kept = choice.runs[first].last
   for at in first + 1..last + 1 {
     invariant case.offset <= kept <= choice.runs[at - 1].last
     invariant every earlier in 0..at {
@@ -168,11 +192,13 @@ fn guards_against_guests(
   }
 
   rule_out(edit guards, window, kept, end)
-  guards
+  if guards.size <= max_guards_per_name { return guards }
+
+  [:search(RunSearch { window, runs: choice.runs[first..=last], position })]
 }
 
 // Adds a guard against the codes after `kept`, up to `last`, if there are any.
-fn rule_out(edit guards: List<Window>, window: Window, kept: u64, last: u64) {
+fn rule_out(edit guards: List<Guard>, window: Window, kept: u64, last: u64) {
   proved require window.is_sound(), (last + 1) << window.shift <= window.last + 1
   claim every word: u64 {
     passes(guards, word) == (passes(old guards, word) and not kept < window.code_in(word) <= last)
@@ -184,6 +210,6 @@ fn rule_out(edit guards: List<Window>, window: Window, kept: u64, last: u64) {
       guard_is_exact(window, kept + 1, last, word)
     }
 
-    guards.push(guard)
+    guards.push(:mask(guard))
   }
 }

@@ -4,8 +4,10 @@ import sparetags {
 }
 import sparetags { plan, range, record }
 import ./model {
-  crowded_shape, full_shape, part_at, random_shape, random_value, replacing, small_shape,
+  all_values, crowded_shape, full_shape, part_at, random_shape, random_value, replacing,
+  small_shape,
 }
+import ./rules { expect_exact_layout }
 
 fn event() -> Shape {
   choice([
@@ -131,6 +133,22 @@ test "every accessor of a wide shape with hidden cases agrees with unpacking" (s
   var rng = random.new(seed)
   shape = full_shape(edit rng, min(64, rng.between(8, 80)))
   expect_accessors_agree(edit rng, shape)
+}
+
+// An accessor changes its method when more than 32 stretches are hidden in one case.
+test "every accessor agrees with unpacking, however many cases are hidden" {
+  host = record([("low", range(0, 4)), ("high", range(1, 40))])
+  var cases: List<(Text, Shape)> = [("filler", range(1, 192)), ("host", host)]
+  for at in 0..each(32, 33, 40) { cases.push(("guest{at}", range(0, 1 + at % 2))) }
+
+  crowded = record([("below", range(0, 1)), ("crowded", choice(cases)), ("above", range(0, 1))])
+  shape = choice([("first", range(0, 2)), ("rest", crowded)])
+  layout = plan(shape)
+  expect layout.diagram().count("hidden in host") == cases.size - 2
+
+  samples = all_values(shape).map(value => Sample { word: layout.pack(value), value })
+  expect_accessors(layout, shape, [], samples)
+  expect_exact_layout(shape)
 }
 
 expect "{NoSuchPart { trail: ["move"], wanted: :number }}" == "move: the shape has no number here"

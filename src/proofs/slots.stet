@@ -2,7 +2,7 @@
 
 part of slots
 
-spec fn passes(guards: [Window], word: u64) -> Bool {
+spec fn passes(guards: [Guard], word: u64) -> Bool {
   every guard in guards { guard.has(word) }
 }
 
@@ -12,7 +12,7 @@ spec fn Slot.follows(
   node: Node,
   window: Window,
   trail: [Str],
-  guards: [Window],
+  guards: [Guard],
   is_conditional: Bool,
   word: u64,
 ) -> Bool {
@@ -32,7 +32,7 @@ spec fn Part.is_below(
   node: Node,
   window: Window,
   trail: [Str],
-  guards: [Window],
+  guards: [Guard],
   is_conditional: Bool,
 ) -> Bool {
   node_at(node, trail) is some(end)
