@@ -77,8 +77,9 @@ It plans a choice of 100,000 cases in about 50 ms.
 ## What's proved
 These hold for every shape, value and word. promises.stet and the claims in sparetags.stet state them.
 - `pack` takes exactly the values of the shape. Different values never share a word, every value unpacks unchanged, and every word fits in `bits()`.
-- `unpack` and `is_valid` accept the words that `pack` gives, and reject all others. `value_count()` is how many those are.
-- A layout's `bits()` is never more than separate tags would take, and a shape that would fit in 64 bits with separate tags is never refused as too wide.
+- `unpack` and `is_valid` accept the words that `pack` gives, and reject all others. `value_count()` is how many those are, and `spare_count()` is how many other patterns of `bits()` bits there are.
+- A layout's `bits()` is never more than separate tags would take.
+- `plan` refuses a shape that has an empty range or choice, or a repeated name. It accepts every other shape that would fit in 64 bits with separate tags.
 - Every part of a value has an accessor. On a valid word, `get`, `matches` and `position` read what unpacking would. `set` and `select` give a valid word with the new number or case, and change nothing else. They only refuse a part that's absent, or a number that's out of range.
 - A release is called compatible only if every old word keeps its meaning. Otherwise there's at least one example, and each is a word whose meaning really changes.
 - No word or value makes `pack`, `unpack`, `is_valid` or an accessor panic, unless the shape is nested deeply enough to run out of stack.
@@ -93,7 +94,6 @@ Where the proofs stop:
 The tests compare the package with a plain model on random shapes of up to 64 bits, and try every value and word of small ones.
 - A shape keeps its layout in every version. tests/pinned_layouts.txt says where each part of 89 shapes goes, and a digest covers 300 larger ones.
 - A case with no payload, added to the end of a choice, doesn't widen that choice while it has a spare pattern.
-- `plan` accepts a shape that has no empty range or choice and no repeated name, and refuses one that has.
-- Diagrams agree with unpacking, and `spare_count()` and the messages are right.
+- Diagrams agree with unpacking, and a failure has the right trail, reason and message.
 - The calls that build shapes and values, such as `optional` and `fields`, give what they say.
 - A program that adds the package can be released. In new projects, the scripts in test/ prove each public call alone, and release the examples and a program that uses every call and promise.

@@ -15,7 +15,7 @@ import ./src/nodes { Node, word_bits }
 import ./src/planner
 import ./src/releases { is_real }
 import ./src/separate_tags { bits_with_separate_tags }
-import ./src/shapes { has_shape, is_same }
+import ./src/shapes { has_shape, is_legal, is_same }
 import ./src/soundness { has_code }
 import ./src/trails { code_at_means_part_at, node_at, number_in, part_at }
 import ./src/validity { Validator }
@@ -88,6 +88,8 @@ InvalidWord is Shown {
 
 // The same shape always gets the same layout.
 pub fn plan(shape: Shape) -> Layout fails ShapeError {
+  claim if succeeds { is_legal(shape) }
+  claim if is_legal(shape) and bits_with_separate_tags(shape) <= 64 { succeeds }
   claim if succeeds {
     every value: Value { has_value(result.root, value) == has_shape(value, shape) }
   }
@@ -110,7 +112,11 @@ pub fn Layout.value_count(self) -> i128 {
 }
 
 // How many patterns of `bits()` bits stand for no value.
-pub fn Layout.spare_count(self) -> i128 { @root.spare_count() }
+pub fn Layout.spare_count(self) -> i128 {
+  claim result == (1 << @bits()) - @value_count()
+
+  @root.spare_count()
+}
 
 // A picture of where each part lives. README.md explains how to read it.
 pub fn Layout.diagram(self) -> Text { diagram.draw(@root) }

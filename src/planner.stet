@@ -4,7 +4,7 @@ import ./choices
 import ./meaning { has_all_parts, has_one_part, has_value, is_plan_of }
 import ./nodes { Field, Node, low_mask, number_code, word_bits }
 import ./separate_tags { bits_for, bits_with_separate_tags, cases_fit, fields_add_up, widest_bits }
-import ./shapes { Shape, Trail, Value, has_shape, message_at }
+import ./shapes { Shape, Trail, Value, are_legal, has_shape, is_legal, message_at }
 import ./soundness { has_distinct_names, is_record, product_of_counts, stack_field }
 
 pub type ShapeProblem = empty_range | no_cases | repeated_name(Text) | too_wide
@@ -25,6 +25,8 @@ pub ShapeError is Shown {
 
 // `is_in_choice` says that another case may want the codes above this shape's last.
 pub fn plan(shape: Shape, is_in_choice: Bool = false) -> Node fails ShapeError {
+  claim if succeeds { is_legal(shape) }
+  claim if is_legal(shape) { succeeds or fails ShapeError { problem: :too_wide, .. } }
   claim if succeeds { is_plan_of(result, shape) }
   claim if succeeds { result.bits <= bits_with_separate_tags(shape) }
   claim if fails ShapeError { problem: :too_wide, .. } {
@@ -49,6 +51,8 @@ pub fn plan(shape: Shape, is_in_choice: Bool = false) -> Node fails ShapeError {
 }
 
 fn plan_parts(parts: [(Text, Shape)], is_in_choice: Bool) -> List<(Text, Node)> fails ShapeError {
+  claim if succeeds { are_legal(parts) }
+  claim if are_legal(parts) { succeeds or fails ShapeError { problem: :too_wide, .. } }
   claim if succeeds {
     result.size == parts.size
       and every at in 0..parts.size { result[at].1.bits <= bits_with_separate_tags(parts[at].1) }
@@ -67,6 +71,9 @@ fn plan_parts(parts: [(Text, Shape)], is_in_choice: Bool) -> List<(Text, Node)> 
   var names = Set<Text>(), planned = List<(Text, Node)>()
   for (name, shape) in parts {
     invariant has_distinct_names(planned) and every part in planned { names.has(part.0) }
+    invariant every seen in names {
+      any at in 0..planned.size { parts[at].0 == seen }
+    }
 
     if names.has(name) { fail ShapeError { problem: :repeated_name(name) } }
     names.add(name)

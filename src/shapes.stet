@@ -6,6 +6,21 @@ pub type Shape = range(Int, Int) | record(List<(Text, Shape)>) | choice(List<(Te
 // Two records are equal if their fields are, in any order.
 pub type Value = number(Int) | fields(Map<Text, Value>) | case(Text, Value)
 
+// The shape has no empty range or choice, and no record or choice that uses a name twice.
+pub spec fn is_legal(shape: Shape) -> Bool {
+  match shape {
+    :range(low, high) => low <= high
+    :record(fields) => are_legal(fields)
+    :choice(cases) => cases.size > 0 and are_legal(cases)
+  }
+}
+
+pub spec fn are_legal(parts: [(Text, Shape)]) -> Bool {
+  every at in 0..parts.size {
+    is_legal(parts[at].1) and every earlier in 0..at { parts[earlier].0 != parts[at].0 }
+  }
+}
+
 // Says whether a value is one of those that a shape describes.
 pub spec fn has_shape(value: Value, shape: Shape) -> Bool {
   match shape {
