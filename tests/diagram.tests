@@ -1,5 +1,5 @@
 import random
-import sparetags { choice, nothing, one_of, optional, plan, range, record }
+import sparetags { Value, choice, nothing, one_of, optional, plan, range, record }
 import ./model { part_at, random_value, small_shape }
 
 test "a tag is shown in the spare pattern of a field" {
@@ -41,48 +41,70 @@ test "the smallest and largest layouts can be drawn" {
   expect full.starts_with("18446744073709551616 values in 64 bits") and full.count("#") == 64
 }
 
-// Reads a number out of a word as a person would, from its row of the diagram alone.
-fn read_by_row(row: Str, word: u64) -> Int {
-  cells = row.words().list()
-  picture = cells[1..].filter(cell => cell.contains(".") or cell.contains("#")).join("")
-  base = if row.contains("in word") {
-    cells[cells.size - 1].to_u64() else panic("{row}")
-  } else {
-    0
+// A row's marks, from the highest bit down, and what it says to subtract from a word first.
+data Picture { marks: Text, base: u64 }
+
+fn picture_in(row: Str) -> Picture {
+  (_, subtracted) = row.cut_text(", in word - ")
+  columns = row.split_text("  ").filter(column => not column.is_blank())
+  Picture {
+    marks: columns[1].replace(" ", ""),
+    base: (subtracted else "0").to_u64() else panic("{row}"),
   }
-
-  to = cells.find("to") else panic("{row}")
-  low = cells[to - 1].to_int() else panic("{row}")
-
-  var code = 0
-  for at, mark in picture.bytes {
-    if mark == '#' {
-      code = code * 2 + Int(((word - base) >> (picture.size - 1 - at)) & 1)
-    }
-  }
-
-  low + code
 }
 
-test "each number is where the diagram says it is" (seed: Int) {
+// The number in the bits that aren't dotted.
+fn Picture.code_in(self, word: u64) -> Int {
+  var code = 0
+  for at, mark in @marks.bytes {
+    if mark != '.' { code = code * 2 + @bit_under(at, word) }
+  }
+
+  code
+}
+
+fn Picture.bit_under(self, at: Int, word: u64) -> Int {
+  Int(((word - @base) >> (@marks.size - 1 - at)) & 1)
+}
+
+// The ends of a note such as "-2 to 2", "codes 5 to 7" or "code 3".
+fn ends_in(row: Str) -> (Int, Int) {
+  (note, _) = (row.split_text("  ").last() else panic("{row}")).cut(',')
+  numbers = note.words().filter_map(word => word.to_int())
+  (numbers[0], numbers[numbers.size - 1])
+}
+
+// Reads a word as a person would, from one part's row alone.
+fn expect_row_shows(row: Str, word: u64, part: Value) {
+  picture = picture_in(row)
+  (first, last) = ends_in(row)
+  if row.contains("code") {
+    expect first <= picture.code_in(word) <= last
+    for at, mark in picture.marks.bytes {
+      if mark.to_digit(2) is some(bit) { expect picture.bit_under(at, word) == bit }
+    }
+  } else if part is :number(n) {
+    expect first + picture.code_in(word) == n and n <= last
+  }
+}
+
+test "each number and each case is where the diagram says it is" (seed: Int) {
   var rng = random.new(seed)
   shape = small_shape(edit rng, rng.between(1, 20))
   layout = plan(shape)
+  if layout.bits() == 0 { return }
+
   diagram = layout.diagram()
+  (_, rows) = diagram.cut_text("\nbit ")
   values = List.filled_by(10, _ => random_value(edit rng, shape))
 
   var trail = List<Str>()
-  for row in diagram.lines()
-      .filter(row => ".#*".bytes.any(mark => row.has(mark)) or row.contains("code")) {
+  for row in (rows else panic("there's no ruler")).lines()[1..] {
     name = row.words().first() else panic("{row}")
     trail.truncate((row.size - row.trim_start().size) / 2)
     if name != "(number)" { trail.push(name) }
-    if row.contains("code") or not row.contains(" to ") { continue }
-
     for value in values {
-      if part_at(value, trail) is some(:number(n)) {
-        expect read_by_row(row, layout.pack(value)) == n
-      }
+      if part_at(value, trail) is some(part) { expect_row_shows(row, layout.pack(value), part) }
     }
   }
 }
