@@ -47,6 +47,19 @@ test "a case that fits no hole of a deeply nested shape takes a new bit, without
   expect plan(choice([("flags", flags), ("two", range(0, 1))])).bits() == 45
 }
 
+// A record that spans all of 7 bits, and has holes of this size two levels down.
+fn with_holes_of(size: Int) -> Shape {
+  side = range(1, 8 - size)
+  rest = choice([("square", record([("x", side), ("y", side)])), ("filler", range(1, 8 * size))])
+  record([("rest", rest), ("flag", range(0, 1))])
+}
+
+test "finding no room in one case doesn't stop the search of the same place in the next" {
+  shape = choice([("tight", with_holes_of(1)), ("roomy", with_holes_of(3)), ("guest", range(1, 3))])
+  expect plan(shape).bits() == 8
+  expect plan(shape).pack(case("guest", number(1))) == 128 + 5
+}
+
 test "thousands of cases can hide in one" {
   host = record([("low", range(0, 2)), ("high", range(1, 3072))])
   layout = plan(with_bare_cases([("host", host)], 4096 + 3072))
