@@ -76,6 +76,7 @@ It plans a choice of 100,000 cases in about 50 ms.
 
 ## What's proved
 These hold for every shape, value and word. promises.stet and the claims in sparetags.stet state them.
+- A value that `fields` returns has exactly the fields that it was given.
 - `pack` takes exactly the values of the shape. Different values never share a word, every value unpacks unchanged, and every word fits in `bits()`.
 - `unpack` and `is_valid` accept the words that `pack` gives, and reject all others. `value_count()` is how many those are, and `spare_count()` is how many other patterns of `bits()` bits there are.
 - A layout's `bits()` is never more than separate tags would take.
@@ -95,5 +96,5 @@ The tests compare the package with a plain model on random shapes of up to 64 bi
 - A shape keeps its layout in every version. tests/pinned_layouts.txt says where each part of 89 shapes goes, and a digest covers 300 larger ones.
 - A case with no payload, added to the end of a choice, doesn't widen that choice while it has a spare pattern.
 - Diagrams agree with unpacking, and a failure has the right trail, reason and message.
-- The calls that build shapes and values, such as `optional` and `fields`, give what they say.
+- The other calls that build shapes and values, such as `optional` and `one_of`, give what they say.
 - A program that adds the package can be released. In new projects, the scripts in test/ prove each public call alone, and release the examples and a program that uses every call and promise.

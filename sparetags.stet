@@ -64,6 +64,10 @@ pub fn number(n: Int) -> Value { :number(n) }
 
 // A record's value. The fields can come in any order, but each only once.
 pub fn fields(take parts: List<(Text, Value)>) -> Value {
+  claim result is :fields(given) and given.size == parts.size and every part in parts {
+    given.get(part.0) is some(value) and identical(value, part.1)
+  }
+
   count = parts.size
   by_name = Map.of_pairs(parts)
   if by_name.size < count { panic("a record's value names a field twice") }
