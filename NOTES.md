@@ -1,7 +1,16 @@
 # Notes
 
 ## Open questions
-None.
+- **Should an accessor reject a word that stands for no value?** The spec says that such a pattern
+  is rejected. `unpack` and `is_valid` do that, but an accessor looks only at its own part. Take a
+  choice of a record of two `range(0, 2)` fields, and five cases with no payload. Word 7 is invalid,
+  yet setting its second field to 0 gives word 3, which is the last case. It's kept, since the spec
+  also asks for quick accessors. The alternative is for each call, or just each write, to pay for
+  `is_valid`, which would about triple a small layout's time.
+- **Is it enough that a case with a payload only hides in one unbroken stretch of codes?** That same
+  record and those five cases take 4 bits. With the five as one case that holds a `one_of`, the same
+  14 values take 5. Near 64 bits, such a shape can be refused as too wide. It's kept, since tighter
+  packing would move stored words. It could be offered as a second planner, with slower accessors.
 
 ## Rules that must always hold
 1. Two different values never get the same word.

@@ -63,16 +63,16 @@ To take a value apart, match `:number(n)`, `:fields(map)` and `:case(name, paylo
 
 A trail is the names that lead to a part. The word 0 is always valid, so you can build any word from it with `select` and `set`.
 
-**An accessor looks only at its own part.** Check a word that comes from outside with `is_valid` before you use accessors on it.
+**An accessor looks only at its own part.** Check a word that comes from outside with `is_valid` before you use accessors on it. On an invalid word, `get` may still give a number, and `set` or `select` may give a valid word of another case.
 
 To compare releases, keep the old release's shape in your tests, and plan both.
 
 ## How it packs
-A record's fields lie side by side. A choice has no tag bits of its own: each case starts at the code where the one before it ran out, so 101 percentages, 26 letters and "off" share 7 bits. Inside a choice, a record's roomiest field goes on top, to leave the longest stretch for the next case. A case that would still overflow into a new bit is offered the holes that other cases' fields leave. That search is greedy, so cases with payloads may not get the tightest packing there is.
+A record's fields lie side by side. A choice has no tag bits of its own: each case starts at the code where the one before it ran out, so 101 percentages, 26 letters and "off" share 7 bits. Inside a choice, a record's roomiest field goes on top, to leave the longest stretch for the next case. A case that would still overflow into a new bit is offered the holes that other cases' fields leave. That search is greedy, and a case needs all of its codes in a row, so cases with payloads may not get the tightest packing there is.
 
 On an event of five cases, bench/main.stet measures 1 to 3 ns for `get`, `set` and `matches`, 3 to 6 ns for `position` and `is_valid`, and 60 ns to unpack and pack again. If other cases hide in one, `is_valid` and the accessors for that case and its parts make one more test for each stretch of hidden codes, or a binary search if there are over 32. That takes about 20 ns with 200 stretches, and under 100 ns with 100,000.
 
-It plans a choice of 100,000 cases in about 50 ms.
+It plans a choice of 100,000 cases in about 50 ms. At worst, that time grows with the square of the number of cases, and can reach seconds if tens of thousands have to hide. The time that `compare` and `diagram` take grows with the square of a shape's depth, and is 30 ms at 1,000 levels.
 
 ## What's proved
 These hold for every shape, value and word. promises.stet and the claims in sparetags.stet state them.
@@ -86,15 +86,16 @@ These hold for every shape, value and word. promises.stet and the claims in spar
 - No word or value makes `pack`, `unpack`, `is_valid` or an accessor panic, unless the shape is nested deeply enough to run out of stack.
 
 Where the proofs stop:
-- For `plan`, `compare` and looking up an accessor, they cover the calls that return. Overflows and indexes in those, and in `diagram`, are checked at run time.
+- For `plan`, `compare` and looking up an accessor, they cover the calls that return. Overflows and indexes in those, and in `diagram`, are checked at run time. A shape that's nested too deeply for the stack makes them panic, which takes tens of thousands of levels in a native program.
 - They call two values the same if they have the same names and numbers. That `==` means just that is only tested.
 - `position` is proved to be the case's place in the layout's list of cases. That this is the order they were declared in is only tested.
 - `select` is proved to reset a payload to the value whose code is 0. Which value that is, is only tested.
 
 ## What's only tested
 The tests compare the package with a plain model on random shapes of up to 64 bits, and try every value and word of small ones.
-- A shape keeps its layout in every version. tests/pinned_layouts.txt says where each part of 89 shapes goes, and a digest covers 300 larger ones.
+- A shape keeps its layout in every version. tests/pinned_layouts.txt says where each part of 89 shapes goes, and digests cover 400 larger ones.
 - A case with no payload, added to the end of a choice, doesn't widen that choice while it has a spare pattern.
+- `plan` finishes on shapes that nest a record and a choice for nearly every bit.
 - Diagrams agree with unpacking, and a failure has the right trail, reason and message.
 - The other calls that build shapes and values, such as `optional` and `one_of`, give what they say.
 - A program that adds the package can be released. In new projects, the scripts in test/ prove each public call alone, and release the examples and a program that uses every call and promise.

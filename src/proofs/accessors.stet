@@ -1,4 +1,4 @@
-// Each accessor does to a word what its name says of the word's value. proved.stet has the same
+// Each accessor does to a word what its name says of the word's value. promises.stet has the same
 // in terms of a Layout.
 
 part of accessors
