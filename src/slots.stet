@@ -118,6 +118,7 @@ fn descend(
       at = try fields.find_where(field => field.name == name)
       field = fields[at]
       proof field_window_is_exact(window, node, fields, at)
+      prove field_named(fields, name) == at
       is_top = field.is_top_of(node)
       if is_conditional and not is_top { guards.push(:mask(window)) }
       descend(
@@ -132,6 +133,15 @@ fn descend(
       position = try choice.cases.position(name)
       case = choice.cases.value_at(position)
       proof case_window_is_exact(window, node, case)
+
+      // A valid code in one of this case's runs is one of its values.
+      prove every word: u64 {
+        code = window.code_in(word)
+        if has_code(node, code) and is_owner(choice, position, code) {
+          has_code(case.node, code - case.offset)
+        }
+      }
+
       guards.append(guards_against_guests(node, choice, position, window))
       descend(case.node, window.of_case(case), trail[1..], guards, is_conditional: true)
     }
