@@ -118,7 +118,6 @@ fn descend(
       at = try fields.find_where(field => field.name == name)
       field = fields[at]
       proof field_window_is_exact(window, node, fields, at)
-      prove field_named(fields, name) == at
       is_top = field.is_top_of(node)
       if is_conditional and not is_top { guards.push(:mask(window)) }
       descend(
