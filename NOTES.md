@@ -1,16 +1,14 @@
 # Notes
 
 ## Open questions
-- **Should an accessor reject a word that stands for no value?** The spec says that such a pattern
-  is rejected. `unpack` and `is_valid` do that, but an accessor looks only at its own part. Take a
-  choice of a record of two `range(0, 2)` fields, and five cases with no payload. Word 7 is invalid,
-  yet setting its second field to 0 gives word 3, which is the last case. It's kept, since the spec
-  also asks for quick accessors. The alternative is for each call, or just each write, to pay for
-  `is_valid`, which would about triple a small layout's time.
-- **Is it enough that a case with a payload only hides in one unbroken stretch of codes?** That same
-  record and those five cases take 4 bits. With the five as one case that holds a `one_of`, the same
-  14 values take 5. Near 64 bits, such a shape can be refused as too wide. It's kept, since tighter
-  packing would move stored words. It could be offered as a second planner, with slower accessors.
+- **May a release pass over a free code whose words would alternate with another case's more than
+  65,536 times?** The ticket wants one new number to take the fewest bits, and no time to depend on
+  a range's size. These clash if two large records could fill each other's holes row by row, since a
+  choice lists each change of case. Time wins: that release uses only codes whose rows are wholly
+  free, which may cost a bit or be refused. A choice of up to 16 bits never meets this.
+- **Where is a field of no bits, such as `range(7, 7)`?** It keeps its place in the order of its
+  record's fields. So it can grow only if no later field has bits. It could instead jump to the top,
+  which would refuse less but change the order of the fields.
 
 ## Rules that must always hold
 1. Two different values never get the same word.
@@ -18,14 +16,19 @@
 3. A word that stands for no value is rejected.
 4. My layout never takes more bits than separate tags would.
 5. Adding a case with no payload to the end of a choice never widens it while it has a spare pattern.
+   When a layout grows, a pattern isn't spare if a word that it would make is in use.
 6. An accessor reads what unpacking would, and changes nothing but its own part.
 7. A release is called compatible only if every old word keeps its meaning.
 8. A program that adds the package as README.md says can be released, whichever public calls it
    makes. Its author needn't write a claim, pass an option, copy a file or edit the package.
+9. However often a layout is grown, saved and loaded, every word of every earlier release keeps its
+   meaning.
+10. Rules 1 to 7 hold of a grown or loaded layout too.
 
 ## Other rules
 - A shape gets the same layout in every version of this package, since users' stored words depend
-  on that.
+  on that. So does a layout that grows to a shape, and every later version loads a saved text.
+- An accessor looks only at its own part, and fresh packing is greedy. The owner has settled both.
 - A release in which a record gains a field isn't compatible, since an old word would read as the
   old value plus a field that nobody stored.
 - A release that renames a field or a case isn't compatible. A rename can't be told from a swap of
@@ -36,7 +39,14 @@
 - A name can be any text. A choice of one case, and a range of one number, take no bits.
 - A word with a bit set above `bits()` is rejected.
 - `fields` panics if it's given the same name twice, since one of the values would be lost.
-- `select` resets a payload to the value that it packs as 0: each number at its lowest, and each
-  choice in the case that was placed first.
+- `select` resets a payload to the value that it packs as 0: each number at the lowest that it had
+  when it was first placed, and each choice in the case that was placed first.
 - `set` reports a number that's out of range before it reports a part that's absent.
 - An unpacked record lists its fields from the lowest bit up. Their order makes no difference to `==`.
+- In one release, the parts that are held within a field's bits take their codes first. Otherwise
+  cases go in the new shape's order, fields from the lowest up, and a range's high end before its
+  low end.
+- A refusal for lack of room names the range that widened, or the case that's new. One for a rename
+  gives the old name, and one for width names the whole shape.
+- A saved text is ASCII, and doesn't end with a line end. It still loads if its line ends have
+  become CR LF.
