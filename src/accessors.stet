@@ -5,7 +5,8 @@
 // gives a valid word.
 
 import ./meaning { has_value, has_what_it_means, means, owner_has_code, zero_is_a_code }
-import ./nodes { Choice, Node, number_at, number_code }
+import ./nodes { Choice, Node }
+import ./ranges { Range, distance, number_after }
 import ./shapes { Trail, Value, message_at }
 import ./slots { Slot }
 import ./soundness { has_code }
@@ -39,32 +40,40 @@ pub WriteError is Shown {
   }
 }
 
-pub type NumberAccessor { slot: Slot, low: Int, high: Int }
+pub type NumberAccessor { slot: Slot, range: Range }
 
 pub fn number(root: Node, trail: [Str]) -> NumberAccessor fails NoSuchPart {
   claim succeeds == (node_at(root, trail) is some(node) and node.form is :number(_))
   claim if succeeds { is_number_at(result, root, trail) }
 
   part = slots.find(root, trail) else fail no_such(:number, trail)
-  :number(low) = part.node.form else fail no_such(:number, trail)
-  NumberAccessor { slot: part.slot, low, high: number_at(low, part.node.last) }
+  :number(range) = part.node.form else fail no_such(:number, trail)
+  NumberAccessor { slot: part.slot, range }
 }
 
 // Returns none if the word is in a case that doesn't have this number.
 pub inline fn NumberAccessor.get(self, word: u64) -> Int? {
   claim never panics
 
-  if @slot.is_in(word) { number_at(@low, @slot.window.code_in(word)) } else { none }
+  // This comes first, so that a range of one piece needs no branch that depends on the word.
+  if not @range.is_one_piece() { return @search(word) }
+
+  if @slot.is_in(word) { number_after(@range.low, @slot.window.code_in(word)) } else { none }
+}
+
+fn NumberAccessor.search(self, word: u64) -> Int? {
+  if @slot.is_in(word) { @range.number_at(@slot.window.code_in(word)) } else { none }
 }
 
 // Returns the word with this number replaced, and all else as it was.
 pub inline fn NumberAccessor.set(self, word: u64, n: Int) -> u64 fails WriteError {
   claim never panics
 
-  if not @low <= n <= @high { fail :out_of_range(n) }
+  if not @range.has(n) { fail :out_of_range(n) }
   if not @slot.is_in(word) { fail :absent }
 
-  @slot.window.with_code(word, number_code(@low, n))
+  code = if @range.is_one_piece() { distance(@range.low, n) } else { @range.code_for(n) }
+  @slot.window.with_code(word, code)
 }
 
 pub type CaseAccessor { slot: Slot, choice_slot: Slot, offset: u64 }

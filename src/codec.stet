@@ -1,7 +1,7 @@
 // Turns whole values into codes and back.
 
 import ./meaning { has_only, has_value, means }
-import ./nodes { Field, Node, number_at, number_code }
+import ./nodes { Field, Node }
 import ./records { is_in_record_span, or_is_sum, stack_code }
 import ./shapes { Trail, Value, message_at }
 import ./soundness { bits_below, field_code, has_code, has_fields }
@@ -27,7 +27,11 @@ pub fn encode(node: Node, value: Value) -> u64 fails ValueError {
   claim if succeeds { means(node, result, value) }
 
   match node.form {
-    :number(low) if value is :number(number) => encode_number(low, node.last, number)
+    :number(range) if value is :number(number) => {
+      if not range.has(number) { fail ValueError { problem: :out_of_range(number) } }
+
+      range.code_for(number)
+    }
     :record(fields) if value is :fields(given) => encode_record(node, fields, given)
     :choice(choice) if value is :case(name, payload) => {
       case = choice.cases.get(name) else fail ValueError { problem: :unknown_name(name) }
@@ -35,14 +39,6 @@ pub fn encode(node: Node, value: Value) -> u64 fails ValueError {
     }
     else => fail ValueError { problem: :wrong_kind }
   }
-}
-
-fn encode_number(low: Int, last: u64, number: Int) -> u64 fails ValueError {
-  if number < low or number_code(low, number) > last {
-    fail ValueError { problem: :out_of_range(number) }
-  }
-
-  number_code(low, number)
 }
 
 fn encode_record(node: Node, fields: [Field], given: Map<Text, Value>) -> u64 fails ValueError {
@@ -109,7 +105,7 @@ pub fn decode(node: Node, code: u64) -> Value? {
   if code > node.last { return none }
 
   match node.form {
-    :number(low) => :number(number_at(low, code))
+    :number(range) => :number(try range.number_at(code))
     :record(fields) => {
       var values = Map<Text, Value>()
       for done, field in fields {

@@ -3,6 +3,7 @@
 
 import ./meaning { one_case_per_code }
 import ./nodes { Choice, Field, Node }
+import ./ranges { Range, code_is_in_piece, count_of }
 import ./records { is_in_record_span, stack_code }
 import ./soundness {
   bits_below, case_has, field_code, has_cases, has_code, has_fields, product_of_counts,
@@ -39,7 +40,10 @@ pub proof fn count_is_exact(node: Node, end: Int) {
   claim codes_below(node, end) == node.value_count
 
   none_past_last(node, end)
-  if node.form is :number(_) { count_numbers(node, node.last + 1) }
+  if node.form is :number(range) {
+    count_pieces(node, range, range.by_code.size - 1, node.last + 1)
+  }
+
   if node.form is :record(fields) {
     prove every field in fields {
       codes_below(field.node, 1 << field.node.bits) == field.node.value_count
@@ -75,12 +79,23 @@ proof fn none_past_last(node: Node, end: Int) {
   if end > node.last + 1 { none_past_last(node, end - 1) }
 }
 
-proof fn count_numbers(node: Node, end: Int) {
-  require node.form is :number(_), 0 <= end <= node.last + 1
-  decreases end
-  claim codes_below(node, end) == end
+// A range's count is a sum, since its pieces follow one another.
+proof fn count_pieces(node: Node, range: Range, at: Int, end: Int) {
+  require node.form is :number(own) and identical(own, range), 0 <= at < range.by_code.size
 
-  if end > 0 { count_numbers(node, end - 1) }
+  spec piece = range.by_code[at]
+
+  require 0 <= end <= piece.last + 1, at == 0 or end > range.by_code[at - 1].last
+  decreases (at, end)
+
+  claim codes_below(node, end) == count_of(range.by_code[..at]) + max(end - piece.start, 0)
+
+  if at > 0 and end == range.by_code[at - 1].last + 1 {
+    count_pieces(node, range, at - 1, end)
+  } else if end > 0 {
+    count_pieces(node, range, at, end - 1)
+    code_is_in_piece(range, at, end - 1)
+  }
 }
 
 // A record's count is a product, since each code of a field repeats all that's below it.

@@ -1,7 +1,7 @@
 // Draws a layout as text, with a row for each part and a column for each bit.
 
 import unicode
-import ./nodes { Node, low_mask, number_at }
+import ./nodes { Node, low_mask }
 import ./windows { Window }
 
 type Diagram { bits: Int, rows: List<List<Text>> = [] }
@@ -55,7 +55,7 @@ fn Diagram.add_contents(edit self, node: Node, place: Place) {
 
 fn Diagram.add_field(edit self, name: Str, node: Node, place: Place) {
   note = match node.form {
-    :number(low) => "{low} to {number_at(low, node.last)}"
+    :number(range) => "{range.low} to {range.high}"
     :record(fields) => fields.size.with_noun("field", "fields")
     :choice(choice) => choice.cases.size.with_noun("case", "cases")
   }

@@ -3,6 +3,7 @@
 
 import ./meaning { has_what_it_means, means, one_case_per_code }
 import ./nodes { Choice, Node }
+import ./ranges { one_code_per_number }
 import ./records { fields_make_code }
 import ./shapes { Value, is_same }
 import ./soundness { case_has, field_code, has_cases, has_code }
@@ -10,7 +11,9 @@ import ./trails { field_named }
 
 pub spec fn alike(a: Node, a_code: Int, b: Node, b_code: Int) -> Bool {
   0 <= a_code <= a.last and 0 <= b_code <= b.last and match a.form {
-    :number(a_low) => b.form is :number(b_low) and a_low + a_code == b_low + b_code
+    :number(a_range) => b.form is :number(b_range)
+      and a_range.number_of(a_code) is some(number)
+      and b_range.number_of(b_code) == number
     :record(a_fields) => b.form is :record(b_fields)
       and (every field in b_fields { field_named(a_fields, field.name) is not none })
       and every field in a_fields {
@@ -183,6 +186,7 @@ pub proof fn one_code_is_alike(a: Node, a_code: Int, b: Node, first: Int, second
   require alike(a, a_code, b, first), alike(a, a_code, b, second)
   claim first == second
 
+  if b.form is :number(range) { one_code_per_number(range, first, second) }
   if a.form is :record(a_fields) and b.form is :record(b_fields) {
     prove every other in b_fields { field_code(other, first) == field_code(other, second) } by {
       field = a_fields[field_named(a_fields, other.name) else 0]

@@ -2,6 +2,7 @@
 // accessors and the comparison of releases are each proved against this. Nothing here is compiled.
 
 import ./nodes { Choice, Field, Node, Run }
+import ./ranges { one_code_per_number }
 import ./records { fields_make_code }
 import ./shapes { Shape, Value, has_shape, is_same }
 import ./soundness { case_has, field_code, has_cases, has_code, tile }
@@ -9,7 +10,7 @@ import ./soundness { case_has, field_code, has_cases, has_code, tile }
 // Says whether the code stands for this value.
 pub spec fn means(node: Node, code: Int, value: Value) -> Bool {
   0 <= code <= node.last and match node.form {
-    :number(low) => value is :number(number) and number == low + code
+    :number(range) => value is :number(number) and range.number_of(code) == number
     :record(fields) => value is :fields(given)
       and has_only(given, fields)
       and every field in fields {
@@ -24,7 +25,7 @@ pub spec fn means(node: Node, code: Int, value: Value) -> Bool {
 // Says whether the node has this value, wherever its parts are placed.
 pub spec fn has_value(node: Node, value: Value) -> Bool {
   match node.form {
-    :number(low) => value is :number(number) and low <= number <= low + node.last
+    :number(range) => value is :number(number) and range.low <= number <= range.high
     :record(fields) => value is :fields(given)
       and has_only(given, fields)
       and every field in fields {
@@ -169,6 +170,7 @@ pub proof fn one_code_per_value(node: Node, a: Int, b: Int, value: Value) {
   require means(node, a, value), means(node, b, value)
   claim a == b
 
+  if node.form is :number(range) { one_code_per_number(range, a, b) }
   if node.form is :record(fields) and value is :fields(given) {
     prove every field in fields { field_code(field, a) == field_code(field, b) } by {
       one_code_per_value(field.node, field_code(field, a), field_code(field, b), given[field.name])

@@ -1,6 +1,7 @@
 // A planned shape. Each node numbers its own values from 0, and those numbers are its "codes". The
 // root's codes are the packed words.
 
+import ./ranges { Range }
 import ./soundness { field_code, is_well_formed }
 
 pub const word_bits = 64
@@ -24,8 +25,11 @@ pub fn Node.new(bits: Bits, last: u64, value_count: i128, take form: Form) -> No
   Node { bits, last, value_count, form }
 }
 
-// A number's code is its distance from the low end of its range, which is the Int here.
-pub type Form = number(Int) | record(List<Field>) | choice(Choice)
+pub fn Node.of_range(take range: Range) -> Node {
+  Node(range.last().bit_width(), range.last(), range.count(), :number(range))
+}
+
+pub type Form = number(Range) | record(List<Field>) | choice(Choice)
 
 // A record's code is its fields' codes side by side, each in bits of its own.
 pub data Field { name: Text, shift: Shift, mask: u64, node: Node } where mask == low_mask(node.bits)
@@ -69,15 +73,3 @@ pub fn Node.spare_count(self) -> i128 { (i128(1) << @bits) - @value_count }
 pub fn low_mask(bits: Bits) -> u64 {
   if bits == word_bits { u64.max_value() } else { (u64(1) << bits) - 1 }
 }
-
-pub fn number_code(low: Int, number: Int) -> u64 {
-  require low <= number
-
-  claim result == number - low
-  claim number_at(low, result) == number
-
-  u64(i128(number) - low)
-}
-
-// The wraps are exact for a code in the range. They're needed since a code can exceed any Int.
-pub fn number_at(low: Int, code: u64) -> Int { low +% Int.wrap(code) }

@@ -2,7 +2,8 @@
 
 import ./choices
 import ./meaning { has_all_parts, has_one_part, has_value, is_plan_of }
-import ./nodes { Field, Node, low_mask, number_code, word_bits }
+import ./nodes { Field, Node, low_mask, word_bits }
+import ./ranges { Range }
 import ./separate_tags { bits_for, bits_with_separate_tags, cases_fit, fields_add_up, widest_bits }
 import ./shapes { Shape, Trail, Value, are_legal, has_shape, is_legal, message_at }
 import ./soundness { has_distinct_names, is_record, product_of_counts, stack_field }
@@ -90,8 +91,7 @@ fn plan_range(low: Int, high: Int) -> Node fails ShapeError {
 
   if high < low { fail ShapeError { problem: :empty_range } }
 
-  last = number_code(low, high)
-  Node(last.bit_width(), last, i128(last) + 1, :number(low))
+  Node.of_range(Range(low, high))
 }
 
 // Only the top field's spare codes form one stretch at the end of a record's, so the field that

@@ -3,12 +3,12 @@
 import ./codec { decode }
 import ./likeness { alike, same_values_are_alike }
 import ./meaning { means }
-import ./nodes { Case, Choice, Field, Node }
+import ./nodes { Choice, Field, Node }
+import ./ranges { Range, one_code_per_number }
 import ./records { shifts_compose }
 import ./shapes { Value, are_equal, is_same }
 import ./soundness { field_code, has_cases, has_code, has_fields }
-import ./telling_words { is_telling, telling_words_settle_it }
-import ./windows { Window, case_window_is_exact, field_window_is_exact, write_is_a_sum }
+import ./telling_words { counterpart, is_at_joint, is_telling, telling_words_settle_it }
 
 // A word of the old layout that the new one reads differently. `after` is none if it's rejected.
 pub data Change { word: u64, before: Value, after: Value? }
@@ -53,7 +53,7 @@ pub fn compare(before: Node, after: Node) -> Comparison {
   }
 
   var words = Set<u64>()
-  add_telling_words(edit words, before, Window.of_root(before))
+  add_telling_words(edit words, before, after, base: 0, shift: 0)
   changes = changes_among(words.keys().sorted(), before, after)
   if not changes.is_empty() { return :incompatible(changes) }
 
@@ -70,84 +70,140 @@ spec fn has_word(words: Set<u64>, word: Int) -> Bool {
   0 <= word < 1 << 64 and words.has(u64(word))
 }
 
-spec fn has_telling_words(words: Set<u64>, node: Node, base: Int, shift: Int) -> Bool {
+spec fn has_telling_words(words: Set<u64>, node: Node, other: Node, base: Int, shift: Int) -> Bool {
   require shift >= 0
 
   every code in 0..node.last + 1 {
-    if is_telling(node, code) { has_word(words, base + (code << shift)) }
+    if is_telling(node, other, code) { has_word(words, base + (code << shift)) }
   }
 }
 
-fn add_telling_words(edit words: Set<u64>, node: Node, window: Window) {
-  proved require window.shows(node)
+// The node's code 0 makes the word `base`, and `shift` bits of other fields are below it.
+fn add_telling_words(edit words: Set<u64>, node: Node, other: Node, base: u64, shift: Size) {
   claim every word in old words { words.has(word) }
-  claim has_telling_words(words, node, window.base, window.shift)
+  claim has_telling_words(words, node, other, base, shift)
 
-  words.add(window.base)
+  words.add(base)
+  if node.last == 0 { return }
+
   match node.form {
-    :number(_) => words.add(window.with_code(window.base, node.last))
+    :number(range) => for code in telling_codes(range, other) {
+      words.add(word_at(base, code, shift))
+    }
     :record(fields) => {
       for at, field in fields {
-        invariant every done in 0..at {
-          has_telling_words(
-            words,
-            fields[done].node,
-            window.base,
-            window.shift + fields[done].shift,
-          )
-        }
+        invariant every done in 0..at { has_field_words(words, fields[done], other, base, shift) }
 
-        proof field_window_is_exact(window, node, fields, at)
-        add_telling_words(edit words, field.node, window.of_field(node, field))
+        // A record can have any number of fields without bits, so those aren't looked up.
+        if field.node.last == 0 { continue }
+        inner = part_named(other, field.name)
+        add_telling_words(edit words, field.node, inner, base, shift + field.shift)
       }
 
-      proof fields_tell_all(words, node, fields, window)
+      proof fields_tell_all(words, node, fields, other, base, shift)
     }
     :choice(choice) => {
       for at in 0..choice.cases.size {
-        invariant every done in 0..at { has_case_words(words, choice.cases.value_at(done), window) }
+        invariant every done in 0..at { has_case_words(words, choice, done, other, base, shift) }
 
         case = choice.cases.value_at(at)
-        proof case_window_is_exact(window, node, case)
-        add_telling_words(edit words, case.node, window.of_case(case))
+        inner = part_named(other, choice.cases.key_at(at))
+        add_telling_words(edit words, case.node, inner, word_at(base, case.offset, shift), shift)
       }
 
-      proof cases_tell_all(words, node, choice, window)
+      proof cases_tell_all(words, node, choice, other, base, shift)
     }
   }
 }
 
-spec fn has_case_words(words: Set<u64>, case: Case, window: Window) -> Bool {
-  has_telling_words(words, case.node, window.base + (case.offset << window.shift), window.shift)
+fn word_at(base: u64, code: u64, shift: Size) -> u64 { u64(base + (i128(code) << shift)) }
+
+fn part_named(node: Node, name: Str) -> read Node {
+  claim identical(result, counterpart(node, name))
+
+  match node.form {
+    :number(_) => node
+    :record(fields) => fields[fields.find_where(field => field.name == name) else return node].node
+    :choice(choice) => choice.cases.value_at(choice.cases.position(name) else return node).node
+  }
 }
 
-proof fn fields_tell_all(words: Set<u64>, node: Node, fields: [Field], window: Window) {
-  require has_fields(node, fields), words.has(window.base)
-  require every field in fields {
-    has_telling_words(words, field.node, window.base, window.shift + field.shift)
+fn telling_codes(range: Range, other: Node) -> List<u64> {
+  claim every piece in range.by_code { result.has(piece.start) and result.has(piece.last) }
+  claim every number in range.low..=range.high {
+    if other.form is :number(pieces) and is_at_joint(pieces, number) {
+      result.has(range.code_for(number))
+    }
   }
 
-  claim has_telling_words(words, node, window.base, window.shift)
+  var codes = range.by_code.map(piece => piece.start) + range.by_code.map(piece => piece.last)
+  :number(pieces) = other.form else return codes
+  for piece in pieces.by_number {
+    if pieces.low < piece.low and range.has(piece.low) { codes.push(range.code_for(piece.low)) }
+    if piece.high < pieces.high and range.has(piece.high) { codes.push(range.code_for(piece.high)) }
+  }
+
+  codes
+}
+
+spec fn has_field_words(words: Set<u64>, field: Field, other: Node, base: Int, shift: Int) -> Bool {
+  require shift >= 0
+
+  has_telling_words(words, field.node, counterpart(other, field.name), base, shift + field.shift)
+}
+
+spec fn has_case_words(
+  words: Set<u64>,
+  choice: Choice,
+  at: Int,
+  other: Node,
+  base: Int,
+  shift: Int,
+) -> Bool {
+  require shift >= 0, 0 <= at < choice.cases.size
+
+  case = choice.cases.value_at(at)
+  inner = counterpart(other, choice.cases.key_at(at))
+  has_telling_words(words, case.node, inner, base + (case.offset << shift), shift)
+}
+
+proof fn fields_tell_all(
+  words: Set<u64>,
+  node: Node,
+  fields: [Field],
+  other: Node,
+  base: Int,
+  shift: Int,
+) {
+  require has_fields(node, fields), has_word(words, base), shift >= 0
+  require every field in fields { has_field_words(words, field, other, base, shift) }
+
+  claim has_telling_words(words, node, other, base, shift)
 
   prove every code in 0..node.last + 1 {
     every field in fields {
       if code == field_code(field, code) << field.shift
-          and is_telling(field.node, field_code(field, code)) {
-        has_word(words, window.base + (code << window.shift))
+          and is_telling(field.node, counterpart(other, field.name), field_code(field, code)) {
+        has_word(words, base + (code << shift))
       }
     }
   } by {
-    shifts_compose(field_code(field, code), field.shift, window.shift)
+    shifts_compose(field_code(field, code), field.shift, shift)
   }
 }
 
-proof fn cases_tell_all(words: Set<u64>, node: Node, choice: Choice, window: Window) {
-  require has_cases(node, choice), words.has(window.base)
-  require every at in 0..choice.cases.size {
-    has_case_words(words, choice.cases.value_at(at), window)
-  }
+proof fn cases_tell_all(
+  words: Set<u64>,
+  node: Node,
+  choice: Choice,
+  other: Node,
+  base: Int,
+  shift: Int,
+) {
+  require has_cases(node, choice), has_word(words, base), shift >= 0
+  require every at in 0..choice.cases.size { has_case_words(words, choice, at, other, base, shift) }
 
-  claim has_telling_words(words, node, window.base, window.shift)
+  claim has_telling_words(words, node, other, base, shift)
 }
 
 fn changes_among(words: [u64], old_root: Node, new_root: Node) -> List<Change> {

@@ -2,11 +2,12 @@
 // formed where it's made, and the other proofs start from that. Nothing here is compiled.
 
 import ./nodes { Case, Choice, Field, Form, Node, Run }
+import ./ranges { count_of }
 
 // Says whether the code stands for a value.
 pub spec fn has_code(node: Node, code: Int) -> Bool {
   0 <= code <= node.last and match node.form {
-    :number(_) => true
+    :number(range) => range.number_of(code) is not none
     :record(fields) => every field in fields { has_code(field.node, field_code(field, code)) }
     :choice(choice) => any at in 0..choice.cases.size {
       has_code(choice.cases.value_at(at).node, code - choice.cases.value_at(at).offset)
@@ -25,7 +26,7 @@ pub spec fn field_code(field: Field, code: Int) -> Int {
 
 pub spec fn is_well_formed(bits: Int, last: Int, value_count: Int, form: Form) -> Bool {
   match form {
-    :number(low) => low + last <= Int.max_value() and value_count == last + 1
+    :number(range) => last == range.last() and value_count == count_of(range.by_code)
     :record(fields) => is_record(fields, bits, last) and value_count == product_of_counts(fields)
     :choice(choice) =>
       is_choice(choice, bits, last) and value_count == sum_of_counts(choice, choice.cases.size)

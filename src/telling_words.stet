@@ -1,34 +1,53 @@
 // Why a few words settle a comparison for all of them. Nothing here is compiled.
 //
 // In any layout, a value's word is a sum with one term for each of its cases and numbers, and a
-// number's term grows evenly with it. So if two layouts agree on the lowest word of each case, and
-// on both ends of each range, they agree on every term.
+// number's term grows evenly with it within a piece of its range. So if two layouts agree on the
+// lowest word of each case, and wherever either has the end of a piece, they agree on every term.
 
 import ./likeness { alike, case_is_alike, one_code_is_alike }
 import ./meaning { zero_is_a_code }
 import ./nodes { Case, Choice, Field, Node }
+import ./ranges { Range, one_code_per_number, piece_has_numbers }
 import ./records { is_in_record_span, low_part, next_field, replace_field, shifts_compose }
 import ./soundness { case_has, field_code, has_cases, has_code, has_fields }
-import ./trails { field_is_found, field_named }
+import ./trails { child_named, field_is_found, field_named }
 
-// The code is 0, the end of a range, or a telling code of one part with 0 in the rest.
-pub spec fn is_telling(node: Node, code: Int) -> Bool {
+// The code is 0, the end of a piece, or a telling code of one part with 0 in the rest. `other` is
+// what the node is compared with.
+pub spec fn is_telling(node: Node, other: Node, code: Int) -> Bool {
   has_code(node, code)
     and (code == 0 or match node.form {
-      :number(_) => code == node.last
+      :number(range) => (any piece in range.by_code { code == piece.start or code == piece.last })
+        or (other.form is :number(pieces)
+          and range.number_of(code) is some(number)
+          and is_at_joint(pieces, number))
       :record(fields) => any field in fields {
         code == field_code(field, code) << field.shift
-          and is_telling(field.node, field_code(field, code))
+          and is_telling(field.node, counterpart(other, field.name), field_code(field, code))
       }
       :choice(choice) => any at in 0..choice.cases.size {
-        is_telling(choice.cases.value_at(at).node, code - choice.cases.value_at(at).offset)
+        is_telling(
+          choice.cases.value_at(at).node,
+          counterpart(other, choice.cases.key_at(at)),
+          code - choice.cases.value_at(at).offset,
+        )
       }
     })
 }
 
+// The number is on one side of a place where two pieces meet.
+pub spec fn is_at_joint(range: Range, number: Int) -> Bool {
+  any piece in range.by_number {
+    range.low < piece.low == number or number == piece.high < range.high
+  }
+}
+
+// If there's no part with this name, then any node will do, since code 0 already tells.
+pub spec fn counterpart(other: Node, name: Str) -> Node { child_named(other, name) else other }
+
 pub proof fn telling_words_settle_it(before: Node, after: Node, word: Int) {
   require every code in 0..before.last + 1 {
-    if is_telling(before, code) { alike(before, code, after, code) }
+    if is_telling(before, after, code) { alike(before, code, after, code) }
   }
 
   require has_code(before, word)
@@ -66,7 +85,7 @@ spec fn keeps(a: Node, b: Node, scale: Scale, code: Int) -> Bool {
 
 spec fn keeps_telling(a: Node, b: Node, scale: Scale) -> Bool {
   every code in 0..a.last + 1 {
-    if is_telling(a, code) { keeps(a, b, scale, code) }
+    if is_telling(a, b, code) { keeps(a, b, scale, code) }
   }
 }
 
@@ -82,7 +101,10 @@ proof fn keeps_every_code(a: Node, b: Node, scale: Scale, code: Int) {
   claim keeps(a, b, scale, code)
 
   zero_is_kept(a, b, scale)
-  if a.form is :number(_) { keeps_numbers(a, b, scale, code) }
+  if a.form is :number(a_range) and b.form is :number(b_range) {
+    keeps_numbers(a, a_range, b, b_range, scale, code)
+  }
+
   if a.form is :record(a_fields) and b.form is :record(b_fields) {
     prove every at, field in a_fields {
       keeps_field(a_fields, b_fields, scale, at, field_code(field, code))
@@ -120,17 +142,48 @@ proof fn keeps_every_code(a: Node, b: Node, scale: Scale, code: Int) {
   }
 }
 
-// If both ends of a range are kept, it hasn't moved to another shift.
-proof fn keeps_numbers(a: Node, b: Node, scale: Scale, code: Int) {
-  require a.form is :number(_), keeps_telling(a, b, scale), 0 <= code <= a.last
+// A number is between two telling ones that share a piece with it in both layouts. If those are
+// kept, the range hasn't moved to another shift.
+proof fn keeps_numbers(a: Node, a_range: Range, b: Node, b_range: Range, scale: Scale, code: Int) {
+  require a.form is :number(own) and identical(own, a_range)
+  require b.form is :number(own) and identical(own, b_range)
+  require keeps_telling(a, b, scale), has_code(a, code)
   claim keeps(a, b, scale, code)
 
-  zero_is_kept(a, b, scale)
-  if code > 0 {
-    prove is_telling(a, a.last)
-    prove scale.image(a.last) == scale.zero + a.last
-    prove 1 << scale.new_shift == 1 << scale.old_shift
+  number = a_range.number_of(code) else 0
+  mine = a_range.piece_with(number)
+  piece_has_numbers(a_range, mine, mine.start)
+  piece_has_numbers(a_range, mine, mine.last)
+  prove is_telling(a, b, mine.start) and is_telling(a, b, mine.last)
+  prove b_range.low <= mine.low and mine.high <= b_range.high
+
+  theirs = b_range.piece_with(number)
+  low = max(mine.low, theirs.low)
+  high = min(mine.high, theirs.high)
+  a_zero = mine.start - mine.low
+  b_zero = theirs.start - theirs.low
+  prove every end in low..high + 1 {
+    if end == low or end == high { scale.maps(a_zero + end, b_zero + end) }
+  } by {
+    piece_has_numbers(a_range, mine, a_zero + end)
+    piece_has_numbers(b_range, theirs, b_zero + end)
+    prove is_telling(a, b, a_zero + end)
+    one_code_per_number(b_range, scale.image(a_zero + end), b_zero + end)
   }
+
+  maps_between(scale, a_zero, b_zero, low, high, number)
+  piece_has_numbers(a_range, mine, a_zero + number)
+  piece_has_numbers(b_range, theirs, b_zero + number)
+  one_code_per_number(a_range, code, a_zero + number)
+  image_is(scale, code, b_zero + number)
+}
+
+proof fn maps_between(scale: Scale, a_zero: Int, b_zero: Int, low: Int, high: Int, number: Int) {
+  require scale.maps(a_zero + low, b_zero + low), scale.maps(a_zero + high, b_zero + high)
+  require low <= number <= high
+  claim scale.maps(a_zero + number, b_zero + number)
+
+  if low < high { prove 1 << scale.new_shift == 1 << scale.old_shift }
 }
 
 // Choices
@@ -164,15 +217,16 @@ proof fn case_keeps_telling(
     and keeps_telling(a_case.node, b_case.node, case_scale(scale, a_case, b_case))
 
   zero_is_a_code(a_case.node)
-  prove is_telling(a_case.node, 0) and is_telling(a, a_case.offset)
+  prove is_telling(a_case.node, counterpart(b, a_choice.cases.key_at(at)), 0)
+  prove is_telling(a, b, a_case.offset)
   case_is_alike(a, a_choice, at, a_case.offset, b, scale.image(a_case.offset))
   b_case = b_choice.cases[a_choice.cases.key_at(at)]
   inner = case_scale(scale, a_case, b_case)
   prove every code in 0..a_case.node.last + 1 {
-    if is_telling(a_case.node, code) { keeps(a_case.node, b_case.node, inner, code) }
+    if is_telling(a_case.node, b_case.node, code) { keeps(a_case.node, b_case.node, inner, code) }
   } by {
     whole = a_case.offset + code
-    prove is_telling(a, whole)
+    prove is_telling(a, b, whole)
     case_is_alike(a, a_choice, at, whole, b, scale.image(whole))
     case_scale_agrees(scale, a_case, b_case, code, scale.image(whole) - b_case.offset)
   }
@@ -303,10 +357,12 @@ proof fn field_keeps_telling(
   b_field = b_fields[partner(a_fields, b_fields, at)]
   inner = field_scale(scale, a_field, b_field)
   prove every part in 0..a_field.node.last + 1 {
-    if is_telling(a_field.node, part) { keeps(a_field.node, b_field.node, inner, part) }
+    if is_telling(a_field.node, b_field.node, part) {
+      keeps(a_field.node, b_field.node, inner, part)
+    }
   } by {
     whole = part << a_field.shift
-    field_is_telling(a, a_fields, at, part)
+    field_is_telling(a, a_fields, b, at, part)
     prove keeps(a, b, scale, whole)
     new_part = field_code(b_field, scale.image(whole))
     replace_alike(a, a_fields, 0, b, b_fields, scale.zero, at, part, new_part)
@@ -322,12 +378,13 @@ proof fn field_keeps_telling(
   }
 }
 
-proof fn field_is_telling(node: Node, fields: [Field], at: Int, part: Int) {
-  require has_fields(node, fields), 0 <= at < fields.size, is_telling(fields[at].node, part)
+proof fn field_is_telling(node: Node, fields: [Field], other: Node, at: Int, part: Int) {
+  require has_fields(node, fields), 0 <= at < fields.size
+  require is_telling(fields[at].node, counterpart(other, fields[at].name), part)
 
   spec code = part << fields[at].shift
 
-  claim is_telling(node, code)
+  claim is_telling(node, other, code)
     and field_code(fields[at], code) == part
     and field_code(fields[at], 0) == 0
 

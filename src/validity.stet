@@ -125,7 +125,7 @@ fn is_used(node: Node, code: u64) -> Bool {
   if not node.has_holes() { return true }
 
   match node.form {
-    :number(_) => true
+    :number(range) => range.number_at(code) is not none
     :record(fields) => fields.all(field => is_used(field.node, field.code_in(code)))
     :choice(choice) => {
       position = choice.position_of(code)

@@ -8,9 +8,8 @@ part of accessors
 pub spec fn is_number_at(accessor: NumberAccessor, root: Node, trail: [Str]) -> Bool {
   accessor.slot.leads_to(root, trail)
     and node_at(root, trail) is some(node)
-    and node.form is :number(low)
-    and accessor.low == low
-    and accessor.high == low + node.last
+    and node.form is :number(range)
+    and identical(accessor.range, range)
 }
 
 pub spec fn is_case_at(accessor: CaseAccessor, root: Node, trail: [Str]) -> Bool {
@@ -158,9 +157,9 @@ pub proof fn set_is_right(
   slot_finds_part(accessor.slot, root, trail, word, before)
 
   // A proof's `n` has no limit, and an importer needs the range to see that it fits in an Int.
-  if accessor.low <= n <= accessor.high and accessor.set(word, n) succeeds {
+  if accessor.range.low <= n <= accessor.range.high and accessor.set(word, n) succeeds {
     changed = accessor.set(word, n)
-    slot_writes_part(accessor.slot, root, trail, word, before, number_code(accessor.low, n))
+    slot_writes_part(accessor.slot, root, trail, word, before, accessor.range.code_for(n))
     prove every after: Value {
       if means(root, changed, after) { number_in(after, trail) == n }
     } by {
