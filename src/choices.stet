@@ -109,7 +109,7 @@ fn place_at_end(edit choice: Choice, position: Int, end: i128) {
   proved require tile(choice.runs, end), runs_are_in_spans(choice), has_no_run(choice, position)
   claim adds_case(old choice, choice, position, end, end + span_of(old choice, position))
 
-  choice.runs.push(assign(edit choice, position, end, host: none))
+  choice.runs.push(assign(edit choice, position, end))
 }
 
 // The hole is in the run at `at`.
@@ -122,16 +122,15 @@ fn place_in_hole(edit choice: Choice, position: Int, hole: i128, at: Int) {
   claim adds_case(old choice, choice, position, end, end)
 
   spec host = choice.runs[at]
-  run = assign(edit choice, position, hole, host: choice.runs[at].position)
+  run = assign(edit choice, position, hole)
   prove avoids(choice.cases.value_at(host.position), run.start, run.last)
   split_run(edit choice.runs, at, run)
 }
 
 // Gives a case its offset, and returns the run that it covers.
-fn assign(edit choice: Choice, position: Int, offset: i128, host: Int?) -> Run {
+fn assign(edit choice: Choice, position: Int, offset: i128) -> Run {
   edit case = choice.cases.value_at(position)
   case.offset = u64(offset)
-  case.host = host
   Run { start: case.offset, last: case.offset + case.node.last, position }
 }
 

@@ -1,7 +1,9 @@
 // Draws a layout as text, with a row for each part and a column for each bit.
 
 import unicode
-import ./nodes { Node, low_mask }
+import ./nodes { Choice, Node, low_mask }
+import ./ranges { Piece }
+import ./stretches { CaseStretch, case_stretches }
 import ./windows { Window }
 
 type Diagram { bits: Int, rows: List<List<Text>> = [] }
@@ -45,11 +47,21 @@ fn Diagram.add_contents(edit self, node: Node, place: Place) {
       @add_field(field.name, field.node, Place { ..place, window })
       if field.node.form is not :number(_) { @add_contents(field.node, Place { window, depth }) }
     }
-    :choice(choice) => for name, case in choice.cases {
-      hidden = if case.host is some(host) { ", hidden in {choice.cases.key_at(host)}" } else { "" }
-      @add_codes(name, node, place, case.offset, case.offset + case.node.last, hidden)
-      @add_contents(case.node, Place { window: place.window.of_case(case), depth })
-    }
+    :choice(choice) => @add_cases(node, choice, place)
+  }
+}
+
+// A case has a row for each stretch of its codes, and then the rows of its payload.
+fn Diagram.add_cases(edit self, node: Node, choice: Choice, place: Place) {
+  stretches = case_stretches(choice, node.span()).sorted_by(stretch => stretch.position)
+  for at, CaseStretch { position, codes, host } in stretches {
+    hidden = if host is some(other) { ", hidden in {choice.cases.key_at(other)}" } else { "" }
+    name = choice.cases.key_at(position)
+    @add_codes(name, node, place, u64(codes.start), u64(codes.end - 1), hidden)
+    if stretches.get(at + 1)?.position == position { continue }
+
+    case = choice.cases.value_at(position)
+    @add_contents(case.node, Place { window: place.window.of_case(case), depth: place.depth + 1 })
   }
 }
 
@@ -61,6 +73,12 @@ fn Diagram.add_field(edit self, name: Str, node: Node, place: Place) {
   }
 
   @add_row(name, node, place, note, _ => "#")
+  if node.form is :number(range) and not range.is_one_piece() {
+    for Piece { start, last, low, high } in range.by_number {
+      numbers = if low == high { "{low}" } else { "{low} to {high}" }
+      @add_codes(numbers, node, Place { ..place, depth: place.depth + 1 }, start, last, "")
+    }
+  }
 }
 
 // Shows the leading bits that all of these codes share, and a * for each of the rest.

@@ -45,9 +45,8 @@ pub fn Field.is_top_of(self, record: Node) -> Bool { @shift + @node.bits == reco
 // The cases are in the order they were declared. The runs are in order of code, and cover them all.
 pub data Choice { cases: Map<Text, Case>, runs: List<Run> }
 
-// A choice's code is its case's offset plus the code of that case's payload. If the case is hidden
-// in a hole, `host` is the position of the case that has the hole.
-pub data Case { offset: u64, host: Int? = none, node: Node }
+// A choice's code is its case's offset plus the code of that case's payload.
+pub data Case { offset: u64, node: Node }
 
 // The codes from `start` to `last` belong to the case at this position. A case has one run, unless
 // others are hidden in its holes.

@@ -1,6 +1,7 @@
+import crc
 import random
 import sparetags { Value, choice, nothing, one_of, optional, plan, range, record }
-import ./model { part_at, random_value, small_shape }
+import ./model { part_at, random_value, small_shape, wide_shape }
 
 test "a tag is shown in the spare pattern of a field" {
   lamp = optional(record([("color", one_of(["red", "green", "blue"])), ("level", range(1, 512))]))
@@ -107,4 +108,16 @@ test "each number and each case is where the diagram says it is" (seed: Int) {
       if part_at(value, trail) is some(part) { expect_row_shows(row, layout.pack(value), part) }
     }
   }
+}
+
+// The number is from before diagrams worked out a hidden case's host for themselves.
+test "planned layouts are drawn as they always were" {
+  var rng = random.new(2027), digest: u32 = 0
+  for _ in 0..200 {
+    for shape in [small_shape(edit rng, rng.between(2, 20)), wide_shape(edit rng)] {
+      digest = crc.crc32(digest, plan(shape).diagram())
+    }
+  }
+
+  expect digest == 2_380_662_430
 }
