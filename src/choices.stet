@@ -7,7 +7,7 @@ import ./meaning { has_one_part, has_value }
 import ./nodes { Case, Choice, Node, Run, word_bits }
 import ./shapes { Value }
 import ./soundness {
-  avoids, has_distinct_names, is_choice, owns_its_codes, runs_are_in_spans, sum_of_counts, tile,
+  avoids, has_distinct_names, is_choice, owns_its_codes, runs_follow_offsets, sum_of_counts, tile,
 }
 
 part proofs/choices
@@ -83,7 +83,7 @@ fn place_all(edit choice: Choice, requests: [Request], limit: i128) -> Bool {
   var end: i128 = 0
   for done, Request { position, size } in requests {
     invariant end <= requests[..done].sum(request => request.size)
-    invariant 0 <= end <= limit and tile(choice.runs, end) and runs_are_in_spans(choice)
+    invariant 0 <= end <= limit and tile(choice.runs, end) and runs_follow_offsets(choice)
     invariant every at in 0..done { is_placed(choice, requests[at].position, end) }
     invariant every at in done..requests.size { has_no_run(choice, requests[at].position) }
     invariant every _, start in searched { start >= 0 }
@@ -106,7 +106,7 @@ fn place_all(edit choice: Choice, requests: [Request], limit: i128) -> Bool {
 }
 
 fn place_at_end(edit choice: Choice, position: Int, end: i128) {
-  proved require tile(choice.runs, end), runs_are_in_spans(choice), has_no_run(choice, position)
+  proved require tile(choice.runs, end), runs_follow_offsets(choice), has_no_run(choice, position)
   claim adds_case(old choice, choice, position, end, end + span_of(old choice, position))
 
   choice.runs.push(assign(edit choice, position, end))
@@ -116,7 +116,7 @@ fn place_at_end(edit choice: Choice, position: Int, end: i128) {
 fn place_in_hole(edit choice: Choice, position: Int, hole: i128, at: Int) {
   spec end = end_of((old choice).runs)
 
-  proved require tile(choice.runs, end), runs_are_in_spans(choice), has_no_run(choice, position)
+  proved require tile(choice.runs, end), runs_follow_offsets(choice), has_no_run(choice, position)
   proved require 0 <= at < choice.runs.size
   proved require is_hole_in_run(choice, choice.runs[at], 0, hole, span_of(choice, position))
   claim adds_case(old choice, choice, position, end, end)

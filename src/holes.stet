@@ -6,7 +6,7 @@
 
 import ./nodes { Choice, Field, Node, Run }
 import ./records { shifts_add_up }
-import ./soundness { field_code, has_cases, has_code, runs_are_in_spans }
+import ./soundness { field_code, has_cases, has_code, runs_follow_offsets }
 
 part proofs/holes
 
@@ -54,7 +54,7 @@ fn DeadEnds.of_part(edit self, position: Int) -> edit DeadEnds {
 // Returns the start of `size` codes in a row that no case uses. It can miss a hole that's made of
 // several smaller ones, but never misses a single unused code.
 pub fn search(choice: Choice, area: Stretch, size: i128) -> i128? {
-  proved require area.start >= 0, size > 0, runs_are_in_spans(choice)
+  proved require area.start >= 0, size > 0, runs_follow_offsets(choice)
   claim if result is some(hole) {
     any run in choice.runs { is_hole_in_run(choice, run, 0, hole, size) }
   }
@@ -70,7 +70,7 @@ fn find_in_choice(
   size: i128,
   edit dead_ends: DeadEnds,
 ) -> i128? {
-  proved require shift >= 0, area.start >= 0, size > 0, runs_are_in_spans(choice)
+  proved require shift >= 0, area.start >= 0, size > 0, runs_follow_offsets(choice)
   claim if result is some(hole) {
     area.holds(hole, size)
       and any run in choice.runs { is_hole_in_run(choice, run, shift, hole, size) }

@@ -45,11 +45,12 @@ pub fn Field.is_top_of(self, record: Node) -> Bool { @shift + @node.bits == reco
 // The cases are in the order they were declared. The runs are in order of code, and cover them all.
 pub data Choice { cases: Map<Text, Case>, runs: List<Run> }
 
-// A choice's code is its case's offset plus the code of that case's payload.
+// A choice's code is its case's offset plus the code of that case's payload. In a grown choice, the
+// holes at the end of a payload's span may be past the choice's own, so that they cost no bit.
 pub data Case { offset: u64, node: Node }
 
 // The codes from `start` to `last` belong to the case at this position. A case has one run, unless
-// others are hidden in its holes.
+// others are in its holes. In a grown choice, a run also has any gap that's between two cases.
 pub data Run { start: u64, last: u64, position: Int }
 
 // The index of the run that has this code, or the number of runs if the code is past them all.

@@ -63,8 +63,16 @@ pub fn Range.count(self) -> i128 {
   count
 }
 
+// The lowest code that's at least `from`.
+pub fn Range.next_code(self, from: u64) -> u64 {
+  proved require from <= @last()
+  claim from <= result <= @last() and every code in from..result { @number_of(code) is none }
+
+  max(from, @by_code[@by_code.partition_point(piece => piece.last < from)].start)
+}
+
 // The first piece that has this code or a higher one.
-pub fn Range.piece_from(self, code: u64) -> Piece? {
+fn Range.piece_from(self, code: u64) -> Piece? {
   claim if result is some(found) {
     @by_code.has(found) and code <= found.last and every piece in @by_code {
       piece.last < code or piece == found or found.last < piece.start

@@ -6,6 +6,7 @@ import ./soundness { has_cases, has_code }
 import ./trails { code_at, field_named, node_at, shift_at }
 import ./windows {
   Window, case_window_is_exact, field_window_is_exact, guard_is_exact, span_test_is_exact,
+  tag_test_is_exact,
 }
 
 part proofs/slots
@@ -141,7 +142,7 @@ fn descend(
         }
       }
 
-      guards.append(guards_against_guests(node, choice, position, window))
+      guards.append(guards_for_case(node, choice, position, window))
       descend(case.node, window.of_case(case), trail[1..], guards, is_conditional: true)
     }
   }
@@ -158,8 +159,9 @@ fn pop_mask(edit guards: List<Guard>) -> Window? {
   window
 }
 
-// Rules out each stretch of a case's span that other cases are hidden in.
-fn guards_against_guests(node: Node, choice: Choice, position: Int, window: Window) -> List<Guard> {
+// Rules out each stretch of a case's span that other cases are hidden in, or that's past its
+// choice's.
+fn guards_for_case(node: Node, choice: Choice, position: Int, window: Window) -> List<Guard> {
   proved require has_cases(node, choice), 0 <= position < choice.cases.size, window.shows(node)
 
   spec own = choice.cases.value_at(position)
@@ -167,14 +169,16 @@ fn guards_against_guests(node: Node, choice: Choice, position: Int, window: Wind
   claim result.size <= max_guards_per_name
   claim every word: u64 {
     code = window.code_in(word)
-    if own.offset <= code <= own.offset + own.node.last {
+    if own.offset <= code <= min(own.offset + own.node.last, node.last) {
       passes(result, word) == is_owner(choice, position, code)
+    } else if own.offset + own.node.last > node.last {
+      not passes(result, word)
     }
   }
 
   case = choice.cases.value_at(position)
   first = choice.run_at(case.offset)
-  end = case.offset + case.node.last
+  end = case.offset + min(case.node.last, node.last - case.offset)
   last = choice.run_at(end)
   proof zero_is_a_code(case.node)
 
@@ -201,9 +205,23 @@ fn guards_against_guests(node: Node, choice: Choice, position: Int, window: Wind
   }
 
   rule_out(edit guards, window, kept, end)
-  if guards.size <= max_guards_per_name { return guards }
 
-  [:search(RunSearch { window, runs: choice.runs[first..=last], position })]
+  // A window that goes on past its choice's can wrap around to the choice's first codes.
+  var bounds = List<Guard>()
+  if end - case.offset < case.node.last {
+    bound = window.only(case.offset, end)
+    prove every word: u64 {
+      bound.has(word) == (case.offset <= window.code_in(word) <= end)
+    } by {
+      tag_test_is_exact(window, case.offset, end - case.offset, word)
+    }
+
+    bounds.push(:mask(bound))
+  }
+
+  if bounds.size + guards.size <= max_guards_per_name { return bounds + guards }
+
+  bounds + [:search(RunSearch { window, runs: choice.runs[first..=last], position })]
 }
 
 // Adds a guard against the codes after `kept`, up to `last`, if there are any.

@@ -119,10 +119,15 @@ pub spec fn sum_of_counts(choice: Choice, count: Int) -> Int {
 }
 
 pub spec fn is_choice(choice: Choice, bits: Int, last: Int) -> Bool {
-  tile(choice.runs, last + 1) and runs_are_in_spans(choice) and every at in 0..choice.cases.size {
+  tile(choice.runs, last + 1) and runs_follow_offsets(choice) and every at in 0..choice.cases.size {
     case = choice.cases.value_at(at)
-    case.node.bits <= bits and case.offset + case.node.last <= last and owns_its_codes(choice, at)
+    case.node.bits <= bits and ends_by(case, last) and owns_its_codes(choice, at)
   }
+}
+
+// Only holes of the case's span are past `last`.
+pub spec fn ends_by(case: Case, last: Int) -> Bool {
+  case.offset <= last and avoids(case, last + 1, case.offset + case.node.last)
 }
 
 // The runs are in order, and cover the codes below `end` with no gaps or overlaps.
@@ -139,15 +144,12 @@ pub spec fn tile(runs: [Run], end: Int) -> Bool {
     }
 }
 
-// Each run is a stretch of its own case's span.
-pub spec fn runs_are_in_spans(choice: Choice) -> Bool {
+// No run starts before its own case does. One may go on past its case's span, over a gap.
+pub spec fn runs_follow_offsets(choice: Choice) -> Bool {
   every run in choice.runs {
-    0 <= run.position < choice.cases.size and is_in_span(run, choice.cases.value_at(run.position))
+    0 <= run.position < choice.cases.size
+      and choice.cases.value_at(run.position).offset <= run.start
   }
-}
-
-pub spec fn is_in_span(run: Run, case: Case) -> Bool {
-  case.offset <= run.start and run.last <= case.offset + case.node.last
 }
 
 // None of this case's values has its code in another case's run. So no two cases share a code.

@@ -213,7 +213,6 @@ proof fn case_keeps_telling(
 
   claim scale.maps(a_case.offset, scale.image(a_case.offset))
   claim b_choice.cases.get(a_choice.cases.key_at(at)) is some(b_case)
-    and b_case.offset + b_case.node.last <= b.last
     and keeps_telling(a_case.node, b_case.node, case_scale(scale, a_case, b_case))
 
   zero_is_a_code(a_case.node)

@@ -2,7 +2,7 @@
 
 import ./counting { has_every_code }
 import ./meaning { is_owner, some_run_has }
-import ./nodes { Choice, Field, Node }
+import ./nodes { Choice, Field, Node, Run }
 import ./records { top_field }
 import ./slots { Slot }
 import ./soundness { case_has, field_code, has_cases, has_code, has_fields }
@@ -11,15 +11,15 @@ import ./windows { Window, field_window_is_exact, span_test_is_exact }
 
 part proofs/validity
 
-// A choice's runs cover its whole span, and a record's span ends where its top field's does. So
-// the only holes are the spare codes of lower fields, and this rules out those of one.
+// In a layout with no gaps, the only holes are the spare codes of lower fields. This rules out
+// those of one.
 type FieldCheck { record: Slot, field: Window }
 
 // Trying every check needs no branch that depends on the word, and takes about 1 ns for each.
 // Walking the tree takes 15 ns or more, but skips the cases that the word isn't in.
 const max_checks = 16
 
-// `checks` is none if the layout needs too many.
+// `checks` is none if the layout has gaps, or needs too many.
 pub type Validator { root: Window, checks: List<FieldCheck>? }
 
 pub spec fn Validator.is_for(self, root: Node) -> Bool {
@@ -34,6 +34,10 @@ pub spec fn Validator.is_for(self, root: Node) -> Bool {
 pub fn Validator.new(root: Node) -> Validator {
   claim result.is_for(root)
 
+  if has_gaps(root) {
+    return Validator { root: Window.of_root(root), checks: none }
+  }
+
   var checks = List<FieldCheck>()
   add_checks(edit checks, root, root, [])
   Validator {
@@ -42,9 +46,27 @@ pub fn Validator.new(root: Node) -> Validator {
   }
 }
 
+// Says whether some hole is between two pieces of a range, or between two cases. Growing leaves
+// those.
+fn has_gaps(node: Node) -> Bool {
+  claim result == not is_gapless(node)
+
+  node.has_holes() and match node.form {
+    :number(_) => true
+    :record(fields) => fields.any(field => has_gaps(field.node))
+    :choice(choice) => choice.runs.any(run => is_past_span(choice, run))
+      or choice.cases.any((_, case) => has_gaps(case.node))
+  }
+}
+
+fn is_past_span(choice: Choice, run: Run) -> Bool {
+  case = choice.cases.value_at(run.position)
+  run.last - case.offset > case.node.last
+}
+
 // Gives up once there are too many. `node` is at the end of `trail`.
 fn add_checks(edit checks: List<FieldCheck>, root: Node, node: Node, trail: [Str]) {
-  proved require is_node_at(root, trail, node)
+  proved require is_node_at(root, trail, node), is_gapless(node)
   claim extends(checks, old checks, root) and covers(checks, root, trail, node)
 
   prove every code in 0..node.last + 1 { node.has_holes() or has_code(node, code) } by {

@@ -25,13 +25,14 @@ pub fn Window.of_field(self, record: Node, field: Field) -> Window {
   Window { base: @base, mask, last: scaled_last(field.node.last, shift), shift }
 }
 
-// A case's span is part of its choice's, so its window tests all that the choice's does.
+// If a case's span is part of its choice's, its window tests all that the choice's does.
 pub fn Window.of_case(self, case: Case) -> Window { @narrowed(case.offset, case.node.last) }
 
+// The window that has just the codes from `start` to `last`.
+pub fn Window.only(self, start: u64, last: u64) -> Window { @narrowed(start, last - start) }
+
 // The window that has all of this one's patterns except the codes from `start` to `last`.
-pub fn Window.except(self, start: u64, last: u64) -> Window {
-  @narrowed(start, last - start).complement()
-}
+pub fn Window.except(self, start: u64, last: u64) -> Window { @only(start, last).complement() }
 
 // Its span starts just after this one's, and wraps around to just before it.
 fn Window.complement(self) -> Window {
@@ -39,7 +40,7 @@ fn Window.complement(self) -> Window {
 }
 
 fn Window.narrowed(self, offset: u64, last: u64) -> Window {
-  Window { ..self, base: @base + (offset << @shift), last: scaled_last(last, @shift) }
+  Window { ..self, base: @base +% (offset << @shift), last: scaled_last(last, @shift) }
 }
 
 fn scaled_last(last: u64, shift: Shift) -> u64 { (last << shift) | low_mask(shift) }
@@ -53,13 +54,10 @@ pub fn Window.with_code(self, word: u64, code: u64) -> u64 {
   word +% ((code -% @code_in(word)) <<% @shift)
 }
 
-// The mask is a word's low bits, and the span is made of whole codes, and fits in both the mask and
-// the word. slots.stet proves this of the window that each accessor reads and writes through.
+// The mask is a word's low bits, and the span is made of whole codes, and fits in the mask.
+// slots.stet proves this of the window that each accessor reads and writes through.
 pub spec fn Window.is_sound(self) -> Bool {
-  (@mask & (@mask +% 1)) == 0
-    and (@last & low_mask(@shift)) == low_mask(@shift)
-    and @last <= @mask
-    and @last <= ~@base
+  (@mask & (@mask +% 1)) == 0 and (@last & low_mask(@shift)) == low_mask(@shift) and @last <= @mask
 }
 
 // The window is one that this node can be seen through.
@@ -82,29 +80,40 @@ proof fn scaled_last_is_exact(last: u64, shift: Shift) {
 }
 
 pub proof fn case_window_is_exact(window: Window, choice: Node, case: Case) {
-  require window.shows(choice),
-    case.node.bits <= choice.bits,
-    case.offset + case.node.last <= choice.last
+  require window.shows(choice), case.node.bits <= choice.bits, case.offset <= choice.last
 
   spec inner = window.of_case(case)
+  spec end = case.offset + case.node.last
 
   claim inner.shows(case.node) and inner.shift == window.shift
-  claim inner.base == window.base + (case.offset << window.shift)
   claim every word: u64 {
-    inner.has(word) == (case.offset <= window.code_in(word) <= case.offset + case.node.last)
-      and if inner.has(word) { inner.code_in(word) == window.code_in(word) - case.offset }
+    if case.offset <= window.code_in(word) {
+      inner.code_in(word) == window.code_in(word) - case.offset
+    }
   }
 
-  prove (case.offset << window.shift) + ((case.node.last + 1) << window.shift) <= window.last + 1
+  claim every word: u64 {
+    if end <= choice.last {
+      inner.has(word) == (case.offset <= window.code_in(word) <= end)
+    }
+  }
+
+  prove (case.node.last + 1) << window.shift <= 1 << (window.shift + case.node.bits)
   scaled_last_is_exact(case.node.last, window.shift)
   prove every word: u64 {
-    inner.has(word) == (case.offset <= window.code_in(word) <= case.offset + case.node.last)
-      and if inner.has(word) { inner.code_in(word) == window.code_in(word) - case.offset }
+    if case.offset <= window.code_in(word) {
+      inner.code_in(word) == window.code_in(word) - case.offset
+    }
+  } by {
+    offset_is_subtracted(word -% window.base, window.mask, case.offset, window.shift)
+  }
+
+  prove every word: u64 {
+    if end <= choice.last {
+      inner.has(word) == (case.offset <= window.code_in(word) <= end)
+    }
   } by {
     tag_test_is_exact(window, case.offset, case.node.last, word)
-    if inner.has(word) {
-      offset_is_subtracted(word -% window.base, window.mask, case.offset, window.shift)
-    }
   }
 }
 
@@ -214,7 +223,6 @@ pub proof fn tag_test_is_exact(window: Window, offset: u64, last: u64, word: u64
   prove start +% end == (top <<% window.shift) | low_mask(window.shift) by bits
   prove start <= start +% end and start +% end <= window.last by bits
   prove start >> window.shift == offset and (last <<% window.shift) >> window.shift == last by bits
-  prove window.base <= window.base +% start by bits
   prove (start <= seen) == (offset <= seen >> window.shift) by bits
   prove (seen <= start +% end) == (seen >> window.shift <= top) by bits
   one_comparison(word -% window.base, window.mask, start, end)

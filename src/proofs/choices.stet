@@ -53,7 +53,7 @@ spec fn is_complete(choice: Choice, limit: Int) -> Bool {
   end = end_of(choice.runs)
   end <= limit
     and tile(choice.runs, end)
-    and runs_are_in_spans(choice)
+    and runs_follow_offsets(choice)
     and every position in 0..choice.cases.size { is_placed(choice, position, end) }
 }
 
@@ -61,7 +61,7 @@ spec fn is_complete(choice: Choice, limit: Int) -> Bool {
 spec fn adds_case(before: Choice, after: Choice, position: Int, old_end: Int, end: Int) -> Bool {
   has_same_cases(after, before)
     and tile(after.runs, end)
-    and runs_are_in_spans(after)
+    and runs_follow_offsets(after)
     and is_placed(after, position, end)
     and every other in 0..before.cases.size {
       if other != position {

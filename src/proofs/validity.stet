@@ -2,6 +2,24 @@
 
 part of validity
 
+spec fn is_gapless(node: Node) -> Bool {
+  node.value_count > node.last or match node.form {
+    :number(_) => false
+    :record(fields) => every field in fields { is_gapless(field.node) }
+    :choice(choice) => runs_end_in_spans(choice)
+      and every _, case in choice.cases { is_gapless(case.node) }
+  }
+}
+
+spec fn runs_end_in_spans(choice: Choice) -> Bool {
+  every run in choice.runs {
+    0 <= run.position < choice.cases.size and {
+      case = choice.cases.value_at(run.position)
+      run.last <= case.offset + case.node.last
+    }
+  }
+}
+
 spec fn FieldCheck.allows(self, word: u64) -> Bool { not @record.accepts(word) or @field.has(word) }
 
 spec fn all_allow(checks: [FieldCheck], word: u64) -> Bool {
@@ -145,7 +163,8 @@ proof fn step_to_case(
 ) {
   require is_node_at(root, trail, node),
     has_cases(node, choice),
-    choice.cases.position(name) == position
+    choice.cases.position(name) == position,
+    runs_end_in_spans(choice)
 
   spec case = choice.cases.value_at(position)
 
