@@ -10,10 +10,12 @@ import ./src/codec
 import ./src/counting { codes_below, count_is_exact }
 import ./src/diagram
 import ./src/likeness { alike_keeps_meaning }
+import ./src/matching { shape_of }
 import ./src/meaning { has_value, has_what_it_means, means, one_code_per_value, one_value_per_code }
 import ./src/nodes { Node, word_bits }
 import ./src/planner
 import ./src/releases { is_real }
+import ./src/saved
 import ./src/separate_tags { bits_with_separate_tags }
 import ./src/shapes { has_shape, is_legal, is_same }
 import ./src/soundness { has_code }
@@ -37,6 +39,7 @@ pub type PartKind = accessors.PartKind
 pub type WriteError = accessors.WriteError
 pub type Comparison = releases.Comparison
 pub type Change = releases.Change
+pub type LoadError = saved.LoadError
 
 // Shapes
 
@@ -180,4 +183,25 @@ pub fn Layout.choice(self, trail: [Str]) -> ChoiceAccessor fails NoSuchPart {
 // to ask whether an old release can read what a new one stores.
 pub fn compare(before: Layout, after: Layout) -> Comparison {
   releases.compare(before.root, after.root)
+}
+
+// A text that `load` reads, in this and every later version.
+pub fn Layout.save(self) -> Text {
+  claim load(result) returns loaded and compare(self, loaded) is :compatible
+
+  // The text may become the only record of what stored words mean, so it's tried first.
+  text = saved.write(@root)
+  loaded = load(text) catch e { panic("a layout's own text was refused: {e}") }
+  if compare(self, loaded) is not :compatible { panic("a layout's own text changed its words") }
+
+  text
+}
+
+pub fn load(text: Str) -> Layout fails LoadError {
+  claim if succeeds {
+    result.bits() <= bits_with_separate_tags(shape_of(result.root))
+  }
+
+  root = saved.read(text)
+  Layout { validator: Validator(root), root }
 }

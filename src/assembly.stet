@@ -1,18 +1,32 @@
-// Makes a choice from cases whose offsets are already settled, as they are when a layout grows or
-// is loaded. Working out the runs isn't proved, so they're checked.
+// Makes a record or a choice from parts whose places are already settled, as they are when a layout
+// grows or is loaded. Working out a choice's runs isn't proved, so they're checked.
 
 import ./meaning { is_owner }
 import ./nodes { Bits, Case, Choice, Node, Run }
+import ./planner { plan_record }
 import ./scanning { next_in_case }
-import ./soundness { avoids, case_has, is_choice, sum_of_counts, tile }
+import ./soundness { avoids, case_has, has_distinct_names, is_choice, sum_of_counts, tile }
 import ./stretches { case_stretches }
 
-// `unsound` is for cases that share a code, leave code 0 unused or don't fit in the bits.
+// `unsound` is for parts that share a name or a code, leave code 0 unused or don't fit in the bits.
 pub type Flaw = unsound | too_many_runs
 
 // Each stretch of a case needs up to two runs. Only records that fill each other's holes need more,
 // and they can need one for each of 2^60 rows. Stored words depend on this number.
 const max_extra_runs = 65_536
+
+// The fields are listed from the lowest bit up.
+pub fn assemble_record(take fields: List<(Text, Node)>) -> Node fails Flaw {
+  var names = Set<Text>()
+  for done, (name, _) in fields {
+    invariant has_distinct_names(fields[..done]) and every at in 0..done { names.has(fields[at].0) }
+
+    if names.has(name) { fail :unsound }
+    names.add(name)
+  }
+
+  plan_record(fields) catch _ { fail :unsound }
+}
 
 pub fn assemble_choice(take cases: Map<Text, Case>, bits: Bits) -> Node fails Flaw {
   var choice = Choice { cases, runs: [] }

@@ -113,7 +113,7 @@ fn move_roomiest_last(edit parts: List<(Text, Node)>) {
 fn fullness(node: Node) -> i128 { node.span() << (word_bits - node.bits) }
 
 // Stacks the fields from the lowest bit up.
-fn plan_record(take parts: List<(Text, Node)>) -> Node fails ShapeError {
+pub fn plan_record(take parts: List<(Text, Node)>) -> Node fails ShapeError {
   proved require has_distinct_names(parts)
 
   spec total = (old parts).sum(((_, node)) => node.bits)

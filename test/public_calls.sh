@@ -30,7 +30,9 @@ layout().case(["some"]).matches(1)
 layout().case(["some"]).select(1)
 layout().choice([])
 layout().choice([]).position(1)
-s.compare(layout(), layout())'
+s.compare(layout(), layout())
+layout().save()
+s.load(layout().save())'
 
 # Citing a promise is enough to make the importer prove it again.
 promises='pub proof fn packing(shape: s.Shape, layout: s.Layout, value: s.Value, word: u64) {
