@@ -9,6 +9,7 @@ import ./src/accessors {
 import ./src/codec
 import ./src/counting { codes_below, count_is_exact }
 import ./src/diagram
+import ./src/growth
 import ./src/likeness { alike_keeps_meaning }
 import ./src/matching { shape_of }
 import ./src/meaning { has_value, has_what_it_means, means, one_code_per_value, one_value_per_code }
@@ -39,6 +40,8 @@ pub type PartKind = accessors.PartKind
 pub type WriteError = accessors.WriteError
 pub type Comparison = releases.Comparison
 pub type Change = releases.Change
+pub type GrowError = growth.GrowError
+pub type GrowProblem = growth.GrowProblem
 pub type LoadError = saved.LoadError
 
 // Shapes
@@ -183,6 +186,21 @@ pub fn Layout.choice(self, trail: [Str]) -> ChoiceAccessor fails NoSuchPart {
 // to ask whether an old release can read what a new one stores.
 pub fn compare(before: Layout, after: Layout) -> Comparison {
   releases.compare(before.root, after.root)
+}
+
+// A layout of the new shape in which every word of this one keeps its meaning. The same layout and
+// shape always give the same result.
+pub fn Layout.grow(self, shape: Shape) -> Layout fails GrowError {
+  claim (fails GrowError { problem: :illegal(_), .. }) == not is_legal(shape)
+  claim if succeeds {
+    every value: Value { has_value(result.root, value) == has_shape(value, shape) }
+  }
+
+  claim if succeeds { result.bits() <= bits_with_separate_tags(shape) }
+  claim if succeeds { compare(self, result) is :compatible }
+
+  root = growth.grow(@root, shape)
+  Layout { validator: Validator(root), root }
 }
 
 // A text that `load` reads, in this and every later version.

@@ -2,7 +2,7 @@
 // that's grown or loaded has them made on every call.
 
 import ./meaning { is_plan_of }
-import ./nodes { Node }
+import ./nodes { Choice, Field, Node }
 import ./separate_tags { bits_for, bits_with_separate_tags, total_bits, widest_bits }
 import ./shapes { Shape, is_legal }
 
@@ -16,13 +16,82 @@ pub fn shape_of(node: Node) -> Shape {
   }
 }
 
+// Says whether the node has exactly the shape's values, with its cases in the same order.
+pub fn describes(node: Node, shape: Shape) -> Bool {
+  claim if result { is_plan_of(node, shape) }
+
+  match node.form {
+    :number(range) => shape is :range(low, high) and low == range.low and high == range.high
+    :record(fields) => shape is :record(parts) and describe_fields(fields, parts)
+    :choice(choice) => shape is :choice(parts) and describe_cases(choice, parts)
+  }
+}
+
+fn describe_fields(fields: [Field], parts: [(Text, Shape)]) -> Bool {
+  claim if result {
+    (every field in fields {
+      any part in parts { part.0 == field.name }
+    })
+      and every part in parts {
+        any field in fields { field.name == part.0 and is_plan_of(field.node, part.1) }
+      }
+  }
+
+  places = places_of(parts)
+  var is_found = List.filled(parts.size, false)
+  for done, field in fields {
+    invariant is_found.size == parts.size
+    invariant every at in 0..done {
+      any part in parts { part.0 == fields[at].name }
+    }
+
+    invariant every at in 0..parts.size {
+      if is_found[at] {
+        any found in fields {
+          found.name == parts[at].0 and is_plan_of(found.node, parts[at].1)
+        }
+      }
+    }
+
+    place = places.get(field.name) else return false
+    if parts[place].0 != field.name or not describes(field.node, parts[place].1) { return false }
+    is_found[place] = true
+  }
+
+  not is_found.has(false)
+}
+
+fn describe_cases(choice: Choice, parts: [(Text, Shape)]) -> Bool {
+  claim if result {
+    choice.cases.size == parts.size and every at in 0..parts.size {
+      choice.cases.key_at(at) == parts[at].0
+        and is_plan_of(choice.cases.value_at(at).node, parts[at].1)
+    }
+  }
+
+  if choice.cases.size != parts.size { return false }
+  for at, (name, payload) in parts {
+    if choice.cases.key_at(at) != name { return false }
+    if not describes(choice.cases.value_at(at).node, payload) { return false }
+  }
+
+  true
+}
+
+// Where each name is in the list.
+pub fn places_of(parts: [(Text, Shape)]) -> Map<Text, Int> {
+  var places = Map<Text, Int>()
+  for at, (name, _) in parts { places[name] = at }
+  places
+}
+
 pub fn is_as_narrow_as_tags(node: Node, shape: Shape) -> Bool {
   claim result == (node.bits <= bits_with_separate_tags(shape))
 
   node.bits <= tagged_bits(shape)
 }
 
-fn tagged_bits(shape: Shape) -> Int {
+pub fn tagged_bits(shape: Shape) -> Int {
   claim result == bits_with_separate_tags(shape)
 
   match shape {

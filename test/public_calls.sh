@@ -31,6 +31,7 @@ layout().case(["some"]).select(1)
 layout().choice([])
 layout().choice([]).position(1)
 s.compare(layout(), layout())
+layout().grow(s.optional(s.range(0, 5)))
 layout().save()
 s.load(layout().save())'
 

@@ -1,0 +1,269 @@
+// Gives a new shape's new values the codes that are free. No case's offset and no field's shift
+// ever changes, so neither does an old word. Stored words depend on every decision that's made
+// here.
+//
+// A part is given the set of its free codes, which are those that make no word that's in use. A
+// case shares its choice's set, and counts from its own `origin` there. A field gets a set of its
+// own.
+
+import ./assembly { assemble_choice, assemble_record }
+import ./code_sets { CodeSet, CodeSets, Row, no_codes, only_zero }
+import ./matching { places_of }
+import ./nodes { Case, Choice, Field, Node, word_bits }
+import ./planner
+import ./ranges { Piece, Range }
+import ./scanning { next_in_case }
+import ./shapes { Shape, Trail }
+
+// A part is `held` if it's inside a field that has another's bits above it, and otherwise `open`. A
+// layout grows in those two stages, and so does each such field.
+pub type Stage = held | open
+
+pub data NoRoom { trail: Trail = [] }
+
+// What a range gains at one end is split into at most this many pieces. Otherwise it could take
+// one hole for each of its numbers.
+const max_new_pieces = 64
+
+pub type Room { sets: CodeSets }
+
+pub fn Room.new() -> Room { Room { sets: CodeSets() } }
+
+// The shape has to be legal, and to have all of the root's values.
+pub fn Room.grow_within(edit self, root: Node, shape: Shape, stage: Stage, bits: Int) -> Node
+    fails NoRoom {
+  var free = @sets.without(@sets.stretch(0, i128(1) << bits), @codes_of(root))
+  @grow(root, shape, stage, edit free, 0)
+}
+
+// Removes the codes that it uses from `free`.
+fn Room.grow(
+  edit self,
+  node: Node,
+  shape: Shape,
+  stage: Stage,
+  edit free: CodeSet,
+  origin: i128,
+) -> Node fails NoRoom {
+  match node.form {
+    :number(_) if stage == :held => node
+    :number(range) if shape is :range(low, high) => {
+      above = @place_numbers(i128(range.high) + 1, high, edit free, origin)
+      below = @place_numbers(low, i128(range.low) - 1, edit free, origin)
+      pieces = joined(below + range.by_number + above)
+      Node.of_range(Range.of(pieces) else panic("a range's new codes were free"))
+    }
+    :record(fields) if shape is :record(parts) => {
+      grown = @grow_record(node, fields, parts, stage, free, origin)
+      if grown.value_count > node.value_count { @use(grown, edit free, origin) }
+      grown
+    }
+    :choice(choice) if shape is :choice(parts) =>
+      @grow_choice(node, choice, parts, stage, edit free, origin)
+    else => panic("a part that changes its kind is refused before this")
+  }
+}
+
+// Takes the first stretch that has room for all of the numbers, or else the longest ones.
+fn Room.place_numbers(
+  edit self,
+  low: i128,
+  high: i128,
+  edit free: CodeSet,
+  origin: i128,
+) -> List<Piece> fails NoRoom {
+  var pieces = List<Piece>(), next = low
+  while next <= high {
+    own = @free_from(free, origin)
+    size = min(high - next + 1, @sets.longest(own))
+    if size == 0 or pieces.size == max_new_pieces { fail NoRoom {} }
+
+    found = @sets.first_stretch(own, size)
+    free = @sets.without(free, @sets.stretch(found, size))
+    start = found - origin
+    pieces.push(Piece {
+      start: u64(start),
+      last: u64(start + size - 1),
+      low: Int(next),
+      high: Int(next + size - 1),
+    })
+
+    next += size
+  }
+
+  pieces
+}
+
+// Merges the pieces whose codes follow on as their numbers do.
+fn joined(pieces: [Piece]) -> List<Piece> {
+  var result = List<Piece>()
+  for next in pieces {
+    if edit result.last() is some(last) and i128(last.last) + 1 == next.start {
+      last = Piece { ..last, last: next.last, high: next.high }
+    } else {
+      result.push(next)
+    }
+  }
+
+  result
+}
+
+fn Room.grow_choice(
+  edit self,
+  node: Node,
+  choice: Choice,
+  parts: [(Text, Shape)],
+  stage: Stage,
+  edit free: CodeSet,
+  origin: i128,
+) -> Node fails NoRoom {
+  var cases = Map<Text, Case>(), bits = node.bits
+  for (name, payload) in parts {
+    case = {
+      if choice.cases.get(name) is some(Case { offset, node: before }) {
+        Case { offset, node: @grow(before, payload, stage, edit free, origin + offset) }
+      } else if stage == :open {
+        @place_case(payload, edit free, origin)
+      } else {
+        continue
+      }
+    } catch e {
+      fail NoRoom { trail: [name] + e.trail }
+    }
+
+    bits = max(bits, case.node.bits)
+    while next_in_case(case, i128(1) << bits) is not none { bits += 1 }
+    cases[name] = case
+  }
+
+  assemble_choice(cases, bits) catch e {
+    if e is :unsound { panic("a choice's new codes were free") }
+    fail NoRoom {}
+  }
+}
+
+// A new case's payload is planned afresh, and takes the first stretch that has room for its span.
+fn Room.place_case(edit self, payload: Shape, edit free: CodeSet, origin: i128) -> Case
+    fails NoRoom {
+  node = planner.plan(payload, is_in_choice: true) catch _ { fail NoRoom {} }
+  own = @free_from(free, origin)
+  if @sets.longest(own) < node.span() { fail NoRoom {} }
+
+  found = @sets.first_stretch(own, node.span())
+  @use(node, edit free, found)
+  Case { offset: u64(found - origin), node }
+}
+
+// Goes from the lowest field up. A field's code is free if it makes a free code of the record with
+// all of the other fields' values, including those that the lower ones have just gained.
+fn Room.grow_record(
+  edit self,
+  node: Node,
+  fields: [Field],
+  parts: [(Text, Shape)],
+  stage: Stage,
+  free: CodeSet,
+  origin: i128,
+) -> Node fails NoRoom {
+  places = places_of(parts)
+  top = fields.find_last_where(field => field.node.bits > 0) else 0
+  var grown = List<(Text, Node)>(), lower = Row { codes: only_zero, bits: 0 }
+  for at, field in fields {
+    shape = parts[places[field.name]].1
+    is_held = at < top
+
+    var own = no_codes
+    if value_count(shape) > field.node.value_count {
+      own = @sets.rows_in(free, origin, if is_held { node.bits } else { word_bits }, lower)
+      if is_held {
+        own = @sets.under_all(own, @codes_of_fields(fields[at + 1..]), field.node.bits)
+      }
+    }
+
+    part = @grow_field(field.node, shape, stage, is_held, own) catch e {
+      fail NoRoom { trail: [field.name] + e.trail }
+    }
+
+    if at < fields.size - 1 { lower = @with_field(lower, part) }
+    grown.push((field.name, part))
+  }
+
+  assemble_record(grown) catch _ { panic("a record's new codes were all words") }
+}
+
+fn Room.grow_field(
+  edit self,
+  node: Node,
+  shape: Shape,
+  stage: Stage,
+  is_held: Bool,
+  take free: CodeSet,
+) -> Node fails NoRoom {
+  if not is_held { return @grow(node, shape, stage, edit free, 0) }
+  if stage == :open { return node }
+
+  inner = @grow(node, shape, :held, edit free, 0)
+  @grow(inner, shape, :open, edit free, 0)
+}
+
+fn Room.free_from(edit self, free: CodeSet, origin: i128) -> CodeSet {
+  @sets.without(free, @sets.stretch(0, origin))
+}
+
+fn Room.use(edit self, node: Node, edit free: CodeSet, origin: i128) {
+  free = @sets.without(free, @codes_at(node, origin))
+}
+
+fn Room.codes_at(edit self, node: Node, origin: i128) -> CodeSet {
+  if node.has_holes() {
+    @sets.moved(@codes_of(node), origin)
+  } else {
+    @sets.stretch(origin, node.span())
+  }
+}
+
+fn Room.codes_of(edit self, node: Node) -> CodeSet {
+  if not node.has_holes() { return @sets.stretch(0, node.span()) }
+
+  var codes = no_codes
+  match node.form {
+    :number(range) => for piece in range.by_code {
+      codes = @sets.union(codes, @sets.stretch(piece.start, i128(piece.last) - piece.start + 1))
+    }
+    :record(fields) => codes = @codes_of_fields(fields)
+    :choice(choice) => for _, case in choice.cases {
+      codes = @sets.union(codes, @codes_at(case.node, case.offset))
+    }
+  }
+
+  codes
+}
+
+// The codes of these fields, if the first were at bit 0.
+fn Room.codes_of_fields(edit self, fields: [Field]) -> CodeSet {
+  var row = Row { codes: only_zero, bits: 0 }
+  for field in fields { row = @with_field(row, field.node) }
+  row.codes
+}
+
+fn Room.with_field(edit self, lower: Row, node: Node) -> Row {
+  Row { codes: @sets.stack(@codes_of(node), lower.codes, lower.bits), bits: lower.bits + node.bits }
+}
+
+// Any count that's too high for a word is given as this one.
+const too_many_values: i128 = (i128(1) << word_bits) + 1
+
+pub fn value_count(shape: Shape) -> i128 {
+  match shape {
+    :range(low, high) => i128(high) - low + 1
+    :choice(cases) => min(cases.sum(((_, payload)) => value_count(payload)), too_many_values)
+    :record(fields) => {
+      var count: i128 = 1
+      for (_, field) in fields {
+        count = min(count.checked_mul(value_count(field)) else too_many_values, too_many_values)
+      }
+
+      count
+    }
+  }
+}
