@@ -55,18 +55,34 @@ test "a trail has to lead to the right kind of part" {
 
 data Sample { word: u64, value: Value }
 
-// Tries the accessors of `shape`, which is at the end of `trail`, and of all of its parts.
-fn expect_accessors(layout: Layout, shape: Shape, trail: List<Str>, samples: [Sample]) {
-  match shape {
+// Tries every accessor of a layout that was planned for the first shape, and grown to the others.
+pub fn expect_accessors_of(layout: Layout, shapes: [Shape], values: [Value]) {
+  expect_accessors(layout, shapes, [], values.map(value => Sample {
+    word: layout.pack(value),
+    value,
+  }))
+}
+
+// `shapes` are those that the part at the end of `trail` has had.
+fn expect_accessors(layout: Layout, shapes: [Shape], trail: List<Str>, samples: [Sample]) {
+  match shapes[shapes.size - 1] {
     :range(low, high) => expect_number(layout, trail, low, high, samples)
-    :record(parts) => for (name, field) in parts {
-      expect_accessors(layout, field, trail + [name[..]], samples)
+    :record(parts) => for (name, _) in parts {
+      expect_accessors(layout, parts_named(shapes, name), trail + [name[..]], samples)
     }
-    :choice(cases) => for position, (name, payload) in cases {
-      expect_case(layout, trail + [name[..]], position, plan_zero(payload), samples)
-      expect_accessors(layout, payload, trail + [name[..]], samples)
+    :choice(cases) => for position, (name, _) in cases {
+      payloads = parts_named(shapes, name)
+      expect_case(layout, trail + [name[..]], position, plan_zero(payloads[0]), samples)
+      expect_accessors(layout, payloads, trail + [name[..]], samples)
     }
   }
+}
+
+fn parts_named(shapes: [Shape], name: Str) -> List<Shape> {
+  shapes.flat_map(shape => match shape {
+    :range(_, _) => List<Shape>()
+    :record(parts) | :choice(parts) => parts.filter(part => part.0 == name).map(part => part.1)
+  })
 }
 
 fn plan_zero(shape: Shape) -> Value { plan(shape).unpack(0) }
@@ -108,13 +124,7 @@ fn expect_case(layout: Layout, trail: [Str], position: Int, payload: Value, samp
 }
 
 fn expect_accessors_agree(edit rng: Rng, shape: Shape) {
-  layout = plan(shape)
-  samples = List.filled_by(40, _ => {
-    value = random_value(edit rng, shape)
-    Sample { word: layout.pack(value), value }
-  })
-
-  expect_accessors(layout, shape, [], samples)
+  expect_accessors_of(plan(shape), [shape], List.filled_by(40, _ => random_value(edit rng, shape)))
 }
 
 test "every accessor of a small shape agrees with unpacking" (seed: Int) {
@@ -146,8 +156,7 @@ test "every accessor agrees with unpacking, however many cases are hidden" {
   layout = plan(shape)
   expect layout.diagram().count("hidden in host") == cases.size - 2
 
-  samples = all_values(shape).map(value => Sample { word: layout.pack(value), value })
-  expect_accessors(layout, shape, [], samples)
+  expect_accessors_of(layout, [shape], all_values(shape))
   expect_exact_layout(shape)
 }
 

@@ -1,6 +1,6 @@
 import crc
 import random
-import sparetags { Value, choice, nothing, one_of, optional, plan, range, record }
+import sparetags { Layout, Value, choice, nothing, one_of, optional, plan, range, record }
 import ./model { part_at, random_value, small_shape, wide_shape }
 
 test "a tag is shown in the spare pattern of a field" {
@@ -75,39 +75,73 @@ fn ends_in(row: Str) -> (Int, Int) {
   (numbers[0], numbers[numbers.size - 1])
 }
 
-// Reads a word as a person would, from one part's row alone.
-fn expect_row_shows(row: Str, word: u64, part: Value) {
+// A row, and the names that lead to its part. A piece's row has the trail of its number.
+data Row { trail: List<Str>, text: Str, is_piece: Bool }
+
+fn rows_of(diagram: Str) -> List<Row> {
+  var rows = List<Row>(), names = List<Str>()
+  for text in (diagram.cut_text("\nbit ").1 else panic("there's no ruler")).lines()[1..] {
+    name = text.words().first() else panic("{text}")
+    names.truncate((text.size - text.trim_start().size) / 2)
+    is_piece = name.to_int() is not none
+    if not is_piece { names.push(name) }
+    rows.push(Row { trail: names.filter(each => each != "(number)"), text, is_piece })
+  }
+
+  rows
+}
+
+// Reads a word as a person would, from a row of codes alone.
+fn has_codes_of(row: Str, word: u64) -> Bool {
   picture = picture_in(row)
   (first, last) = ends_in(row)
-  if row.contains("code") {
-    expect first <= picture.code_in(word) <= last
-    for at, mark in picture.marks.bytes {
-      if mark.to_digit(2) is some(bit) { expect picture.bit_under(at, word) == bit }
+  if not first <= picture.code_in(word) <= last { return false }
+
+  for at, mark in picture.marks.bytes {
+    if mark.to_digit(2) is some(bit) { expect picture.bit_under(at, word) == bit }
+  }
+
+  true
+}
+
+// The rows are all those of one part, which the word has.
+fn expect_rows_show(rows: [Row], word: u64, part: Value) {
+  stretches = rows.filter(row => row.text.contains("code") and not row.is_piece)
+  expect stretches.is_empty() or stretches.count(row => has_codes_of(row.text, word)) == 1
+
+  :number(n) = part else return
+  own = rows.first_where(row => not row.text.contains("code")) else panic("a number has no row")
+  (low, high) = ends_in(own.text)
+  code = picture_in(own.text).code_in(word)
+  expect low <= n <= high
+  if not rows.any(row => row.is_piece) {
+    expect low + code == n
+    return
+  }
+
+  [piece] =
+    rows.filter(row => row.is_piece and has_codes_of(row.text, word)) else panic("not one piece")
+  expect piece.text.words().first()?.to_int() == n - (code - ends_in(piece.text).0)
+}
+
+// Its codes have to fit in an Int.
+pub fn expect_diagram_shows(layout: Layout, values: [Value]) {
+  if not 0 < layout.bits() < 63 { return }
+
+  diagram = layout.diagram()
+  for _, rows in rows_of(diagram).group_by(row => row.trail.join(".")) {
+    for value in values {
+      if part_at(value, rows[0].trail) is some(part) {
+        expect_rows_show(rows, layout.pack(value), part)
+      }
     }
-  } else if part is :number(n) {
-    expect first + picture.code_in(word) == n and n <= last
   }
 }
 
 test "each number and each case is where the diagram says it is" (seed: Int) {
   var rng = random.new(seed)
   shape = small_shape(edit rng, rng.between(1, 20))
-  layout = plan(shape)
-  if layout.bits() == 0 { return }
-
-  diagram = layout.diagram()
-  (_, rows) = diagram.cut_text("\nbit ")
-  values = List.filled_by(10, _ => random_value(edit rng, shape))
-
-  var trail = List<Str>()
-  for row in (rows else panic("there's no ruler")).lines()[1..] {
-    name = row.words().first() else panic("{row}")
-    trail.truncate((row.size - row.trim_start().size) / 2)
-    if name != "(number)" { trail.push(name) }
-    for value in values {
-      if part_at(value, trail) is some(part) { expect_row_shows(row, layout.pack(value), part) }
-    }
-  }
+  expect_diagram_shows(plan(shape), List.filled_by(10, _ => random_value(edit rng, shape)))
 }
 
 // The number is from before diagrams worked out a hidden case's host for themselves.

@@ -78,7 +78,7 @@ fn meaning(layout: Layout, word: u64) -> Value? {
 }
 
 // The plain version asks about each value in turn.
-fn expect_verdict(before: Layout, after: Layout, values: [Value]) {
+pub fn expect_verdict(before: Layout, after: Layout, values: [Value]) {
   match compare(before, after) {
     :compatible => expect values.all(value => meaning(after, before.pack(value)) == value)
     :incompatible(changes) => {

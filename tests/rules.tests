@@ -1,12 +1,13 @@
 // Checks the rules in NOTES.md against the model, on random shapes.
 
 import random
-import sparetags { InvalidWord, Shape, Value, plan }
+import sparetags { InvalidWord, Layout, Shape, Value, plan }
 import ./model { all_values, bits_with_separate_tags, random_shape, random_value, small_shape }
 
 // Tries every value of a small shape, and every word of one more bit than it uses.
-pub fn expect_exact_layout(shape: Shape) {
-  layout = plan(shape)
+pub fn expect_exact_layout(shape: Shape) { expect_exact_words(plan(shape), shape) }
+
+pub fn expect_exact_words(layout: Layout, shape: Shape) {
   expect layout.bits() <= bits_with_separate_tags(shape)
 
   var meanings = Map<u64, Value>()

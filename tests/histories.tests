@@ -1,0 +1,94 @@
+// Grows random shapes through several releases, and checks of each all that's promised of a plan.
+
+import random { Rng }
+import sparetags { GrowError, Layout, Shape, compare, load, plan }
+import ./accessors { expect_accessors_of }
+import ./diagram { expect_diagram_shows }
+import ./model {
+  all_values, bits_with_separate_tags, deep_shape, small_shape, values_of_every_part, wide_shape,
+}
+import ./releases { expect_verdict }
+import ./revisions { add_one_value, enlarge }
+import ./rules { expect_exact_words }
+import ./saving { expect_same_answers }
+
+data History { shapes: List<Shape>, layouts: List<Layout> }
+
+// Tries this many releases, whose additions have up to `bits` bits, and keeps those that have room.
+fn random_history(edit rng: Rng, first: Shape, releases: Int, bits: Int) -> History {
+  var history = History { shapes: [first], layouts: [plan(first)] }
+  for _ in 0..releases {
+    var shape = history.shapes[history.shapes.size - 1]
+    var before = history.layouts[history.layouts.size - 1]
+    if rng.chance(0.5) { before = load(before.save()) }
+    if rng.chance(0.4) {
+      _ = add_one_value(edit rng, edit shape)
+    } else {
+      enlarge(edit rng, edit shape, rng.float() * 0.2, bits)
+    }
+
+    layout = before.grow(shape) catch GrowError { problem: :no_room | :too_wide, .. } { continue }
+    history.layouts.push(layout)
+    history.shapes.push(shape)
+  }
+
+  history
+}
+
+fn expect_promises(edit rng: Rng, history: History) {
+  shape = history.shapes[history.shapes.size - 1]
+  layout = history.layouts[history.layouts.size - 1]
+  expect layout.bits() <= bits_with_separate_tags(shape)
+  expect layout.grow(shape).save() == layout.save()
+  for at, earlier in history.layouts {
+    expect compare(earlier, layout) is :compatible
+    expect (compare(layout, earlier) is :compatible)
+      == (earlier.value_count() == layout.value_count())
+    for value in values_of_every_part(edit rng, history.shapes[at]) {
+      expect layout.unpack(earlier.pack(value)) == value
+    }
+  }
+
+  values = values_of_every_part(edit rng, shape)
+  samples = List.filled_by(12, _ => values[rng.below(values.size)])
+  expect_accessors_of(layout, history.shapes, samples)
+  expect_diagram_shows(layout, samples)
+  nearby = samples.map(value => layout.pack(value) +% u64(rng.below(3)))
+  expect_same_answers(load(layout.save()), layout, shape, nearby)
+}
+
+test "a small layout keeps every promise through its releases" (seed: Int) {
+  var rng = random.new(seed)
+  history = random_history(edit rng, small_shape(edit rng, rng.between(0, 5)), 6, 2)
+  expect_promises(edit rng, history)
+
+  // The latest release that's small enough has every word tried.
+  if history.layouts.find_last_where(layout => layout.bits() <= 10) is some(at) {
+    expect_exact_words(history.layouts[at], history.shapes[at])
+  }
+}
+
+test "a wide or deep layout keeps every promise through its releases" (seed: Int, is_deep: Bool) {
+  var rng = random.new(seed)
+  shape = if is_deep {
+    deep_shape(edit rng, rng.between(6, 12)).shape
+  } else {
+    wide_shape(edit rng)
+  }
+
+  expect_promises(edit rng, random_history(edit rng, shape, 4, rng.between(0, 40)))
+}
+
+test "layouts with different pasts are compatible exactly if every value keeps its word" (
+  seed: Int,
+) {
+  var rng = random.new(seed)
+  first = small_shape(edit rng, rng.between(0, 3))
+  a = random_history(edit rng, first, 3, 1)
+  b = random_history(edit rng, first, 5, 1)
+  for at, before in a.layouts {
+    if before.value_count() > 1000 { break }
+    values = all_values(a.shapes[at])
+    for after in b.layouts + [plan(a.shapes[at])] { expect_verdict(before, after, values) }
+  }
+}
