@@ -19,13 +19,15 @@ import ./shapes { Shape, Trail }
 // layout grows in those two stages, and so does each such field.
 pub type Stage = held | open
 
-pub data NoRoom { trail: Trail = [] }
+// `is_woven` says that there were free codes, but that they made too many runs.
+pub data NoRoom { trail: Trail = [], is_woven: Bool = false }
 
 // What a range gains at one end is split into at most this many pieces. Otherwise it could take
 // one hole for each of its numbers.
 const max_new_pieces = 64
 
-pub type Room { sets: CodeSets }
+// With `needs_whole_rows`, a field takes a code only if the lower fields' holes are free there too.
+pub type Room { sets: CodeSets, needs_whole_rows: Bool = false }
 
 pub fn Room.new() -> Room { Room { sets: CodeSets() } }
 
@@ -33,7 +35,12 @@ pub fn Room.new() -> Room { Room { sets: CodeSets() } }
 pub fn Room.grow_within(edit self, root: Node, shape: Shape, stage: Stage, bits: Int) -> Node
     fails NoRoom {
   var free = @sets.without(@sets.stretch(0, i128(1) << bits), @codes_of(root))
-  @grow(root, shape, stage, edit free, 0)
+  @grow(root, shape, stage, edit free, 0) catch e {
+    if not e.is_woven or @needs_whole_rows { fail e }
+
+    @needs_whole_rows = true
+    @grow_within(root, shape, stage, bits)
+  }
 }
 
 // Removes the codes that it uses from `free`.
@@ -128,7 +135,7 @@ fn Room.grow_choice(
         continue
       }
     } catch e {
-      fail NoRoom { trail: [name] + e.trail }
+      fail NoRoom { ..e, trail: [name] + e.trail }
     }
 
     bits = max(bits, case.node.bits)
@@ -138,7 +145,7 @@ fn Room.grow_choice(
 
   assemble_choice(cases, bits) catch e {
     if e is :unsound { panic("a choice's new codes were free") }
-    fail NoRoom {}
+    fail NoRoom { is_woven: true }
   }
 }
 
@@ -181,10 +188,11 @@ fn Room.grow_record(
     }
 
     part = @grow_field(field.node, shape, stage, is_held, own) catch e {
-      fail NoRoom { trail: [field.name] + e.trail }
+      fail NoRoom { ..e, trail: [field.name] + e.trail }
     }
 
     if at < fields.size - 1 { lower = @with_field(lower, part) }
+    if @needs_whole_rows { lower.codes = @sets.stretch(0, i128(1) << lower.bits) }
     grown.push((field.name, part))
   }
 

@@ -103,7 +103,7 @@ test "a text that's cut short or has a character changed is refused" {
 }
 
 // Gives these lines the first line and the checksum of a saved layout.
-fn forged(lines: Str) -> Text {
+pub fn forged(lines: Str) -> Text {
   text = "sparetags layout 1\n{lines}\n"
   "{text}check {Int(crc.crc32(0, text)).hex(8)}"
 }
