@@ -150,3 +150,53 @@ pub proof fn every_reported_change_is_real(before: Layout, after: Layout) {
     changes.size > 0 and every change in changes { is_real(change, before.root, after.root) }
   }
 }
+
+// Growing and saving. The promises above are about any Layout, so they cover grown and loaded ones.
+
+// Planning starts a history, since a layout is compatible with itself, and each `grow`, or `save`
+// and `load`, carries it on. So by `compatible_releases_keep_every_word`, no release ever loses a
+// word.
+pub proof fn growing_keeps_every_earlier_release(earlier: Layout, latest: Layout, shape: Shape) {
+  require compare(earlier, latest) is :compatible
+  claim if latest.grow(shape) returns grown { compare(earlier, grown) is :compatible }
+
+  if latest.grow(shape) succeeds {
+    compatibility_carries_on(earlier, latest, latest.grow(shape))
+  }
+}
+
+pub proof fn saving_keeps_every_earlier_release(earlier: Layout, latest: Layout) {
+  require compare(earlier, latest) is :compatible
+  claim if latest.save() returns text { compare(earlier, load(text)) is :compatible }
+
+  if latest.save() returns text { compatibility_carries_on(earlier, latest, load(text)) }
+}
+
+pub proof fn a_layout_is_compatible_with_itself(layout: Layout) {
+  claim compare(layout, layout) is :compatible
+
+  if compare(layout, layout) is :incompatible(changes) and changes[0].after is some(after) {
+    one_value_per_code(layout.root, changes[0].word, changes[0].before, after)
+  }
+
+  if compare(layout, layout) is :incompatible(changes) {
+    has_what_it_means(layout.root, changes[0].word, changes[0].before)
+  }
+}
+
+proof fn compatibility_carries_on(a: Layout, b: Layout, c: Layout) {
+  require compare(a, b) is :compatible, compare(b, c) is :compatible
+  claim compare(a, c) is :compatible
+
+  // No word can be the example of a change.
+  if compare(a, c) is :incompatible(changes) {
+    word = changes[0].word
+    value = changes[0].before
+    has_what_it_means(a.root, word, value)
+    alike_keeps_meaning(a.root, word, b.root, word, value)
+    has_what_it_means(b.root, word, value)
+    alike_keeps_meaning(b.root, word, c.root, word, value)
+    has_what_it_means(c.root, word, value)
+    if changes[0].after is some(after) { one_value_per_code(c.root, word, value, after) }
+  }
+}

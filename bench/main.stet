@@ -2,7 +2,9 @@
 // planner on choices far larger than a real one.
 
 import random
-import sparetags { Layout, Shape, choice, compare, nothing, one_of, optional, plan, range, record }
+import sparetags {
+  Layout, Shape, choice, compare, load, nothing, one_of, optional, plan, range, record,
+}
 
 const word_count = 1_000_000
 
@@ -80,6 +82,42 @@ fn time_planning(name: Str, shape: Shape) {
   )
 }
 
+fn time_grown_words() {
+  :choice(cases) = event() else panic("an event is a choice")
+  layout = plan(event()).grow(choice(cases[..2] + [("text", range(-100, 12_000))] + cases[3..]))
+  words = random_words(layout)
+  text = layout.number(["text"])
+  texts = words.filter(word => text.get(word) is not none)
+
+  Console.print("With a range in three pieces:")
+  time_each("  get", words, word => text.get(word) else 0)
+  time_each("  set", texts, word => Int(text.set(word, 11_000)))
+  time_each("  is_valid", words, word => Int(layout.is_valid(word)))
+}
+
+fn time_growing(name: Str, before: Shape, after: Shape) {
+  layout = plan(before)
+  start = Clock.monotonic()
+  grown = layout.grow(after)
+  grew = Clock.monotonic()
+  text = grown.save()
+  saved = Clock.monotonic()
+  loaded = load(text)
+  Console.print("{name}, from {layout.bits()} bits to {loaded.bits()}")
+  Console.print("  grow {grew - start}, save {saved - grew}, load {Clock.monotonic() - saved}")
+}
+
+fn copies(count: Int, payload: Shape) -> Shape {
+  choice(List.filled_by(count, at => ("case{at}", payload)))
+}
+
+fn square(high: Int) -> Shape { record([("x", range(0, 2)), ("y", range(0, high))]) }
+
+fn nested(depth: Int, take shape: Shape) -> Shape {
+  for _ in 0..depth { shape = optional(shape) }
+  shape
+}
+
 fn bare_cases(count: Int) -> List<(Text, Shape)> {
   List.filled_by(count, at => ("case{at}", nothing()))
 }
@@ -93,10 +131,15 @@ fn hiding(count: Int) -> Shape {
 fn main() {
   time_words()
   for count in [8, 32, 33, 200, 100_000] { time_crowded_words(count) }
+  time_grown_words()
   time_planning("A choice of 100,000 cases", choice(bare_cases(100_000)))
   time_planning("A choice with 100,000 hidden", hiding(100_000))
+  time_planning("An optional 1,000 deep", nested(1000, range(0, 4)))
 
-  var deep = range(0, 4)
-  for _ in 0..1000 { deep = optional(deep) }
-  time_planning("An optional 1,000 deep", deep)
+  many = bare_cases(110_000)
+  time_growing("100,000 cases gain 10,000", choice(many[10_000..]), choice(many))
+  time_growing("100,000 hidden cases gain 10,000", hiding(100_000), hiding(110_000))
+  time_growing("100,000 ranges widen", copies(100_000, range(0, 2)), copies(100_000, range(0, 4)))
+  time_growing("10,000 records widen", copies(10_000, square(2)), copies(10_000, square(3)))
+  time_growing("A range 1,000 deep widens", nested(1000, square(2)), nested(1000, square(1 << 40)))
 }

@@ -54,6 +54,7 @@ pub fn number(root: Node, trail: [Str]) -> NumberAccessor fails NoSuchPart {
 // Returns none if the word is in a case that doesn't have this number.
 pub inline fn NumberAccessor.get(self, word: u64) -> Int? {
   claim never panics
+  claim never allocates
 
   // This comes first, so that a range of one piece needs no branch that depends on the word.
   if not @range.is_one_piece() { return @search(word) }
@@ -68,6 +69,7 @@ fn NumberAccessor.search(self, word: u64) -> Int? {
 // Returns the word with this number replaced, and all else as it was.
 pub inline fn NumberAccessor.set(self, word: u64, n: Int) -> u64 fails WriteError {
   claim never panics
+  claim never allocates
 
   if not @range.has(n) { fail :out_of_range(n) }
   if not @slot.is_in(word) { fail :absent }
@@ -96,6 +98,7 @@ pub fn case(root: Node, trail: [Str]) -> CaseAccessor fails NoSuchPart {
 
 pub inline fn CaseAccessor.matches(self, word: u64) -> Bool {
   claim never panics
+  claim never allocates
 
   @slot.is_in(word)
 }
@@ -104,6 +107,7 @@ pub inline fn CaseAccessor.matches(self, word: u64) -> Bool {
 // reset to the value that it would pack as 0, even if the word was already in this case.
 pub inline fn CaseAccessor.select(self, word: u64) -> u64 fails WriteError {
   claim never panics
+  claim never allocates
 
   if not @choice_slot.is_in(word) { fail :absent }
 
@@ -132,6 +136,7 @@ pub fn choice(root: Node, trail: [Str]) -> ChoiceAccessor fails NoSuchPart {
 // the word doesn't have this choice.
 pub inline fn ChoiceAccessor.position(self, word: u64) -> Int? {
   claim never panics
+  claim never allocates
 
   if not @slot.is_in(word) { return none }
 

@@ -54,6 +54,7 @@ fn CodeSets.join(edit self, low: CodeSet, high: CodeSet, bits: Int) -> CodeSet {
 pub fn CodeSets.longest(self, set: CodeSet) -> i128 { @entries[set].longest }
 
 // The lowest code from which the set has this many in a row.
+// allow(may-not-terminate): each call has one bit fewer.
 pub fn CodeSets.first_stretch(self, set: CodeSet, size: i128) -> i128 {
   require 0 < size <= @longest(set)
 
@@ -68,6 +69,7 @@ pub fn CodeSets.first_stretch(self, set: CodeSet, size: i128) -> i128 {
 }
 
 // The `size` codes from `start`.
+// allow(may-not-terminate): each call has one bit fewer.
 pub fn CodeSets.stretch(edit self, start: i128, size: i128) -> CodeSet {
   if size <= 0 { return no_codes }
   if start + size == 1 { return only_zero }
@@ -92,6 +94,7 @@ pub fn CodeSets.without(edit self, a: CodeSet, b: CodeSet) -> CodeSet {
   @combine(:difference, a, b, edit known)
 }
 
+// allow(may-not-terminate): each call has one bit fewer.
 fn CodeSets.combine(
   edit self,
   operation: Operation,
@@ -122,6 +125,7 @@ pub fn CodeSets.stack(edit self, upper: CodeSet, lower: CodeSet, shift: Int) -> 
   @stack_with(upper, lower, shift, edit known)
 }
 
+// allow(may-not-terminate): each call has one bit fewer.
 fn CodeSets.stack_with(
   edit self,
   upper: CodeSet,
@@ -176,6 +180,7 @@ pub fn CodeSets.rows_in(edit self, set: CodeSet, origin: i128, bits: Int, row: R
 }
 
 // The set's codes that have `index` above these low bits.
+// allow(may-not-terminate): each call has one bit fewer.
 fn CodeSets.block(self, set: CodeSet, index: i128, bits: Int) -> CodeSet {
   entry = @entries[set]
   if entry.bits <= bits {
@@ -187,6 +192,7 @@ fn CodeSets.block(self, set: CodeSet, index: i128, bits: Int) -> CodeSet {
 }
 
 // The same as `rows_in`, for the codes from `offset` in block `a`, which go on into block `b`.
+// allow(may-not-terminate): each call has one bit fewer.
 fn CodeSets.slide(
   edit self,
   a: CodeSet,
@@ -225,6 +231,7 @@ pub fn CodeSets.under_all(edit self, set: CodeSet, upper: CodeSet, bits: Int) ->
   @under_all_with(set, upper, bits, edit known)
 }
 
+// allow(may-not-terminate): each call has one bit fewer.
 fn CodeSets.under_all_with(
   edit self,
   set: CodeSet,

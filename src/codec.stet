@@ -1,6 +1,6 @@
 // Turns whole values into codes and back.
 
-import ./meaning { has_only, has_value, means }
+import ./meaning { case_code_fits, has_only, has_value, has_what_it_means, means }
 import ./nodes { Field, Node }
 import ./records { is_in_record_span, or_is_sum, stack_code }
 import ./shapes { Trail, Value, message_at }
@@ -35,7 +35,10 @@ pub fn encode(node: Node, value: Value) -> u64 fails ValueError {
     :record(fields) if value is :fields(given) => encode_record(node, fields, given)
     :choice(choice) if value is :case(name, payload) => {
       case = choice.cases.get(name) else fail ValueError { problem: :unknown_name(name) }
-      case.offset + encode_part(name, case.node, payload)
+      code = encode_part(name, case.node, payload)
+      proof has_what_it_means(case.node, code, payload)
+      proof case_code_fits(node, choice, name, code)
+      case.offset + code
     }
     else => fail ValueError { problem: :wrong_kind }
   }

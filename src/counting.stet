@@ -1,7 +1,7 @@
 // Why a node's `value_count` is the number of its codes. `is_valid` skips a node whose count says
 // that it has no holes, so this has to be exact. Nothing here is compiled.
 
-import ./meaning { one_case_per_code }
+import ./meaning { case_code_fits, one_case_per_code }
 import ./nodes { Choice, Field, Node }
 import ./ranges { Range, code_is_in_piece, count_of }
 import ./records { is_in_record_span, stack_code }
@@ -39,7 +39,7 @@ pub proof fn count_is_exact(node: Node, end: Int) {
   require end > node.last
   claim codes_below(node, end) == node.value_count
 
-  none_past_last(node, end)
+  none_from(node, node.last + 1, end)
   if node.form is :number(range) {
     count_pieces(node, range, range.by_code.size - 1, node.last + 1)
   }
@@ -60,10 +60,16 @@ pub proof fn count_is_exact(node: Node, end: Int) {
       case = choice.cases.value_at(at)
       codes_below(case.node, node.last + 1 - case.offset) == case.node.value_count
     } by {
-      count_is_exact(
-        choice.cases.value_at(at).node,
-        node.last + 1 - choice.cases.value_at(at).offset,
-      )
+      case = choice.cases.value_at(at)
+      own_end = node.last + 1 - case.offset
+      count_is_exact(case.node, own_end + case.node.last + 1)
+      prove every code in own_end..own_end + case.node.last + 1 {
+        not has_code(case.node, code)
+      } by {
+        if has_code(case.node, code) { case_code_fits(node, choice, choice.cases.key_at(at), code) }
+      }
+
+      none_from(case.node, own_end, own_end + case.node.last + 1)
     }
 
     count_choice(node, choice, node.last + 1)
@@ -71,12 +77,12 @@ pub proof fn count_is_exact(node: Node, end: Int) {
   }
 }
 
-proof fn none_past_last(node: Node, end: Int) {
-  require end > node.last
+proof fn none_from(node: Node, from: Int, end: Int) {
+  require 0 <= from <= end, every code in from..end { not has_code(node, code) }
   decreases end
-  claim codes_below(node, end) == codes_below(node, node.last + 1)
+  claim codes_below(node, end) == codes_below(node, from)
 
-  if end > node.last + 1 { none_past_last(node, end - 1) }
+  if end > from { none_from(node, from, end - 1) }
 }
 
 // A range's count is a sum, since its pieces follow one another.

@@ -112,6 +112,28 @@ proof fn alike_has_code(a: Node, a_code: Int, b: Node, b_code: Int) {
   }
 }
 
+pub proof fn other_has_code(a: Node, a_code: Int, b: Node, b_code: Int) {
+  require alike(a, a_code, b, b_code)
+  claim has_code(b, b_code)
+
+  if a.form is :record(a_fields) and b.form is :record(b_fields) {
+    prove every other in b_fields { has_code(other.node, field_code(other, b_code)) } by {
+      field = a_fields[field_named(a_fields, other.name) else 0]
+      other_has_code(field.node, field_code(field, a_code), other.node, field_code(other, b_code))
+    }
+  }
+
+  if a.form is :choice(a_choice) and b.form is :choice(b_choice) {
+    prove every at in 0..a_choice.cases.size {
+      if alike_in_case(a_choice, at, a_code, b_choice, b_code) { has_code(b, b_code) }
+    } by {
+      a_case = a_choice.cases.value_at(at)
+      b_case = b_choice.cases[a_choice.cases.key_at(at)]
+      other_has_code(a_case.node, a_code - a_case.offset, b_case.node, b_code - b_case.offset)
+    }
+  }
+}
+
 pub spec fn alike_in_case(a: Choice, position: Int, a_code: Int, b: Choice, b_code: Int) -> Bool {
   0 <= position < a.cases.size
     and b.cases.get(a.cases.key_at(position)) is some(b_case)

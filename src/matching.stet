@@ -11,8 +11,34 @@ pub fn shape_of(node: Node) -> Shape {
 
   match node.form {
     :number(range) => :range(range.low, range.high)
-    :record(fields) => :record(fields.map(field => (field.name, shape_of(field.node))))
-    :choice(choice) => :choice(choice.cases.map((name, case) => (name, shape_of(case.node))))
+    :record(fields) => {
+      var parts = List<(Text, Shape)>()
+      for done, field in fields {
+        invariant parts.size == done and every at in 0..done {
+          parts[at].0 == fields[at].name
+            and is_legal(parts[at].1)
+            and is_plan_of(fields[at].node, parts[at].1)
+        }
+
+        parts.push((field.name, shape_of(field.node)))
+      }
+
+      :record(parts)
+    }
+    :choice(choice) => {
+      var parts = List<(Text, Shape)>()
+      for done in 0..choice.cases.size {
+        invariant parts.size == done and every at in 0..done {
+          parts[at].0 == choice.cases.key_at(at)
+            and is_legal(parts[at].1)
+            and is_plan_of(choice.cases.value_at(at).node, parts[at].1)
+        }
+
+        parts.push((choice.cases.key_at(done), shape_of(choice.cases.value_at(done).node)))
+      }
+
+      :choice(parts)
+    }
   }
 }
 

@@ -87,17 +87,28 @@ fn add_telling_words(edit words: Set<u64>, node: Node, other: Node, base: u64, s
   if node.last == 0 { return }
 
   match node.form {
-    :number(range) => for code in telling_codes(range, other) {
-      words.add(word_at(base, code, shift))
+    :number(range) => {
+      codes = telling_codes(range, other)
+      for done, code in codes {
+        invariant every at in 0..done { has_word(words, base + (codes[at] << shift)) }
+
+        words.add(word_at(base, code, shift))
+      }
+
+      prove every code in 1..node.last + 1 {
+        if is_telling(node, other, code) { has_word(words, base + (code << shift)) }
+      } by {
+        one_code_per_number(range, code, range.code_for(range.number_of(code) else range.low))
+      }
     }
     :record(fields) => {
       for at, field in fields {
         invariant every done in 0..at { has_field_words(words, fields[done], other, base, shift) }
 
         // A record can have any number of fields without bits, so those aren't looked up.
-        if field.node.last == 0 { continue }
-        inner = part_named(other, field.name)
+        inner = if field.node.last == 0 { other } else { part_named(other, field.name) }
         add_telling_words(edit words, field.node, inner, base, shift + field.shift)
+        prove has_field_words(words, field, other, base, shift)
       }
 
       proof fields_tell_all(words, node, fields, other, base, shift)

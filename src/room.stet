@@ -34,12 +34,15 @@ pub fn Room.new() -> Room { Room { sets: CodeSets() } }
 // The shape has to be legal, and to have all of the root's values.
 pub fn Room.grow_within(edit self, root: Node, shape: Shape, stage: Stage, bits: Int) -> Node
     fails NoRoom {
-  var free = @sets.without(@sets.stretch(0, i128(1) << bits), @codes_of(root))
-  @grow(root, shape, stage, edit free, 0) catch e {
-    if not e.is_woven or @needs_whole_rows { fail e }
+  free = @sets.without(@sets.stretch(0, i128(1) << bits), @codes_of(root))
+  loop {
+    var left = free
+    return @grow(root, shape, stage, edit left, 0) catch e {
+      if not e.is_woven or @needs_whole_rows { fail e }
 
-    @needs_whole_rows = true
-    @grow_within(root, shape, stage, bits)
+      @needs_whole_rows = true
+      continue
+    }
   }
 }
 

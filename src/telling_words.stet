@@ -4,8 +4,8 @@
 // number's term grows evenly with it within a piece of its range. So if two layouts agree on the
 // lowest word of each case, and wherever either has the end of a piece, they agree on every term.
 
-import ./likeness { alike, case_is_alike, one_code_is_alike }
-import ./meaning { zero_is_a_code }
+import ./likeness { alike, case_is_alike, one_code_is_alike, other_has_code }
+import ./meaning { case_code_fits, zero_is_a_code }
 import ./nodes { Case, Choice, Field, Node }
 import ./ranges { Range, one_code_per_number, piece_has_numbers }
 import ./records { is_in_record_span, low_part, next_field, replace_field, shifts_compose }
@@ -131,13 +131,11 @@ proof fn keeps_every_code(a: Node, b: Node, scale: Scale, code: Int) {
       b_case = b_choice.cases[a_choice.cases.key_at(at)]
       inner = case_scale(scale, a_case, b_case)
       keeps_every_code(a_case.node, b_case.node, inner, code - a_case.offset)
-      case_scale_agrees(
-        scale,
-        a_case,
-        b_case,
-        code - a_case.offset,
-        inner.image(code - a_case.offset),
-      )
+      image = inner.image(code - a_case.offset)
+      other_has_code(a_case.node, code - a_case.offset, b_case.node, image)
+      case_code_fits(b, b_choice, a_choice.cases.key_at(at), image)
+      case_scale_agrees(scale, a_case, b_case, code - a_case.offset, image)
+      image_is(scale, code, b_case.offset + image)
     }
   }
 }

@@ -79,6 +79,15 @@ pub proof fn releases(before: s.Layout, after: s.Layout, word: u64) {
 
   s.compatible_releases_keep_every_word(before, after, word)
   s.every_reported_change_is_real(before, after)
+}
+
+pub proof fn histories(earlier: s.Layout, latest: s.Layout, shape: s.Shape) {
+  require s.compare(earlier, latest) is :compatible
+  claim true
+
+  s.a_layout_is_compatible_with_itself(latest)
+  s.growing_keeps_every_earlier_release(earlier, latest, shape)
+  s.saving_keeps_every_earlier_release(earlier, latest)
 }'
 
 # Prints a program that makes these calls. It only plans a shape if one of them asks for `layout()`.
