@@ -6,7 +6,7 @@
 
 import ./meaning { has_value, has_what_it_means, means, owner_has_code, zero_is_a_code }
 import ./nodes { Choice, Node }
-import ./ranges { Range, distance, number_after }
+import ./ranges { Range, number_after }
 import ./shapes { Trail, Value, message_at }
 import ./slots { Slot }
 import ./soundness { has_code }
@@ -56,14 +56,17 @@ pub inline fn NumberAccessor.get(self, word: u64) -> Int? {
   claim never panics
   claim never allocates
 
-  // This comes first, so that a range of one piece needs no branch that depends on the word.
-  if not @range.is_one_piece() { return @search(word) }
+  // With an early return for several pieces, a range of one would also get a branch on the word's
+  // case, which is hard to predict.
+  code = @slot.window.code_in(word)
+  var number = number_after(@range.low, code), is_in = @slot.is_in(word)
+  if not @range.is_one_piece() {
+    found = @range.number_at(code)
+    number = found else 0
+    is_in = is_in & (found is not none)
+  }
 
-  if @slot.is_in(word) { number_after(@range.low, @slot.window.code_in(word)) } else { none }
-}
-
-fn NumberAccessor.search(self, word: u64) -> Int? {
-  if @slot.is_in(word) { @range.number_at(@slot.window.code_in(word)) } else { none }
+  if is_in { number } else { none }
 }
 
 // Returns the word with this number replaced, and all else as it was.
@@ -74,8 +77,7 @@ pub inline fn NumberAccessor.set(self, word: u64, n: Int) -> u64 fails WriteErro
   if not @range.has(n) { fail :out_of_range(n) }
   if not @slot.is_in(word) { fail :absent }
 
-  code = if @range.is_one_piece() { distance(@range.low, n) } else { @range.code_for(n) }
-  @slot.window.with_code(word, code)
+  @slot.window.with_code(word, @range.code_for(n))
 }
 
 pub type CaseAccessor { slot: Slot, choice_slot: Slot, offset: u64 }

@@ -87,18 +87,22 @@ fn Range.piece_from(self, code: u64) -> Piece? {
 // In a range of one piece, a number's code is its distance from the low end.
 pub fn Range.is_one_piece(self) -> Bool { @by_code.size == 1 }
 
-pub fn Range.number_at(self, code: u64) -> Int? {
+pub inline fn Range.number_at(self, code: u64) -> Int? {
   claim never panics
   claim result == @number_of(code)
+
+  if @is_one_piece() and code <= distance(@low, @high) { return number_after(@low, code) }
 
   piece = try @piece_from(code)
   if code < piece.start { none } else { number_after(piece.low, code - piece.start) }
 }
 
-pub fn Range.code_for(self, number: Int) -> u64 {
+pub inline fn Range.code_for(self, number: Int) -> u64 {
   proved require @has(number)
   claim never panics
   claim @number_of(result) == number
+
+  if @is_one_piece() { return distance(@low, number) }
 
   piece = @by_number[@by_number.partition_point(piece => piece.high < number)]
   piece.start + distance(piece.low, number)

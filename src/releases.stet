@@ -147,7 +147,9 @@ fn telling_codes(range: Range, other: Node) -> List<u64> {
     }
   }
 
-  var codes = range.by_code.map(piece => piece.start) + range.by_code.map(piece => piece.last)
+  var codes = List<u64>()
+  for piece in range.by_code { codes.extend([piece.start, piece.last]) }
+
   :number(pieces) = other.form else return codes
   for piece in pieces.by_number {
     if pieces.low < piece.low and range.has(piece.low) { codes.push(range.code_for(piece.low)) }
