@@ -78,41 +78,49 @@ pub fn read(given: Str) -> Node fails LoadError {
   root
 }
 
-type Part { name: Text, place: u64, node: Node }
+// `depth` is how many levels of parts are inside it.
+type Part { name: Text, place: u64, node: Node, depth: Int }
+
+// No saved layout is deeper, since planning runs out of stack by 150,000 levels. Loading would run
+// out too, somewhere past 300,000.
+const max_depth = 200_000
 
 // Goes from the last line to the first, so that a part's cases or fields are ready when it's read.
 fn read_parts(lines: [Str]) -> Node? {
   var ready = List<Part>()
   for line in reverse lines {
     words = line.split(' ').list()
-    (name, place) = read_place(try words.first()) else return none
-    node = try read_node(words[1..], edit ready)
-    ready.push(Part { name: try name.percent_decode(), place, node })
+    count = if words is [_, _, "of", number, ..] { try number.to_int() } else { 0 }
+    if not 0 <= count <= ready.size { return none }
+
+    var inner = ready.split_off(ready.size - count)
+    inner.reverse()
+    depth = inner.map(part => part.depth + 1).max() else 0
+    if depth > max_depth { return none }
+
+    (name, place) = try read_place(try words.first())
+    node = try read_node(words[1..], inner)
+    ready.push(Part { name: try name.percent_decode(), place, node, depth })
   }
 
   if ready.size == 1 { (try ready.pop()).node } else { none }
 }
 
-fn read_node(words: [Str], edit ready: List<Part>) -> Node? {
+fn read_node(words: [Str], take inner: List<Part>) -> Node? {
   match words {
     ["range", ..] => {
       var pieces = List<Piece>()
       for word in words[1..] { pieces.push(try read_piece(word)) }
       Node.of_range(try Range.of(pieces))
     }
-    ["record", "of", count] => {
+    ["record", "of", _] => {
       var fields = List<(Text, Node)>()
-      for _ in 0..try count.to_int() {
-        Part { name, node, .. } = try ready.pop()
-        fields.push((name, node))
-      }
-
+      for Part { name, node, .. } in take inner { fields.push((name, node)) }
       assemble_record(fields) catch _ { none }
     }
-    ["choice", "of", count, "in", bits, "bits"] => {
+    ["choice", "of", _, "in", bits, "bits"] => {
       var cases = Map<Text, Case>()
-      for _ in 0..try count.to_int() {
-        Part { name, place, node } = try ready.pop()
+      for Part { name, place, node, .. } in take inner {
         cases[name] = Case { offset: place, node }
       }
 

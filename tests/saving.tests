@@ -135,6 +135,12 @@ test "an unsound layout is refused, even with the right checksum" {
   expect load(forged(lines)) fails :damaged
 }
 
+test "a text that's nested more deeply than any layout is refused" {
+  set_time_limit(120s)
+  lines = "@0 record of 1\n{"a@0 record of 1\n".repeat(500_000)}a@0 range 0..1@0"
+  expect load(forged(lines)) fails :damaged
+}
+
 test "no edit to a text's numbers makes loading panic or give an unsound layout" (seed: Int) {
   var rng = random.new(seed)
   lines = plan(small_shape(edit rng, rng.between(0, 6))).save().lines().map(line => copy line)
