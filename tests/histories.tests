@@ -1,5 +1,6 @@
 // Grows random shapes through several releases, and checks of each all that's promised of a plan.
 
+import crc
 import random { Rng }
 import sparetags { GrowError, Layout, Shape, compare, load, plan }
 import ./accessors { expect_accessors_of }
@@ -91,4 +92,23 @@ test "layouts with different pasts are compatible exactly if every value keeps i
     values = all_values(a.shapes[at])
     for after in b.layouts + [plan(a.shapes[at])] { expect_verdict(before, after, values) }
   }
+}
+
+// Users' stored words depend on this. If you change the random shapes or revisions, get the new
+// number in a commit that leaves src/ alone.
+test "growing keeps placing things where it always has" {
+  var rng = random.new(2027), digest: u32 = 0
+  for round in 0..120 {
+    shape = if round % 6 == 0 {
+      wide_shape(edit rng)
+    } else {
+      small_shape(edit rng, rng.between(0, 8))
+    }
+
+    for layout in random_history(edit rng, shape, 4, rng.between(0, 6)).layouts {
+      digest = crc.crc32(digest, layout.save())
+    }
+  }
+
+  expect digest == 4_038_788_395
 }
