@@ -1,5 +1,5 @@
 # sparetags
-A layout planner that packs nested choices and records into one 64-bit word. It hides tags in the bit patterns that fields never use, such as the three that a five-way choice leaves, before it spends a new bit. You get packing and unpacking, a diagram, accessors that take a few instructions, and a check that a new release still reads old words.
+A layout planner that packs nested choices and records into one 64-bit word. It hides tags in the bit patterns that fields never use, such as the three that a five-way choice leaves, before it spends a new bit. You get packing and unpacking, a diagram, accessors that take a few instructions, and a way for a new release to gain values while old words keep their meaning.
 
 Add it with `stet add DIR you/sparetags`, where DIR is this folder. Your first `stet release` proves some of the package's claims again, which takes about half a minute on four cores.
 
@@ -39,6 +39,58 @@ none       101 00000000  code 1280
 
 demo/main.stet is a longer example, with five kinds of event.
 
+## Making a new release
+Once words are stored, don't plan a changed shape afresh: above, that turned `none` into pink. Grow the last release's layout instead. A grown layout depends on its past, so keep it as a file beside your code, and have your program `load` that text where it called `plan`.
+
+For the first release, write `plan(shape).save()` to the file. For an optional five-way color, colors.layout is:
+```layout
+sparetags layout 1
+@0 choice of 2 in 3 bits
+some@0 choice of 5 in 3 bits
+red@0 record of 0
+green@1 record of 0
+blue@2 record of 0
+black@3 record of 0
+white@4 record of 0
+none@5 record of 0
+check db694061
+```
+For each later release, run a program like this once, and commit the file. Running it again changes nothing. If your project limits the files that it may edit, `stet needs src/main.stet --fix` allows this one.
+```stet
+import io
+import you/sparetags { case, load, one_of, optional }
+
+fn main() -> u8 {
+  last = load(io.read_text("colors.layout"))
+
+  shape = optional(one_of(["pink", "red", "green", "blue", "black", "white"]))
+  next = last.grow(shape) catch e {
+    // The file stays as it was. Change the shape as the table below says, and try again.
+    Log.line("this release can't keep the stored words: {e}")
+    return 1
+  }
+
+  io.save("colors.layout", next.save())
+  Console.print("word 5 is still {next.unpack(5)}, and pink is {next.pack(case("some", case("pink")))}")
+  0
+}
+```
+```text
+word 5 is still none, and pink is 6
+```
+At any depth, a choice may gain cases anywhere in its list, a range may widen at either end, and cases and fields may be listed in another order. A refusal has the `trail` to the part at fault, and the first of these as its `problem`:
+
+| Problem | Why | What to do |
+|-|-|-|
+| `:illegal(why)` | An empty range or choice, or a repeated name. | Mend the shape. |
+| `:lost_value` | A range narrows, a case goes, a part is renamed or changes its kind, or a record gains or loses a field. | Keep the old part, and add a new case for the new form. |
+| `:no_room` | The part is in a field that has another's bits above it, and too few of that field's codes are free. | Add less there, or add a new case with a wider record to a choice around it. |
+| `:too_wide` | It would take more than 64 bits, or more than separate tags would. | Add less. |
+
+If none of those will do, plan the new shape afresh, and convert each stored word by unpacking it with the old layout and packing it with the new.
+
+`load` ignores white space around the text. It fails with `:not_a_layout` or `:damaged` for any other change, so restore the file and don't edit it. The text ends with a checksum, which catches accidents and not forgery.
+
 ## Calls
 | Shapes | Their values |
 |-|-|
@@ -59,13 +111,15 @@ To take a value apart, match `:number(n)`, `:fields(map)` and `:case(name, paylo
 | `.number(trail)` | An accessor with `get(word)`, which is none in another case, and `set(word, n)`. |
 | `.case(trail)` | An accessor with `matches(word)`, and `select(word)`, which switches to the case and resets its payload. |
 | `.choice(trail)` | An accessor with `position(word)`, which says which case it is, counting from 0. |
+| `.grow(shape)` | Returns a layout of the new shape, in which every old word keeps its meaning. |
+| `.save()`, `load(text)` | Convert a layout to text and back, in this and every later version. |
 | `compare(before, after)` | Returns `:compatible`, or `:incompatible` with examples of old words that change their meaning. |
 
 A trail is the names that lead to a part. The word 0 is always valid, so you can build any word from it with `select` and `set`.
 
 **An accessor looks only at its own part.** Check a word that comes from outside with `is_valid` before you use accessors on it. On an invalid word, `get` may still give a number, and `set` or `select` may give a valid word of another case.
 
-To compare releases, keep the old release's shape in your tests, and plan both.
+To compare releases, load or plan both.
 
 ## How it packs
 A record's fields lie side by side. A choice has no tag bits of its own: each case starts at the code where the one before it ran out, so 101 percentages, 26 letters and "off" share 7 bits. Inside a choice, a record's roomiest field goes on top, to leave the longest stretch for the next case. A case that would still overflow into a new bit is offered the holes that other cases' fields leave. That search is greedy, and a case needs all of its codes in a row, so cases with payloads may not get the tightest packing there is.
@@ -74,8 +128,22 @@ On an event of five cases, bench/main.stet measures 1 to 3 ns for `get`, `set` a
 
 It plans a choice of 100,000 cases in about 50 ms. At worst, that time grows with the square of the number of cases, and can reach seconds if tens of thousands have to hide. The time that `compare` and `diagram` take grows with the square of a shape's depth, and is 30 ms at 1,000 levels.
 
+## How it grows
+No field moves, and no case's first code does. New values take free codes, counting up from their part's first code. A code is free if no word that it would make is in use, so it may be far from the part's old codes. A diagram then has a row for each stretch of a case's codes, and for each piece of a range.
+
+A release that adds one number, or one case with no payload, takes the lowest free code. So it succeeds whenever there's room, in the fewest bits. **For larger changes the search is greedy, and may take an extra bit or be refused though a tighter placement exists:**
+- Parts are placed one at a time, starting with those that have to stay within a field's bits.
+- A new case's payload is planned afresh, and needs all of its codes in a row.
+- What a range gains at one end goes in one stretch if that needs no new bit, and otherwise in at most 64.
+
+There's one exception for a single value too. If its words would make two records alternate more than 65,536 times, each in the other's holes, the release uses only codes whose rows are wholly free. NOTES.md says why.
+
+On a range in several pieces, `get` and `set` make a binary search of the pieces, and take 5 to 10 ns with three. If growing leaves a gap in a part's codes, `is_valid` walks the layout, which takes about 30 ns on that event. No time depends on how many numbers a range holds.
+
+A choice of 100,000 cases gains 10,000, and is saved and loaded, in about half a second. Widening 100,000 ranges or 10,000 records at once takes a second or so, though at worst the time grows with the square of the number of records. `grow` and `save` each call `compare`, so they take seconds at 5,000 levels deep.
+
 ## What's proved
-These hold for every shape, value and word. promises.stet and the claims in sparetags.stet state them.
+These hold for every shape, value and word, and for layouts that are planned, grown or loaded. promises.stet and the claims in sparetags.stet state them.
 - A value that `fields` returns has exactly the fields that it was given.
 - `pack` takes exactly the values of the shape. Different values never share a word, every value unpacks unchanged, and every word fits in `bits()`.
 - `unpack` and `is_valid` accept the words that `pack` gives, and reject all others. `value_count()` is how many those are, and `spare_count()` is how many other patterns of `bits()` bits there are.
@@ -83,10 +151,16 @@ These hold for every shape, value and word. promises.stet and the claims in spar
 - `plan` refuses a shape that has an empty range or choice, or a repeated name. It accepts every other shape that would fit in 64 bits with separate tags.
 - Every part of a value has an accessor. On a valid word, `get`, `matches` and `position` read what unpacking would. `set` and `select` give a valid word with the new number or case, and change nothing else. They only refuse a part that's absent, or a number that's out of range.
 - A release is called compatible only if every old word keeps its meaning. Otherwise there's at least one example, and each is a word whose meaning really changes.
+- `grow` calls a shape illegal exactly if it has an empty range or choice, or a repeated name.
+- Accessors allocate nothing.
 - No word or value makes `pack`, `unpack`, `is_valid` or an accessor panic, unless the shape is nested deeply enough to run out of stack.
 
+These are checked on every call, by checks that are proved to be enough. `grow` and `save` would panic rather than break one, and `load` refuses the text.
+- A grown or loaded layout is well formed, which is what the promises above rest on, and takes no more bits than separate tags would. A grown one has exactly the new shape's values.
+- However often a layout is grown, saved and loaded, every earlier release is compatible with it, and so keeps the meaning of every word.
+
 Where the proofs stop:
-- For `plan`, `compare` and looking up an accessor, they cover the calls that return. Overflows and indexes in those, and in `diagram`, are checked at run time. A shape that's nested too deeply for the stack makes them panic, which takes tens of thousands of levels in a native program.
+- For `plan`, `grow`, `save`, `load`, `compare` and looking up an accessor, they cover the calls that return. Overflows and indexes in those, and in `diagram`, are checked at run time. A shape that's nested too deeply for the stack makes them panic, which takes tens of thousands of levels in a native program.
 - They call two values the same if they have the same names and numbers. That `==` means just that is only tested.
 - `position` is proved to be the case's place in the layout's list of cases. That this is the order they were declared in is only tested.
 - `select` is proved to reset a payload to the value whose code is 0. Which value that is, is only tested.
@@ -94,6 +168,10 @@ Where the proofs stop:
 ## What's only tested
 The tests compare the package with a plain model on random shapes of up to 64 bits, and try every value and word of small ones.
 - A shape keeps its layout in every version. tests/pinned_layouts.txt says where each part of 89 shapes goes, and digests cover 400 larger ones.
+- A layout grows the same way in every version, and a saved text still loads. A digest covers the releases of 120 shapes.
+- `grow` finds room as described above, never panics, and gives the right refusal and trail. Adding one value is compared with a model that tries every code on every word.
+- An unchanged shape changes nothing. A loaded layout has no value that the saved one lacked, gives the same answers and grows the same way.
+- `load` refuses a text that's cut short or has a character changed, without a panic.
 - A case with no payload, added to the end of a choice, doesn't widen that choice while it has a spare pattern.
 - `plan` finishes on shapes that nest a record and a choice for nearly every bit.
 - Diagrams agree with unpacking, and a failure has the right trail, reason and message.

@@ -1,11 +1,11 @@
-// Packs an editor's input events into 15 bits, and checks two new releases against stored words.
+// Packs an editor's input events into 15 bits, and tries some new releases against stored words.
 
 import sparetags { Shape, case, choice, compare, fields, nothing, number, one_of, optional }
-import sparetags { plan, range, record }
+import sparetags { load, plan, range, record }
 
-fn events(colors: [Str]) -> List<(Text, Shape)> {
+fn events(colors: [Str], columns: Int = 128) -> List<(Text, Shape)> {
   [
-    ("click", record([("column", range(1, 128)), ("row", range(1, 200))])),
+    ("click", record([("column", range(1, columns)), ("row", range(1, 200))])),
     ("paint", optional(one_of(colors))),
     ("key", range(0, 127)),
     ("scroll", range(-20, 20)),
@@ -35,4 +35,13 @@ fn main() {
 
   with_pink = plan(choice(events(colors + ["pink"])))
   Console.print("Adding a color is {compare(layout, with_pink)}")
+
+  // A real release would read this text from the file that the last one saved.
+  last = load(layout.save())
+  grown = last.grow(choice(events(colors + ["pink"])))
+  Console.print("Growing the saved layout instead is {compare(layout, grown)}")
+
+  _ = grown.grow(choice(events(colors + ["pink"], columns: 129))) catch e {
+    Console.print("Adding a column is refused at {e}")
+  }
 }

@@ -10,4 +10,6 @@ test "the demo moves a click, and catches the color that would spoil stored word
   expect printed.contains("the word 30000 stands for no value\n")
   expect printed.contains("Adding an event is compatible")
   expect printed.contains("word 25605 meant paint(none), and now means paint(some(pink))")
+  expect printed.contains("Growing the saved layout instead is compatible")
+  expect printed.contains("Adding a column is refused at click.column")
 }

@@ -3,9 +3,11 @@
 set -eu
 . test/support/projects.sh
 
-# Prints README.md's block of code in this language.
+# Prints README.md's first or second block of code in this language.
 readme_block() {
-  sed -n '/^```'"$1"'$/,/^```$/p' "$package/README.md" | grep -v '^```'
+  awk -v fence='```'"$1" -v wanted="$2" '
+    /^```/ { inside = $0 == fence && ++seen == wanted; next }
+    inside' "$package/README.md"
 }
 
 releases one_range <<'END'
@@ -19,15 +21,26 @@ END
 passes prove --thorough
 
 releases readme <<END
-$(readme_block stet)
+$(readme_block stet 1)
 END
 prints <<END
-$(readme_block text)
+$(readme_block text 1)
 
 some({level: 99, color: blue})
 incompatible:
   word 1280 meant none, and now means some({level: 0, color: pink})
 END
+
+releases new_release saves_a_file <<END
+$(readme_block stet 2)
+END
+readme_block layout 1 >colors.layout
+for _ in first again; do
+  prints <<END
+$(readme_block text 2)
+END
+done
+grep -q '^pink@6 ' colors.layout || fail "the grown layout wasn't saved"
 
 releases colors <<'END'
 import you/sparetags { one_of, optional, plan }
@@ -88,6 +101,8 @@ Adding a color is incompatible:
   word 25734 meant scroll(-20), and now means key(127)
   word 25774 meant scroll(20), and now means scroll(19)
   word 25775 meant quit, and now means scroll(20)
+Growing the saved layout instead is compatible: every stored word keeps its meaning
+Adding a column is refused at click.column: there's no room within the field's bits
 END
 
 releases numbers <<'END'

@@ -22,7 +22,8 @@ passes() {
   }
 }
 
-# Makes a project with this name, whose program is on standard input, and releases it.
+# Makes a project with this name, whose program is on standard input, and releases it. With
+# `saves_a_file` after the name, the project first allows the files that the program itself names.
 releases() {
   name=$1
   cd "$projects"
@@ -30,6 +31,7 @@ releases() {
   cd "$name"
   cat >src/main.stet
   passes add "$package" you/sparetags
+  if [ "${2-}" = saves_a_file ]; then passes needs src/main.stet --fix; fi
   passes release
 }
 
