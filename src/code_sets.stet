@@ -74,7 +74,8 @@ pub fn CodeSets.stretch(edit self, start: i128, size: i128) -> CodeSet {
   if size <= 0 { return no_codes }
   if start + size == 1 { return only_zero }
 
-  bits = u64(start + size - 1).bit_width()
+  // The last code can have 65 bits.
+  bits = u64((start + size - 1) >> 1).bit_width() + 1
   half = i128(1) << (bits - 1)
   in_low = max(half - start, 0)
   low = @stretch(start, in_low)

@@ -53,9 +53,11 @@ fn place(root: Node, shape: Shape) -> Node fails GrowError {
   claim never fails GrowError { problem: :illegal(_), .. }
 
   var room = Room()
-  held = room.grow_within(root, shape, :held, word_bits) catch e {
+  held = room.grow_within(root, shape, :held, word_bits + 1) catch e {
     fail GrowError { trail: e.trail, problem: :no_room }
   }
+
+  if room.is_past_word { fail GrowError { problem: :too_wide } }
 
   fewest = max(held.bits, fewest_bits(value_count(shape)))
   for bits in fewest..=min(word_bits, tagged_bits(shape)) {

@@ -27,7 +27,13 @@ pub data NoRoom { trail: Trail = [], is_woven: Bool = false }
 const max_new_pieces = 64
 
 // With `needs_whole_rows`, a field takes a code only if the lower fields' holes are free there too.
-pub type Room { sets: CodeSets, needs_whole_rows: Bool = false }
+// `is_past_word` says that a held part found codes whose words need a 65th bit. That's kept for
+// later, since another part's lack of room has to be reported first.
+pub type Room {
+  sets: CodeSets,
+  needs_whole_rows: Bool = false,
+  pub readonly is_past_word: Bool = false,
+}
 
 pub fn Room.new() -> Room { Room { sets: CodeSets() } }
 
@@ -146,6 +152,8 @@ fn Room.grow_choice(
     cases[name] = case
   }
 
+  if bits > word_bits { return @past_word(node) }
+
   assemble_choice(cases, bits) catch e {
     if e is :unsound { panic("a choice's new codes were free") }
     fail NoRoom { is_woven: true }
@@ -184,7 +192,7 @@ fn Room.grow_record(
 
     var own = no_codes
     if value_count(shape) > field.node.value_count {
-      own = @sets.rows_in(free, origin, if is_held { node.bits } else { word_bits }, lower)
+      own = @sets.rows_in(free, origin, if is_held { node.bits } else { word_bits + 1 }, lower)
       if is_held {
         own = @sets.under_all(own, @codes_of_fields(fields[at + 1..]), field.node.bits)
       }
@@ -199,7 +207,14 @@ fn Room.grow_record(
     grown.push((field.name, part))
   }
 
-  assemble_record(grown) catch _ { panic("a record's new codes were all words") }
+  if grown.sum(((_, part)) => part.bits) > word_bits { return @past_word(node) }
+
+  assemble_record(grown) catch _ { panic("a record's fields have their own names, and fit") }
+}
+
+fn Room.past_word(edit self, node: Node) -> Node {
+  @is_past_word = true
+  node
 }
 
 fn Room.grow_field(

@@ -39,6 +39,18 @@ test "the holes at the end of a record can be past the end of the word" {
   expect layout.grow(after_one(1 << 62)) fails GrowError { problem: :too_wide, .. }
 }
 
+test "a lower field whose free code needs a 65th bit is too wide, and not short of room" {
+  top = (1 << each(62, 61)) - 1
+  shapes = [(2, top - top / 4 - 1), (2, top), (3, top)].map(((low, high)) => {
+    rows = choice([("first", nothing()), ("rows", pair(range(0, low), range(0, high)))])
+    if top >> 61 == 1 { rows } else { pair(range(0, 1), rows) }
+  })
+
+  layout = plan(shapes[0]).grow(shapes[1])
+  expect layout.bits() == 64
+  expect layout.grow(shapes[2]) fails GrowError { trail: [], problem: :too_wide }
+}
+
 test "a field of no bits grows only if no field after it has any" {
   expect checked_growth([7, 8].map(end => pair(range(0, 4), range(7, end)))).bits() == 4
   expect checked_growth([0, 1].map(end => pair(range(0, end), range(0, end)))).bits() == 2
