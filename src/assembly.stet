@@ -147,11 +147,7 @@ fn count_values(choice: Choice) -> i128 {
   claim result == sum_of_counts(choice, choice.cases.size)
 
   var count: i128 = 0
-  for position in 0..choice.cases.size {
-    invariant count == sum_of_counts(choice, position)
-
-    count += choice.cases.value_at(position).node.value_count
-  }
+  for position in 0..choice.cases.size { count += choice.cases.value_at(position).node.value_count }
 
   count
 }

@@ -36,6 +36,8 @@ pub fn encode(node: Node, value: Value) -> u64 fails ValueError {
     :choice(choice) if value is :case(name, payload) => {
       case = choice.cases.get(name) else fail ValueError { problem: :unknown_name(name) }
       code = encode_part(name, case.node, payload)
+
+      // The sum fits, since the code is valid.
       proof has_what_it_means(case.node, code, payload)
       proof case_code_fits(node, choice, name, code)
       case.offset + code

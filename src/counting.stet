@@ -63,6 +63,8 @@ pub proof fn count_is_exact(node: Node, end: Int) {
       case = choice.cases.value_at(at)
       own_end = node.last + 1 - case.offset
       count_is_exact(case.node, own_end + case.node.last + 1)
+
+      // Any of its span that's past the choice's is only holes.
       prove every code in own_end..own_end + case.node.last + 1 {
         not has_code(case.node, code)
       } by {

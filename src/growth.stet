@@ -87,7 +87,6 @@ fn check_parts(parts: [(Text, Shape)]) fails ShapeError {
 
   var names = Set<Text>()
   for done, (name, shape) in parts {
-    invariant are_legal(parts[..done]) and every at in 0..done { names.has(parts[at].0) }
     invariant every seen in names {
       any at in 0..done { parts[at].0 == seen }
     }

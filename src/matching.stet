@@ -66,7 +66,6 @@ fn describe_fields(fields: [Field], parts: [(Text, Shape)]) -> Bool {
   places = places_of(parts)
   var is_found = List.filled(parts.size, false)
   for done, field in fields {
-    invariant is_found.size == parts.size
     invariant every at in 0..done {
       any part in parts { part.0 == fields[at].name }
     }
@@ -124,21 +123,13 @@ pub fn tagged_bits(shape: Shape) -> Int {
     :range(low, high) => fewest_bits(i128(high) - low + 1)
     :record(fields) => {
       var total = 0
-      for done, (_, field) in fields {
-        invariant total == total_bits(fields[..done])
-
-        total += tagged_bits(field)
-      }
+      for (_, field) in fields { total += tagged_bits(field) }
 
       total
     }
     :choice(cases) => {
       var widest = 0
-      for done, (_, payload) in cases {
-        invariant widest == widest_bits(cases[..done])
-
-        widest = max(widest, tagged_bits(payload))
-      }
+      for (_, payload) in cases { widest = max(widest, tagged_bits(payload)) }
 
       fewest_bits(cases.size) + widest
     }

@@ -5,7 +5,7 @@ import ./nodes { Choice, Field, Node, Run }
 import ./ranges { one_code_per_number }
 import ./records { fields_make_code }
 import ./shapes { Shape, Value, has_shape, is_same }
-import ./soundness { case_has, ends_by, field_code, has_cases, has_code, tile }
+import ./soundness { case_has, field_code, has_cases, has_code, tile }
 
 // Says whether the code stands for this value.
 pub spec fn means(node: Node, code: Int, value: Value) -> Bool {
@@ -88,10 +88,6 @@ pub proof fn case_code_fits(node: Node, choice: Choice, name: Str, code: Int) {
   require has_cases(node, choice),
     choice.cases.get(name) is some(case) and has_code(case.node, code)
   claim choice.cases[name].offset + code <= node.last
-
-  case = choice.cases.value_at(choice.cases.position(name) else 0)
-  prove ends_by(case, node.last)
-  prove has_code(case.node, case.offset + code - case.offset)
 }
 
 pub proof fn some_run_has(runs: [Run], end: Int, code: Int) {

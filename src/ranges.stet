@@ -54,11 +54,7 @@ pub fn Range.count(self) -> i128 {
   claim result == count_of(@by_code)
 
   var count: i128 = 0
-  for done, piece in @by_code {
-    invariant count == count_of(@by_code[..done])
-
-    count += i128(piece.last) - piece.start + 1
-  }
+  for piece in @by_code { count += i128(piece.last) - piece.start + 1 }
 
   count
 }

@@ -101,13 +101,11 @@ proof fn round_up_field(node: Node, fields: [Field], at: Int, from: Int, next: I
   claim rounds_up(node, fields, at + 1, from, rounded)
 
   next_field(node, fields, at, from)
-  digits_decide(1 << field.shift, own, low_part(fields, at, from), digit, 0)
   prove every code in 0..node.last + 1 {
     if has_code(node, code) and low_part(fields, at + 1, from) <= low_part(fields, at + 1, code) {
       rounded <= low_part(fields, at + 1, code)
     }
   } by {
-    next_field(node, fields, at, code)
     its = field_code(field, code)
     digits_decide(
       1 << field.shift,

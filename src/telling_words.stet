@@ -135,7 +135,6 @@ proof fn keeps_every_code(a: Node, b: Node, scale: Scale, code: Int) {
       other_has_code(a_case.node, code - a_case.offset, b_case.node, image)
       case_code_fits(b, b_choice, a_choice.cases.key_at(at), image)
       case_scale_agrees(scale, a_case, b_case, code - a_case.offset, image)
-      image_is(scale, code, b_case.offset + image)
     }
   }
 }
@@ -170,7 +169,6 @@ proof fn keeps_numbers(a: Node, a_range: Range, b: Node, b_range: Range, scale: 
   }
 
   maps_between(scale, a_zero, b_zero, low, high, number)
-  piece_has_numbers(a_range, mine, a_zero + number)
   piece_has_numbers(b_range, theirs, b_zero + number)
   one_code_per_number(a_range, code, a_zero + number)
   image_is(scale, code, b_zero + number)
@@ -181,6 +179,7 @@ proof fn maps_between(scale: Scale, a_zero: Int, b_zero: Int, low: Int, high: In
   require low <= number <= high
   claim scale.maps(a_zero + number, b_zero + number)
 
+  // Two numbers that are both kept show that the shifts are the same.
   if low < high { prove 1 << scale.new_shift == 1 << scale.old_shift }
 }
 

@@ -27,8 +27,6 @@ spec fn has_all(pieces: [Piece], others: [Piece]) -> Bool {
 pub proof fn piece_has_numbers(range: Range, piece: Piece, code: Int) {
   require range.by_code.has(piece), piece.start <= code <= piece.last
   claim range.number_of(code) == piece.low + code - piece.start
-
-  unfold range.number_of(code)
 }
 
 pub proof fn one_code_per_number(range: Range, a: Int, b: Int) {
@@ -36,7 +34,6 @@ pub proof fn one_code_per_number(range: Range, a: Int, b: Int) {
   claim a == b
 
   unfold range.number_of(a)
-  unfold range.number_of(b)
 }
 
 // No other piece has a code from the end of the one before this to the end of this one.
@@ -44,8 +41,6 @@ pub proof fn code_is_in_piece(range: Range, at: Int, code: Int) {
   require 0 <= at < range.by_code.size, code <= range.by_code[at].last
   require at == 0 or code > range.by_code[at - 1].last
   claim (range.number_of(code) is not none) == (code >= range.by_code[at].start)
-
-  unfold range.number_of(code)
 }
 
 // The piece that has this number.
