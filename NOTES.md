@@ -50,3 +50,4 @@
   gives the old name, and one for width names the whole shape.
 - A saved text is ASCII, and doesn't end with a line end. It still loads if its line ends have
   become CR LF.
+- `load` refuses a text that's nested over 200,000 levels deep, which is more than `plan` can make.

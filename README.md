@@ -1,7 +1,7 @@
 # sparetags
 A layout planner that packs nested choices and records into one 64-bit word. It hides tags in the bit patterns that fields never use, such as the three that a five-way choice leaves, before it spends a new bit. You get packing and unpacking, a diagram, accessors that take a few instructions, and a way for a new release to gain values while old words keep their meaning.
 
-Add it with `stet add DIR you/sparetags`, where DIR is this folder. Your first `stet release` proves some of the package's claims again, which takes about half a minute on four cores.
+Add it with `stet add DIR you/sparetags`, where DIR is this folder. Your first `stet release` proves some of the package's claims again, which takes about a minute on four cores.
 
 ```stet
 import you/sparetags { case, compare, fields, number, one_of, optional, plan, range, record }
@@ -89,7 +89,7 @@ At any depth, a choice may gain cases anywhere in its list, a range may widen at
 
 If none of those will do, plan the new shape afresh, and convert each stored word by unpacking it with the old layout and packing it with the new.
 
-`load` ignores white space around the text. It fails with `:not_a_layout` or `:damaged` for any other change, so restore the file and don't edit it. The text ends with a checksum, which catches accidents and not forgery.
+`load` ignores white space around the text, and accepts CR LF line ends. It fails with `:not_a_layout` or `:damaged` for any other change, so restore the file and don't edit it. The text ends with a checksum, which catches accidents and not forgery.
 
 ## Calls
 | Shapes | Their values |
@@ -138,7 +138,7 @@ A release that adds one number, or one case with no payload, takes the lowest fr
 
 There's one exception for a single value too. If its words would make two records alternate more than 65,536 times, each in the other's holes, the release uses only codes whose rows are wholly free. NOTES.md says why.
 
-On a range in several pieces, `get` and `set` make a binary search of the pieces, and take 5 to 10 ns with three. If growing leaves a gap in a part's codes, `is_valid` walks the layout, which takes about 30 ns on that event. No time depends on how many numbers a range holds.
+On a range in several pieces, `get` and `set` make a binary search of the pieces, and take 5 to 20 ns with three. If growing leaves a gap in a part's codes, `is_valid` walks the layout, which takes about 35 ns on that event. No time depends on how many numbers a range holds.
 
 A choice of 100,000 cases gains 10,000, and is saved and loaded, in about half a second. Widening 100,000 ranges or 10,000 records at once takes a second or so, though at worst the time grows with the square of the number of records. `grow` and `save` each call `compare`, so they take seconds at 5,000 levels deep.
 
