@@ -1,14 +1,7 @@
 # Notes
 
 ## Open questions
-- **May a release pass over a free code whose words would alternate with another case's more than
-  65,536 times?** The ticket wants one new number to take the fewest bits, and no time to depend on
-  a range's size. These clash if two large records could fill each other's holes row by row, since a
-  choice lists each change of case. Time wins: that release uses only codes whose rows are wholly
-  free, which may cost a bit or be refused. A choice of up to 16 bits never meets this.
-- **Where is a field of no bits, such as `range(7, 7)`?** It keeps its place in the order of its
-  record's fields. So it can grow only if no later field has bits. It could instead jump to the top,
-  which would refuse less but change the order of the fields.
+None.
 
 ## Rules that must always hold
 1. Two different values never get the same word.
@@ -24,11 +17,21 @@
 9. However often a layout is grown, saved and loaded, every word of every earlier release keeps its
    meaning.
 10. Rules 1 to 7 hold of a grown or loaded layout too.
+11. A list that I write reads back as the same words, in the same order.
+12. Reading a list never gives a word that stands for no value, and no bytes make it crash.
+13. A program that adds the package can prove all of its claims again, with `stet prove deps`.
+    Checking README.md's first example there lists no unproved guard in the package.
 
 ## Other rules
 - A shape gets the same layout in every version of this package, since users' stored words depend
   on that. So does a layout that grows to a shape, and every later version loads a saved text.
 - An accessor looks only at its own part, and fresh packing is greedy. The owner has settled both.
+- A release passes over a free code whose words would alternate with another case's more than 65,536
+  times, since a choice lists each change of case, and no time may depend on a range's size. It then
+  uses only codes whose rows are wholly free, which may cost a bit or be refused. A choice of up to
+  16 bits never meets this. The owner has settled it.
+- A field of no bits, such as `range(7, 7)`, keeps its place in the order of its record's fields. So
+  it can grow only if no later field has bits. The owner has settled that too.
 - A release in which a record gains a field isn't compatible, since an old word would read as the
   old value plus a field that nobody stored.
 - A release that renames a field or a case isn't compatible. A rename can't be told from a swap of
@@ -51,3 +54,10 @@
 - A saved text is ASCII, and doesn't end with a line end. It still loads if its line ends have
   become CR LF.
 - `load` refuses a text that's nested over 200,000 levels deep, which is more than `plan` can make.
+- A list's words lie end to end, in exactly the layout's bits each, with at most 16 more bytes. The
+  same layout and list always give the same bytes, and every later version reads them.
+- Writing a list refuses its first word that stands for no value, even if the list is also too long.
+  Reading refuses bytes that are cut short or have more added.
+- Where words take no bits, writing and reading both refuse a list of over 1,000,000.
+- A list is read at the width that it was written in, so a layout that has since grown wider still
+  reads it, as rule 9 needs.
