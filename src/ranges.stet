@@ -8,12 +8,19 @@ pub data Piece { start: u64, last: u64, low: Int, high: Int }
   where low <= high and i128(last) - start == i128(high) - low
 
 // Both lists have the same pieces, so that a code and a number can each be found by a search.
+//
+// The `where` repeats part of a claim. It's what removes the guards from `code_for`, which is
+// compiled into an importer's own code, where checking doesn't use a type's claims.
 pub type Range {
   pub readonly low: Int,
   pub readonly high: Int,
   pub readonly by_code: List<Piece>,
   pub readonly by_number: List<Piece>,
 }
+  where by_number.size > 0
+    and by_number[0].low == low
+    and by_number[by_number.size - 1].high == high
+    and every at in 1..by_number.size { by_number[at].low == by_number[at - 1].high + 1 }
   claim codes_rise(@by_code) and numbers_tile(@by_number, @low, @high)
   claim has_all(@by_code, @by_number) and has_all(@by_number, @by_code)
 

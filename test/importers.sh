@@ -30,6 +30,7 @@ some({level: 99, color: blue})
 incompatible:
   word 1280 meant none, and now means some({level: 0, color: pink})
 END
+has_no_warnings
 
 releases new_release saves_a_file <<END
 $(readme_block stet 2)

@@ -35,6 +35,12 @@ releases() {
   passes release
 }
 
+# Checking the current project warns of nothing, such as a guard in the package that isn't proved.
+has_no_warnings() {
+  passes check -v
+  if grep 'warning:' "$projects/log" >&2; then fail "checking $name gives warnings"; fi
+}
+
 # The program that was just released prints exactly what's on standard input.
 prints() {
   { out/main >"$projects/printed" && diff -u - "$projects/printed"; } || fail "what $name prints"
