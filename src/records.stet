@@ -108,8 +108,10 @@ pub proof fn stack_code(node: Node, fields: [Field], at: Int, below: Int, part: 
 
   prove bits_below(fields, at + 1) == bits_below(fields, at) + field.node.bits
   bits_only_grow(fields, at + 1, fields.size)
+
+  // Without this step the search is too long for an importer, who doesn't get proofs/found/.
+  stack_fits(below, bits_below(fields, at), part, field.node.bits)
   if field.node.bits > 0 {
-    shift_of_sum(field.shift, field.node.bits)
     top_field(field, code)
     prove every lower in 0..at {
       field_code(fields[lower], code) == field_code(fields[lower], below)
@@ -118,6 +120,14 @@ pub proof fn stack_code(node: Node, fields: [Field], at: Int, below: Int, part: 
       add_above(fields[lower], below, part, field.shift)
     }
   }
+}
+
+proof fn stack_fits(below: Int, shift: Int, part: Int, bits: Int) {
+  require shift >= 0, bits >= 0, shift + bits <= 64
+  require 0 <= below < 1 << shift, 0 <= part < 1 << bits
+  claim 0 <= below + (part << shift) < 1 << (shift + bits) <= 1 << 64
+
+  shift_of_sum(shift, bits)
 }
 
 pub proof fn or_is_sum(below: u64, part: u64, shift: Int) {

@@ -3,13 +3,6 @@
 set -eu
 . test/support/projects.sh
 
-# Prints README.md's first or second block of code in this language.
-readme_block() {
-  awk -v fence='```'"$1" -v wanted="$2" '
-    /^```/ { inside = $0 == fence && ++seen == wanted; next }
-    inside' "$package/README.md"
-}
-
 releases one_range <<'END'
 import you/sparetags { plan, range }
 

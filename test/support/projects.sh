@@ -22,15 +22,27 @@ passes() {
   }
 }
 
-# Makes a project with this name, whose program is on standard input, and releases it. With
-# `saves_a_file` after the name, the project first allows the files that the program itself names.
-releases() {
+# Prints README.md's first or second block of code in this language.
+readme_block() {
+  awk -v fence='```'"$1" -v wanted="$2" '
+    /^```/ { inside = $0 == fence && ++seen == wanted; next }
+    inside' "$package/README.md"
+}
+
+# Makes a project with this name, whose program is on standard input, and adds the package.
+imports() {
   name=$1
   cd "$projects"
   passes new "$name" tool empty
   cd "$name"
   cat >src/main.stet
   passes add "$package" you/sparetags
+}
+
+# Does that, and releases it. With `saves_a_file` after the name, the project first allows the files
+# that the program itself names.
+releases() {
+  imports "$1"
   if [ "${2-}" = saves_a_file ]; then passes needs src/main.stet --fix; fi
   passes release
 }
