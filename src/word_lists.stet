@@ -1,0 +1,79 @@
+// Stores a list of words in just their bits. Every later version has to read what this one writes.
+//
+//   1 byte    the form's version, which is 1
+//   1 byte    how many bits each word takes, from 0 to 64
+//   8 bytes   how many words there are, lowest byte first
+//   the rest  the words end to end, lowest bit first, and padded with zeros to a whole byte
+//
+// The bytes give their own width, so that a layout that has grown wider can still read them.
+
+import cursor/low_bits { Writer }
+import ./nodes { Bits, low_mask, word_bits }
+
+const version: u8 = 1
+const header_size = 10
+
+// Otherwise a few bytes could ask for any amount of memory.
+const max_words_of_no_bits = 1_000_000
+
+// A Writer takes at most this many bits at a time, so a wider word goes in two halves.
+const half_bits = 32
+
+// `invalid_word` has the position of the first word that stands for no value.
+pub type ListError = invalid_word(Int) | too_long | not_a_list | cut_short | trailing_bytes
+
+pub ListError is Shown {
+  fn text(self) -> Text {
+    match self {
+      :invalid_word(position) => "the word at position {position} stands for no value"
+      :too_long => "the list has over {max_words_of_no_bits.with_commas()} words that take no bits"
+      :not_a_list => "the bytes aren't a list of words"
+      :cut_short => "the list's bytes have been cut short"
+      :trailing_bytes => "there are more bytes after the end of the list"
+    }
+  }
+}
+
+pub fn is_too_long(count: u64, bits: Bits) -> Bool { bits == 0 and count > max_words_of_no_bits }
+
+pub fn write(words: [u64], bits: Bits) -> List<u8> fails ListError {
+  count = u64(words.size)
+  if is_too_long(count, bits) { fail :too_long }
+
+  var header: List<u8> = [version, u8(bits)]
+  header.put_le64(count)
+
+  var writer = Writer.append_to(header)
+  for word in words { put_word(edit writer, word, bits) }
+
+  writer.finish()
+}
+
+inline fn put_word(edit writer: Writer, word: u64, bits: Bits) {
+  writer.put(Int(word & low_mask(half_bits)), min(bits, half_bits))
+  if bits > half_bits { writer.put(Int(word >> half_bits), bits - half_bits) }
+}
+
+pub fn read(bytes: [u8]) -> List<u64> fails ListError {
+  if bytes.size < header_size { fail :cut_short }
+  if bytes[0] != version or bytes[1] > word_bits { fail :not_a_list }
+
+  bits: Bits = bytes[1]
+  count = bytes.load_le64(2)
+  if is_too_long(count, bits) { fail :too_long }
+
+  // The count is checked against the bytes before any memory is set aside for it.
+  size = header_size + (i128(count) * bits + 7) / 8
+  if bytes.size < size { fail :cut_short }
+  if bytes.size > size { fail :trailing_bytes }
+
+  List.filled_by(Int(count), at => word_at(bytes, 8 * header_size + at * bits, bits))
+}
+
+inline fn word_at(bytes: [u8], start: Int, bits: Bits) -> u64 {
+  low = low_bits.peek_at(bytes, start) & low_mask(min(bits, half_bits))
+  if bits <= half_bits { return low }
+
+  high = low_bits.peek_at(bytes, start + half_bits) & low_mask(bits - half_bits)
+  low + (high << half_bits)
+}
