@@ -22,6 +22,7 @@ import ./src/shapes { has_shape, is_legal, is_same }
 import ./src/soundness { has_code }
 import ./src/trails { code_at_means_part_at, node_at, number_in, part_at }
 import ./src/validity { Validator }
+import ./src/word_lists
 import ./src/writes { differ_only_at }
 
 part promises
@@ -43,6 +44,7 @@ pub type Change = releases.Change
 pub type GrowError = growth.GrowError
 pub type GrowProblem = growth.GrowProblem
 pub type LoadError = saved.LoadError
+pub type ListError = word_lists.ListError
 
 // Shapes
 
@@ -163,6 +165,30 @@ pub inline fn Layout.is_valid(self, word: u64) -> Bool {
   claim result == has_code(@root, word)
 
   @validator.accepts(@root, word)
+}
+
+// Lists of words
+
+// Bytes that hold each word in just `bits()` bits. `read_list` reads them, in this and every later
+// version.
+pub fn Layout.write_list(self, words: [u64]) -> List<u8> fails ListError {
+  @check_words(words)
+  word_lists.write(words, @bits())
+}
+
+// The bytes may also have been written by an earlier release, even a narrower one.
+pub fn Layout.read_list(self, bytes: [u8]) -> List<u64> fails ListError {
+  words = word_lists.read(bytes)
+  @check_words(words)
+
+  // The bytes' own width has been checked, but it needn't be this layout's.
+  if word_lists.is_too_long(u64(words.size), @bits()) { fail :too_long }
+
+  words
+}
+
+fn Layout.check_words(self, words: [u64]) fails ListError {
+  if words.find_where(word => not @is_valid(word)) is some(at) { fail :invalid_word(at) }
 }
 
 // Accessors. A trail is the names of the fields and cases that lead to a part, such as

@@ -58,6 +58,25 @@ fn time_words() {
   time_each("unpack, then pack", words, word => Int(layout.pack(layout.unpack(word))))
 }
 
+fn time_list(name: Str, layout: Layout, words: [u64]) {
+  start = Clock.monotonic()
+  bytes = layout.write_list(words)
+  written = Clock.monotonic()
+  count = layout.read_list(bytes).size
+  Console.print("{count.with_commas()} {name}, in {bytes.size.with_commas()} bytes")
+  Console.print("  write {written - start}, read {Clock.monotonic() - written}")
+}
+
+fn time_lists() {
+  color = plan(optional(one_of(["red", "green", "blue", "black", "white"])))
+  time_list("colors", color, List.filled_by(10 * word_count, at => u64(at % 6)))
+  time_list("events", plan(event()), random_words(plan(event())))
+
+  var rng = random.new(1)
+  whole = plan(range(Int.min_value(), Int.max_value()))
+  time_list("whole words", whole, List.filled_by(10 * word_count, _ => rng.next()))
+}
+
 fn time_crowded_words(count: Int) {
   layout = plan(hiding(count))
   words = random_words(layout)
@@ -132,6 +151,7 @@ fn main() {
   time_words()
   for count in [8, 32, 33, 200, 100_000] { time_crowded_words(count) }
   time_grown_words()
+  time_lists()
   time_planning("A choice of 100,000 cases", choice(bare_cases(100_000)))
   time_planning("A choice with 100,000 hidden", hiding(100_000))
   time_planning("An optional 1,000 deep", nested(1000, range(0, 4)))

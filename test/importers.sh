@@ -121,4 +121,21 @@ set: 1
 refused: 15 is out of range
 END
 
+releases long_list <<'END'
+import you/sparetags { one_of, optional, plan }
+
+fn main() {
+  layout = plan(optional(one_of(["red", "green", "blue", "black", "white"])))
+  words = List.filled_by(10_000_000, at => u64(at % 6))
+
+  start = Clock.monotonic()
+  bytes = layout.write_list(words)
+  is_same = layout.read_list(bytes) == words
+  Console.print("{bytes.size} bytes, same: {is_same}, in time: {Clock.monotonic() - start < 10s}")
+}
+END
+prints <<'END'
+3750010 bytes, same: true, in time: true
+END
+
 exit $status

@@ -22,6 +22,8 @@ layout().diagram()
 layout().pack(s.case("none"))
 layout().unpack(1)
 layout().is_valid(1)
+layout().write_list([1])
+layout().read_list([1])
 layout().number(["some"])
 layout().number(["some"]).get(1)
 layout().number(["some"]).set(1, 2)

@@ -30,13 +30,15 @@ fn events(changes: [(Text, Shape)]) -> Shape {
   choice(cases)
 }
 
-fn first_events() -> Layout { plan(events([])) }
+pub fn first_events() -> Layout { plan(events([])) }
 
 fn with_paste() -> Shape {
   events([("key", range(0, 127)), ("scroll", range(-5, 5)), ("paste", range(0, 49))])
 }
 
-fn colors(added: List<Str>) -> Shape { one_of(added + ["red", "green", "blue", "black", "white"]) }
+pub fn colors(added: List<Str>) -> Shape {
+  one_of(added + ["red", "green", "blue", "black", "white"])
+}
 
 fn size(layout: Layout) -> (i128, Int) { (layout.value_count(), layout.bits()) }
 

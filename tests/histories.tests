@@ -45,9 +45,11 @@ fn expect_promises(edit rng: Rng, history: History) {
     expect compare(earlier, layout) is :compatible
     expect (compare(layout, earlier) is :compatible)
       == (earlier.value_count() == layout.value_count())
-    for value in values_of_every_part(edit rng, history.shapes[at]) {
-      expect layout.unpack(earlier.pack(value)) == value
-    }
+    stored = values_of_every_part(edit rng, history.shapes[at])
+    for value in stored { expect layout.unpack(earlier.pack(value)) == value }
+
+    words = stored.map(value => earlier.pack(value))
+    expect layout.read_list(earlier.write_list(words)) == words
   }
 
   values = values_of_every_part(edit rng, shape)
