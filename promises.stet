@@ -40,6 +40,46 @@ pub proof fn is_valid_agrees_with_unpack(layout: Layout, word: u64) {
   claim layout.is_valid(word) == (layout.unpack(word) succeeds)
 }
 
+// Lists of words
+
+pub proof fn lists_read_back_unchanged(layout: Layout, words: [u64]) {
+  claim if layout.write_list(words) returns bytes { layout.read_list(bytes) == words }
+
+  a_layout_is_compatible_with_itself(layout)
+  if layout.write_list(words) succeeds { compatible_releases_read_old_lists(layout, layout, words) }
+}
+
+pub proof fn lists_take_just_their_bits(layout: Layout, words: [u64]) {
+  claim if layout.write_list(words) returns bytes {
+    bytes.size == 10 + (words.size * layout.bits() + 7) / 8
+  }
+}
+
+pub proof fn every_word_that_is_read_unpacks(layout: Layout, bytes: [u8]) {
+  claim if layout.read_list(bytes) returns words {
+    every word in words { layout.unpack(word) succeeds }
+  }
+}
+
+// So a list's bytes are refused if they're cut short, and if they have more added.
+pub proof fn no_list_starts_with_another(layout: Layout, bytes: [u8], size: Int) {
+  require 0 <= size < bytes.size
+  claim not (layout.read_list(bytes) succeeds and layout.read_list(bytes[..size]) succeeds)
+}
+
+pub proof fn compatible_releases_read_old_lists(before: Layout, after: Layout, words: [u64]) {
+  require compare(before, after) is :compatible, after.bits() > 0 or words.size <= 1_000_000
+  claim if before.write_list(words) returns bytes { after.read_list(bytes) == words }
+
+  if before.write_list(words) returns bytes {
+    prove every word in words { has_code(after.root, word) } by {
+      other_has_code(before.root, word, after.root, word)
+    }
+
+    prove word_lists.read(bytes) == words
+  }
+}
+
 // Accessors, on any valid word. `part_at` follows a trail through the unpacked value.
 
 pub proof fn get_reads_what_unpack_would(layout: Layout, trail: [Str], word: u64) {

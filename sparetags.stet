@@ -10,7 +10,7 @@ import ./src/codec
 import ./src/counting { codes_below, count_is_exact }
 import ./src/diagram
 import ./src/growth
-import ./src/likeness { alike_keeps_meaning }
+import ./src/likeness { alike_keeps_meaning, other_has_code }
 import ./src/matching { shape_of }
 import ./src/meaning { has_value, has_what_it_means, means, one_code_per_value, one_value_per_code }
 import ./src/nodes { Node, word_bits }
@@ -22,7 +22,7 @@ import ./src/shapes { has_shape, is_legal, is_same }
 import ./src/soundness { has_code }
 import ./src/trails { code_at_means_part_at, node_at, number_in, part_at }
 import ./src/validity { Validator }
-import ./src/word_lists
+import ./src/word_lists { holds }
 import ./src/writes { differ_only_at }
 
 part promises
@@ -172,12 +172,27 @@ pub inline fn Layout.is_valid(self, word: u64) -> Bool {
 // Bytes that hold each word in just `bits()` bits. `read_list` reads them, in this and every later
 // version.
 pub fn Layout.write_list(self, words: [u64]) -> List<u8> fails ListError {
+  claim if words.find_where(word => not has_code(@root, word)) is some(first) {
+    fails :invalid_word(first)
+  } else if @bits() == 0 and words.size > 1_000_000 {
+    fails :too_long
+  } else {
+    succeeds and holds(result, words) and result[1] == @bits()
+  }
+
   @check_words(words)
   word_lists.write(words, @bits())
 }
 
 // The bytes may also have been written by an earlier release, even a narrower one.
 pub fn Layout.read_list(self, bytes: [u8]) -> List<u64> fails ListError {
+  claim never panics except ["deep recursion"]
+  claim if succeeds {
+    holds(bytes, result) and every word in result { has_code(@root, word) }
+  }
+
+  claim if succeeds { @bits() > 0 or result.size <= 1_000_000 }
+
   words = word_lists.read(bytes)
   @check_words(words)
 
@@ -188,6 +203,12 @@ pub fn Layout.read_list(self, bytes: [u8]) -> List<u64> fails ListError {
 }
 
 fn Layout.check_words(self, words: [u64]) fails ListError {
+  claim if words.find_where(word => not has_code(@root, word)) is some(first) {
+    fails :invalid_word(first)
+  } else {
+    succeeds
+  }
+
   if words.find_where(word => not @is_valid(word)) is some(at) { fail :invalid_word(at) }
 }
 

@@ -49,6 +49,17 @@ promises='pub proof fn packing(shape: s.Shape, layout: s.Layout, value: s.Value,
   s.is_valid_agrees_with_unpack(layout, word)
 }
 
+pub proof fn lists(before: s.Layout, after: s.Layout, words: [u64], bytes: [u8]) {
+  require s.compare(before, after) is :compatible, after.bits() > 0, bytes.size > 0
+  claim true
+
+  s.lists_read_back_unchanged(before, words)
+  s.lists_take_just_their_bits(before, words)
+  s.every_word_that_is_read_unpacks(before, bytes)
+  s.no_list_starts_with_another(before, bytes, 0)
+  s.compatible_releases_read_old_lists(before, after, words)
+}
+
 pub proof fn numbers(layout: s.Layout, trail: [Str], word: u64, n: Int) {
   require layout.unpack(word) succeeds, layout.number(trail) succeeds
   require layout.number(trail).get(word) is not none
