@@ -45,6 +45,7 @@ pub proof fn is_valid_agrees_with_unpack(layout: Layout, word: u64) {
 pub proof fn lists_read_back_unchanged(layout: Layout, words: [u64]) {
   claim if layout.write_list(words) returns bytes { layout.read_list(bytes) == words }
 
+  // A layout is one of its own compatible releases.
   a_layout_is_compatible_with_itself(layout)
   if layout.write_list(words) succeeds { compatible_releases_read_old_lists(layout, layout, words) }
 }

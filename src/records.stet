@@ -126,8 +126,6 @@ proof fn stack_fits(below: Int, shift: Int, part: Int, bits: Int) {
   require shift >= 0, bits >= 0, shift + bits <= 64
   require 0 <= below < 1 << shift, 0 <= part < 1 << bits
   claim 0 <= below + (part << shift) < 1 << (shift + bits) <= 1 << 64
-
-  shift_of_sum(shift, bits)
 }
 
 pub proof fn or_is_sum(below: u64, part: u64, shift: Int) {

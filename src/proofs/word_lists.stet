@@ -19,18 +19,6 @@ spec fn appends(before: Writer, after: Writer, number: Int, bits: Int) -> Bool {
 proof fn keeps_number(before: Writer, after: Writer, start: Int, bits: Int) {
   require after.extends(before), start >= 0, start + bits <= before.position()
   claim after.number_at(start, bits) == before.number_at(start, bits)
-
-  low_bits.matching_bits_give_same_number(
-    after.out,
-    after.out.size,
-    after.buffer,
-    before.out,
-    before.out.size,
-    before.buffer,
-    before.position(),
-    start,
-    bits,
-  )
 }
 
 proof fn number_splits(writer: Writer, start: Int, low: Int, high: Int) {
@@ -51,18 +39,12 @@ proof fn halves_make_word(before: Writer, halfway: Writer, after: Writer, word: 
   number_splits(after, before.position(), 32, bits - 32)
 }
 
-proof fn ends_before(at: Int, count: Int, bits: Int) {
-  require 0 <= at < count, bits >= 0
-  claim 0 <= at * bits and at * bits + bits <= count * bits
-}
-
 proof fn one_more_word(before: Writer, after: Writer, words: [u64], count: Int, bits: Int) {
   require bits >= 0, has_written(before, words, count, bits), count < words.size
   require appends(before, after, words[count], bits)
   claim has_written(after, words, count + 1, bits)
 
   prove every at in 0..count { after.number_at(80 + at * bits, bits) == words[at] } by {
-    ends_before(at, count, bits)
     keeps_number(before, after, 80 + at * bits, bits)
   }
 }
@@ -73,7 +55,6 @@ proof fn padding_keeps_words(before: Writer, after: Writer, words: [u64], bits: 
   claim every at in 0..words.size { number_at(after.out, 80 + at * bits, bits) == words[at] }
 
   prove every at in 0..words.size { number_at(after.out, 80 + at * bits, bits) == words[at] } by {
-    ends_before(at, words.size, bits)
     low_bits.written_number_reads_back(
       after.out,
       before.out,
