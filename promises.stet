@@ -40,9 +40,10 @@ pub proof fn is_valid_agrees_with_unpack(layout: Layout, word: u64) {
   claim layout.is_valid(word) == (layout.unpack(word) succeeds)
 }
 
-// Lists of words
+// Lists of words. No list that a program can hold is longer than `Size.max_items()`.
 
 pub proof fn lists_read_back_unchanged(layout: Layout, words: [u64]) {
+  require words.size <= Size.max_items()
   claim if layout.write_list(words) returns bytes { layout.read_list(bytes) == words }
 
   // A layout is one of its own compatible releases.
@@ -51,6 +52,7 @@ pub proof fn lists_read_back_unchanged(layout: Layout, words: [u64]) {
 }
 
 pub proof fn lists_take_just_their_bits(layout: Layout, words: [u64]) {
+  require words.size <= Size.max_items()
   claim if layout.write_list(words) returns bytes {
     bytes.size == 10 + (words.size * layout.bits() + 7) / 8
   }
@@ -69,6 +71,7 @@ pub proof fn no_list_starts_with_another(layout: Layout, bytes: [u8], size: Int)
 }
 
 pub proof fn compatible_releases_read_old_lists(before: Layout, after: Layout, words: [u64]) {
+  require words.size <= Size.max_items()
   require compare(before, after) is :compatible, after.bits() > 0 or words.size <= 1_000_000
   claim if before.write_list(words) returns bytes { after.read_list(bytes) == words }
 

@@ -172,6 +172,7 @@ pub inline fn Layout.is_valid(self, word: u64) -> Bool {
 // Bytes that hold each word in just `bits()` bits. `read_list` reads them, in this and every later
 // version.
 pub fn Layout.write_list(self, words: [u64]) -> List<u8> fails ListError {
+  claim never panics except ["deep recursion"]
   claim if words.find_where(word => not has_code(@root, word)) is some(first) {
     fails :invalid_word(first)
   } else if @bits() == 0 and words.size > 1_000_000 {

@@ -152,6 +152,11 @@ proof fn keeps_numbers(a: Node, a_range: Range, b: Node, b_range: Range, scale: 
   piece_has_numbers(a_range, mine, mine.start)
   piece_has_numbers(a_range, mine, mine.last)
   prove is_telling(a, b, mine.start) and is_telling(a, b, mine.last)
+
+  // Without these two steps, the search for the next is too long for an importer.
+  prove keeps(a, b, scale, mine.start) and keeps(a, b, scale, mine.last)
+  prove b_range.number_of(scale.image(mine.start)) == mine.low
+    and b_range.number_of(scale.image(mine.last)) == mine.high
   prove b_range.low <= mine.low and mine.high <= b_range.high
 
   theirs = b_range.piece_with(number)

@@ -111,7 +111,16 @@ pub fn read(bytes: [u8]) -> List<u64> fails ListError {
   if bytes.size < size { fail :cut_short }
   if bytes.size > size { fail :trailing_bytes }
 
-  List.filled_by(Int(count), at => word_at(bytes, 8 * header_size + at * bits, bits))
+  // With a closure here, an importer's release couldn't use the tests above.
+  var words = List.filled(Int(count), u64(0))
+  for at in 0..words.size {
+    invariant words.size == count
+    invariant every done in 0..at { words[done] == number_at(bytes, 80 + done * bits, bits) }
+
+    words[at] = word_at(bytes, 8 * header_size + at * bits, bits)
+  }
+
+  words
 }
 
 inline fn word_at(bytes: [u8], start: Int, bits: Bits) -> u64 {

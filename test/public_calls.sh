@@ -51,6 +51,7 @@ promises='pub proof fn packing(shape: s.Shape, layout: s.Layout, value: s.Value,
 
 pub proof fn lists(before: s.Layout, after: s.Layout, words: [u64], bytes: [u8]) {
   require s.compare(before, after) is :compatible, after.bits() > 0, bytes.size > 0
+  require words.size <= Size.max_items(), bytes.size <= Size.max_items()
   claim true
 
   s.lists_read_back_unchanged(before, words)
