@@ -54,10 +54,7 @@ None.
 - A saved text is ASCII, and doesn't end with a line end. It still loads if its line ends have
   become CR LF.
 - `load` refuses a text that's nested over 200,000 levels deep, which is more than `plan` can make.
-- A list's words lie end to end, in exactly the layout's bits each, with at most 16 more bytes. The
-  same layout and list always give the same bytes, and every later version reads them.
+- The same layout and list always give the same bytes, and every later version reads them.
 - Writing a list refuses its first word that stands for no value, even if the list is also too long.
-  Reading refuses bytes that are cut short or have more added.
-- Where words take no bits, writing and reading both refuse a list of over 1,000,000.
 - A list is read at the width that it was written in, so a layout that has since grown wider still
-  reads it, as rule 9 needs.
+  reads it, as rule 9 needs. An older layout reads a newer list too, if it knows all of its words.

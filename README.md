@@ -1,7 +1,7 @@
 # sparetags
-A layout planner that packs nested choices and records into one 64-bit word. It hides tags in the bit patterns that fields never use, such as the three that a five-way choice leaves, before it spends a new bit. You get packing and unpacking, a diagram, accessors that take a few instructions, and a way for a new release to gain values while old words keep their meaning.
+A layout planner that packs nested choices and records into one 64-bit word. It hides tags in the bit patterns that fields never use, such as the three that a five-way choice leaves, before it spends a new bit. You get packing and unpacking, a diagram, accessors that take a few instructions, lists stored in just their bits, and a way for a new release to gain values while old words keep their meaning.
 
-Add it with `stet add DIR you/sparetags`, where DIR is this folder. Your first `stet release` proves some of the package's claims again, which takes about a minute on four cores.
+Add it with `stet add DIR you/sparetags`, where DIR is this folder. Your first `stet release` proves some of the package's claims again, which takes about a minute on four cores. `stet prove deps` proves them all, in two or three minutes.
 
 ```stet
 import you/sparetags { case, compare, fields, number, one_of, optional, plan, range, record }
@@ -91,6 +91,42 @@ If none of those will do, plan the new shape afresh, and convert each stored wor
 
 `load` ignores white space around the text, and accepts CR LF line ends. It fails with `:not_a_layout` or `:damaged` for any other change, so restore the file and don't edit it. The text ends with a checksum, which catches accidents and not forgery.
 
+## Storing a list of words
+`write_list` lays words end to end, each in just the layout's bits, and `read_list` needs only those bytes to get them back.
+```stet
+import you/sparetags { one_of, optional, plan }
+
+fn main() {
+  color = plan(optional(one_of(["red", "green", "blue", "black", "white"])))
+  bytes = color.write_list([0, 1, 2, 3, 4, 5, 5, 0])
+  Console.print("{bytes.size} bytes: {bytes.map(byte => Int(byte))}")
+  Console.print("{color.read_list(bytes)}")
+}
+```
+```text
+13 bytes: [1, 3, 8, 0, 0, 0, 0, 0, 0, 0, 136, 198, 22]
+[0, 1, 2, 3, 4, 5, 5, 0]
+```
+Every later version of the package will read this form:
+
+| Bytes | What they hold |
+|-|-|
+| 0 | The form's version, which is 1. |
+| 1 | How many bits each word takes, from 0 to 64. That's the writing layout's `bits()`. |
+| 2 to 9 | How many words there are, lowest byte first. |
+| The rest | The words in order, each from its lowest bit, filling each byte from its lowest bit. The last byte is padded with zeros, which reading ignores. |
+
+A list is read at its own width, so a layout that has grown wider still reads its old lists. But the bytes don't say which layout wrote them, and have no checksum. Damage, or an unrelated layout, may go unnoticed if every word is still valid.
+
+| Failure | Why |
+|-|-|
+| `:invalid_word(position)` | A word stands for no value. This is the first, counting from 0. |
+| `:too_long` | There are over 1,000,000 words, and they take no bits, in the list or in the layout. |
+| `:cut_short`, `:trailing_bytes` | There are fewer or more bytes than the list takes. |
+| `:not_a_list` | The version isn't 1, or the width is over 64. |
+
+Ten million colors are written in about 30 ms, and read in about 50 ms. The words that are read take 8 bytes each in memory.
+
 ## Calls
 | Shapes | Their values |
 |-|-|
@@ -107,6 +143,7 @@ To take a value apart, match `:number(n)`, `:fields(map)` and `:case(name, paylo
 | `plan(shape)` | Returns a Layout. It fails for an empty range or choice, a repeated name, or a shape that it can't fit in 64 bits. |
 | `layout.pack(value)`, `.unpack(word)` | Convert whole values. They fail for a value of another shape, and a word that stands for no value. |
 | `.is_valid(word)` | Says whether `unpack` would succeed. |
+| `.write_list(words)`, `.read_list(bytes)` | Convert a list of words to bytes and back, in this and every later version. |
 | `.bits()`, `.value_count()`, `.spare_count()`, `.diagram()` | Describe the layout. It uses a word's lowest bits. |
 | `.number(trail)` | An accessor with `get(word)`, which is none in another case, and `set(word, n)`. |
 | `.case(trail)` | An accessor with `matches(word)`, and `select(word)`, which switches to the case and resets its payload. |
@@ -152,8 +189,11 @@ These hold for every shape, value and word, and for layouts that are planned, gr
 - Every part of a value has an accessor. On a valid word, `get`, `matches` and `position` read what unpacking would. `set` and `select` give a valid word with the new number or case, and change nothing else. They only refuse a part that's absent, or a number that's out of range.
 - A release is called compatible only if every old word keeps its meaning. Otherwise there's at least one example, and each is a word whose meaning really changes.
 - `grow` calls a shape illegal exactly if it has an empty range or choice, or a repeated name.
+- `write_list` refuses a list's first invalid word, with its position, and otherwise only a list of over 1,000,000 words of no bits. Its bytes have the header and the words that the form above describes, and take 10 bytes more than the words' bits, rounded up.
+- A list that's written reads back as the same words, in the same order. Any compatible release reads it too, unless that one takes no bits and the list has over 1,000,000 words.
+- `read_list` gives only words that unpack, and never over 1,000,000 of no bits. It refuses a list's bytes if they're cut short or have more added.
 - Accessors allocate nothing.
-- No word or value makes `pack`, `unpack`, `is_valid` or an accessor panic, unless the shape is nested deeply enough to run out of stack.
+- No word, value or bytes make `pack`, `unpack`, `is_valid`, `write_list`, `read_list` or an accessor panic, unless the shape is nested deeply enough to run out of stack.
 
 These are checked on every call, by checks that are proved to be enough. `grow` and `save` would panic rather than break one, and `load` refuses the text.
 - A grown or loaded layout is well formed, which is what the promises above rest on, and takes no more bits than separate tags would. A grown one has exactly the new shape's values.
@@ -172,8 +212,9 @@ The tests compare the package with a plain model on random shapes of up to 64 bi
 - `grow` finds room as described above, never panics, and gives the right refusal and trail. Adding one value is compared with a model that tries every code on every word.
 - An unchanged shape changes nothing. A loaded layout has no value that the saved one lacked, gives the same answers and grows the same way.
 - `load` refuses a text that's cut short or has a character changed, without a panic.
+- A list's last byte is padded with zeros, and `read_list` gives the right reason when it refuses. The bytes are compared with a plain version at every width.
 - A case with no payload, added to the end of a choice, doesn't widen that choice while it has a spare pattern.
 - `plan` finishes on shapes that nest a record and a choice for nearly every bit.
 - Diagrams agree with unpacking, and a failure has the right trail, reason and message.
 - The other calls that build shapes and values, such as `optional` and `one_of`, give what they say.
-- A program that adds the package can be released. In new projects, the scripts in test/ prove each public call alone, and release the examples and a program that uses every call and promise.
+- A program that adds the package can be released. In new projects, the scripts in test/ prove each public call alone, and release the examples and a program that uses every call and promise. Checking the first example there gives no warning, and slow/prove_deps.sh, which is run by hand, proves all of the claims there.

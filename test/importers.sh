@@ -36,6 +36,13 @@ END
 done
 grep -q '^pink@6 ' colors.layout || fail "the grown layout wasn't saved"
 
+releases short_list <<END
+$(readme_block stet 3)
+END
+prints <<END
+$(readme_block text 3)
+END
+
 releases colors <<'END'
 import you/sparetags { one_of, optional, plan }
 
