@@ -125,7 +125,7 @@ A list is read at its own width, so a layout that has grown wider still reads it
 | `:cut_short`, `:trailing_bytes` | There are fewer or more bytes than the list takes. |
 | `:not_a_list` | The version isn't 1, or the width is over 64. |
 
-Ten million colors are written in about 30 ms, and read in about 50 ms. The words that are read take 8 bytes each in memory.
+Ten million colors are written in about 40 ms, and read in about 50 ms. The words that are read take 8 bytes each in memory.
 
 ## Calls
 | Shapes | Their values |

@@ -48,6 +48,8 @@ pub proof fn lists_read_back_unchanged(layout: Layout, words: [u64]) {
 
   // A layout is one of its own compatible releases.
   a_layout_is_compatible_with_itself(layout)
+
+  // So it reads what it wrote.
   if layout.write_list(words) succeeds { compatible_releases_read_old_lists(layout, layout, words) }
 }
 

@@ -153,8 +153,10 @@ proof fn keeps_numbers(a: Node, a_range: Range, b: Node, b_range: Range, scale: 
   piece_has_numbers(a_range, mine, mine.last)
   prove is_telling(a, b, mine.start) and is_telling(a, b, mine.last)
 
-  // Without these two steps, the search for the next is too long for an importer.
+  // Without this step and the next, the search is too long for an importer.
   prove keeps(a, b, scale, mine.start) and keeps(a, b, scale, mine.last)
+
+  // So the other range has both ends of the piece.
   prove b_range.number_of(scale.image(mine.start)) == mine.low
     and b_range.number_of(scale.image(mine.last)) == mine.high
   prove b_range.low <= mine.low and mine.high <= b_range.high

@@ -114,8 +114,9 @@ pub fn read(bytes: [u8]) -> List<u64> fails ListError {
   // With a closure here, an importer's release couldn't use the tests above.
   var words = List.filled(Int(count), u64(0))
   for at in 0..words.size {
+    // The words before `at` are in place.
     invariant words.size == count
-    invariant every done in 0..at { words[done] == number_at(bytes, 80 + done * bits, bits) }
+      and every done in 0..at { words[done] == number_at(bytes, 80 + done * bits, bits) }
 
     words[at] = word_at(bytes, 8 * header_size + at * bits, bits)
   }
