@@ -180,26 +180,30 @@ On a range in several pieces, `get` and `set` make a binary search of the pieces
 A choice of 100,000 cases gains 10,000, and is saved and loaded, in about half a second. Widening 100,000 ranges or 10,000 records at once takes a second or so, though at worst the time grows with the square of the number of records. `grow` and `save` each call `compare`, so they take seconds at 5,000 levels deep.
 
 ## What's proved
-These hold for every shape, value and word, and for layouts that are planned, grown or loaded. promises.stet and the claims in sparetags.stet state them.
+These hold for every shape, value and word. For a grown or loaded layout, they rest on the checks in the next list. promises.stet and the claims in sparetags.stet state them.
 - A value that `fields` returns has exactly the fields that it was given.
 - `pack` takes exactly the values of the shape. Different values never share a word, every value unpacks unchanged, and every word fits in `bits()`.
 - `unpack` and `is_valid` accept the words that `pack` gives, and reject all others. `value_count()` is how many those are, and `spare_count()` is how many other patterns of `bits()` bits there are.
-- A layout's `bits()` is never more than separate tags would take.
+- A layout's `bits()` is never more than separate tags would take, where each choice has tag bits beside its widest payload.
 - `plan` refuses a shape that has an empty range or choice, or a repeated name. It accepts every other shape that would fit in 64 bits with separate tags.
-- Every part of a value has an accessor. On a valid word, `get`, `matches` and `position` read what unpacking would. `set` and `select` give a valid word with the new number or case, and change nothing else. They only refuse a part that's absent, or a number that's out of range.
+- Every number, choice and case has an accessor. On a valid word, `get`, `matches` and `position` read what unpacking would.
+- On a valid word, `set` and `select` give a valid word with the new number or case. `select` resets the case's payload, even if the word was already in that case, and nothing else changes. They only refuse a number or choice that the word doesn't have, or a number that's out of range.
 - A release is called compatible only if every old word keeps its meaning. Otherwise there's at least one example, and each is a word whose meaning really changes.
 - `grow` calls a shape illegal exactly if it has an empty range or choice, or a repeated name.
-- `write_list` refuses a list's first invalid word, with its position, and otherwise only a list of over 1,000,000 words of no bits. Its bytes have the header and the words that the form above describes, and take 10 bytes more than the words' bits, rounded up.
+- `write_list` refuses a list that has an invalid word, and gives the position of the first. Otherwise it only refuses over 1,000,000 words of no bits. It writes the 10-byte header and then the words, as described above, rounded up to a whole byte.
 - A list that's written reads back as the same words, in the same order. Any compatible release reads it too, unless that one takes no bits and the list has over 1,000,000 words.
 - `read_list` gives only words that unpack, and never over 1,000,000 of no bits. It refuses a list's bytes if they're cut short or have more added.
-- Accessors allocate nothing.
-- No word, value or bytes make `pack`, `unpack`, `is_valid`, `write_list`, `read_list` or an accessor panic, unless the shape is nested deeply enough to run out of stack.
+- Once an accessor is looked up, using it allocates nothing.
+- No word, value or bytes make `pack`, `unpack`, `is_valid`, `write_list`, `read_list` or an accessor panic, unless memory runs out, or the shape is nested deeply enough to run out of stack.
 
-These are checked on every call, by checks that are proved to be enough. `grow` and `save` would panic rather than break one, and `load` refuses the text.
-- A grown or loaded layout is well formed, which is what the promises above rest on, and takes no more bits than separate tags would. A grown one has exactly the new shape's values.
-- However often a layout is grown, saved and loaded, every earlier release is compatible with it, and so keeps the meaning of every word.
+These are checked on every call, by checks that are proved to be enough.
+- A grown or loaded layout gives each value a word of its own, and takes no more bits than separate tags would. A grown one has exactly the new shape's values. If a check failed, `grow` would panic, and `load` would refuse the text.
+- However often a layout is grown, saved and loaded, every word of the releases that it came from keeps its meaning. `grow` and `save` would panic rather than break this.
 
 Where the proofs stop:
+- Saving is proved to keep words only if `load` is given exactly the text that `save` returned. An edited text with a new checksum can load, and give words other meanings. That loading keeps `bits()` and adds no value is only tested.
+- The proofs cover one version of this package. That a later version reads this one's words, lists and saved layouts is only tested.
+- They don't say that `grow` ever succeeds. That it finds room is only tested.
 - For `plan`, `grow`, `save`, `load`, `compare` and looking up an accessor, they cover the calls that return. Overflows and indexes in those, and in `diagram`, are checked at run time. A shape that's nested too deeply for the stack makes them panic, which takes tens of thousands of levels in a native program.
 - They call two values the same if they have the same names and numbers. That `==` means just that is only tested.
 - `position` is proved to be the case's place in the layout's list of cases. That this is the order they were declared in is only tested.
