@@ -6,7 +6,8 @@ import sparetags { GrowError, Layout, Shape, compare, load, plan }
 import ./accessors { expect_accessors_of }
 import ./diagram { expect_diagram_shows }
 import ./model {
-  all_values, bits_with_separate_tags, deep_shape, small_shape, values_of_every_part, wide_shape,
+  all_values, bits_with_separate_tags, deep_shape, mixed_shape, small_shape, values_of_every_part,
+  wide_shape,
 }
 import ./releases { expect_verdict }
 import ./revisions { add_one_value, enlarge }
@@ -113,4 +114,26 @@ test "growing keeps placing things where it always has" {
   }
 
   expect digest == 4_038_788_395
+}
+
+// The same goes for this number, which also covers refusals.
+test "records of mixed sizes keep growing as they always have" {
+  var rng = random.new(2027), digest: u32 = 0
+  for _ in 0..60 {
+    var shape = mixed_shape(edit rng, rng.between(2, 8)), layout = plan(shape)
+    for _ in 0..8 {
+      var next = copy shape
+      enlarge(edit rng, edit next, rng.float() * 0.05, rng.below(6))
+      layout = layout.grow(next) catch e {
+        digest = crc.crc32(digest, "{e}")
+        continue
+      }
+
+      shape = next
+    }
+
+    digest = crc.crc32(digest, layout.save())
+  }
+
+  expect digest == 1_930_071_194
 }

@@ -150,6 +150,27 @@ pub fn wide_shape(edit rng: Rng) -> Shape {
   }
 }
 
+// Up to `count` ranges, each of up to `bits` bits.
+pub fn record_of_ranges(edit rng: Rng, count: Int, bits: Int) -> Shape {
+  :record(List.filled_by(rng.between(1, count), at => {
+    ("field{at}", Shape.range(0, rng.between(1, (1 << rng.between(1, bits)) - 1)))
+  }))
+}
+
+// A choice of records of many sizes, so that their rows are out of step, and the small ones fit in
+// the holes of the large ones. A few of its cases are such choices themselves.
+pub fn mixed_shape(edit rng: Rng, bits: Int) -> Shape {
+  :choice(List.filled_by(rng.between(2, 3 * bits), at => {
+    payload: Shape = match rng.below(10) {
+      0 if bits > 2 => mixed_shape(edit rng, bits / 2)
+      1 if bits > 2 => :record([("low", :range(0, 2)), ("high", mixed_shape(edit rng, bits / 2))])
+      else => record_of_ranges(edit rng, 4, bits)
+    }
+
+    ("case{at}", payload)
+  }))
+}
+
 // `hole` is the most unused codes that the shape has in a row.
 pub data DeepShape { shape: Shape, hole: Int }
 
