@@ -16,4 +16,13 @@ gives() {
 gives events '2700000027000000 values in 52 bits, check d7353076'
 gives small_ranges '89922673736066060 values in 59 bits, check d18880e4'
 
+# Stored words depend on these answers, so if a job's shapes change, get its new ones in a commit that
+# leaves src/ alone.
+gives 'widen_records 1' '161574589716099 values in 48 bits, check 8f519b59'
+gives 'widen_records 2' '24288987729006 values in 45 bits, check df947a4d'
+gives 'widen_records 3' '3648377810206543 values in 53 bits, check 31507846'
+gives 'widen_records 4' '38545038082257 values in 46 bits, check 324d9b25'
+gives 'widen_records 5' '835408315344666 values in 51 bits, check e09b8bf2'
+gives 'widen_records 6' '6872081858725063 values in 54 bits, check 8cce1a8c'
+
 exit $status

@@ -1,6 +1,8 @@
-// Does the job that its argument names, for test/large_layouts.sh.
+// Does the job that its first argument names, for test/large_layouts.sh. A second is the seed for a
+// job that draws its shapes.
 
-import sparetags { Layout, Shape, choice, nothing, plan, range, record }
+import random { Rng }
+import sparetags { Layout, Shape, choice, nothing, optional, plan, range, record }
 
 fn named(prefix: Str, count: Int, part: fn(Int) -> Shape) -> List<(Text, Shape)> {
   List.filled_by(count, at => ("{prefix}{at}", part(at)))
@@ -25,11 +27,52 @@ fn small_ranges(kinds: Int) -> Shape {
   }))
 }
 
+// The widths of up to four fields, which have at least `least` bits in all.
+fn widths(edit rng: Rng, least: Int) -> List<Int> {
+  count = rng.between(1, 4)
+  List.filled_by(count, _ => max(4, least.ceil_div(count) + rng.below(4)))
+}
+
+// How much a release has added to each record's fields.
+data Gains { lowest: Int = 0, top: Int = 0 }
+
+// 1,000 records of three sizes, whose lower fields have from 4 to 44 bits. `top` is the roomiest
+// field, and every other has room for one more number.
+fn drawn_records(seed: Int, gains: Gains) -> Shape {
+  var rng = random.new(seed)
+  sizes = [0, rng.below(30), 30].map(least => widths(edit rng, least))
+  cases = choice(named("c", 1000, _ => {
+    own = sizes[rng.below(sizes.size)]
+    lower = named("f", own.size, at => {
+      high = rng.between(5 << (own[at] - 3), (1 << own[at]) - 2)
+      range(0, if at == 0 { high + gains.lowest } else { high })
+    })
+
+    count = 17 + gains.top
+    top = if seed % 2 == 0 { range(1, count) } else { choice(named("k", count, _ => nothing())) }
+    record(lower + [("top", top)])
+  }))
+
+  if seed % 3 == 0 { optional(record([("flag", range(0, 1)), ("cases", cases)])) } else { cases }
+}
+
+// The top fields gain a value, then the lowest ones do, and then the top ones gain several.
+fn widen_records(seed: Int) -> Text {
+  summary(
+    plan(drawn_records(seed, Gains {}))
+      .grow(drawn_records(seed, Gains { top: 1 }))
+      .grow(drawn_records(seed, Gains { lowest: 1, top: 1 }))
+      .grow(drawn_records(seed, Gains { lowest: 1, top: 4 }))
+  )
+}
+
 fn main() {
   args = Env.args()
-  Console.print(match args.map(arg => arg[..]) {
-    ["events"] => summary(plan(events(16)).grow(events(17)))
-    ["small_ranges"] => summary(plan(small_ranges(9)).grow(small_ranges(10)))
+  seed = args.get(1)?.to_int() else 0
+  Console.print(match args[0][..] {
+    "events" => summary(plan(events(16)).grow(events(17)))
+    "small_ranges" => summary(plan(small_ranges(9)).grow(small_ranges(10)))
+    "widen_records" => widen_records(seed)
     else => panic("there's no such job")
   })
 }
