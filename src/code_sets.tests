@@ -53,8 +53,26 @@ test "rows and the codes under others are those that trying each would find" (se
   rows = codes_where(1 << (bits - 2), row => few.all(low => codes.has(origin + row * 4 + low)))
   expect sets.rows_in(set, origin, bits, Row { codes: few_set, bits: 2 }) == sets.of(rows)
 
-  common = codes_where(8, low => few.all(high => codes.has(high * 8 + low)))
-  expect sets.under_all(set, few_set, 3) == sets.of(common)
+  common = codes_where(8, low => few.all(high => codes.has(origin + high * 8 + low)))
+  expect sets.under_all(set, origin, few_set, 3) == sets.of(common)
+}
+
+test "the first rows of each count are those that trying each would find" (seed: Int) {
+  var rng = random.new(seed), sets = CodeSets()
+  codes = random_codes(edit rng, 7)
+  bits = rng.between(1, 3)
+  few = random_codes(edit rng, bits)
+  (set, row) = (sets.of(codes), Row { codes: sets.of(few), bits })
+  origin = rng.below(40)
+  rows = codes_where(128 >> bits, at => few.all(low => codes.has(origin + (at << bits) + low)))
+
+  // What one search remembers mustn't mislead the next, whether that wants more rows or fewer.
+  var search = RowSearch(origin, 7, row), counts = List.filled_by((128 >> bits) + 1, at => at + 1)
+  rng.shuffle(edit counts)
+  for count in counts {
+    first = rows.first_where(start => rows.count(at => start <= at < start + count) == count)
+    expect sets.first_rows(set, count, edit search) == first.map(start => i128(start))
+  }
 }
 
 test "a pattern that repeats 2^62 times is small" {

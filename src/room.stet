@@ -2,12 +2,11 @@
 // ever changes, so neither does an old word. Stored words depend on every decision that's made
 // here.
 //
-// A part is given the set of its free codes, which are those that make no word that's in use. A
-// case shares its choice's set, and counts from its own `origin` there. A field gets a set of its
-// own.
+// A part is given its free codes, which are those that make no word that's in use. A case shares
+// its choice's, and counts from its own `origin` there. A field gets its own.
 
 import ./assembly { assemble_choice, assemble_record }
-import ./code_sets { CodeSet, CodeSets, Row, no_codes, only_zero }
+import ./code_sets { CodeSet, CodeSets, Row, RowSearch, no_codes, no_fields }
 import ./matching { places_of }
 import ./nodes { Case, Choice, Field, Node, word_bits }
 import ./planner
@@ -21,6 +20,25 @@ pub type Stage = held | open
 
 // `is_woven` says that there were free codes, but that they made too many runs.
 pub data NoRoom { trail: Trail = [], is_woven: Bool = false }
+
+// A code is free if the set has its row. Listing a top field's free codes means reading the whole
+// layout, so it's given its record's set, and searches that. `records` is how many have grown in
+// it.
+type Free { set: CodeSet, rows: RowSearch, records: Int = 0 }
+
+// The set's rows are counted from `origin`.
+fn Free.new(set: CodeSet, origin: i128 = 0, row: Row = no_fields) -> Free {
+  Free { set, rows: RowSearch(origin, word_bits + 1, row) }
+}
+
+fn Free.is_listed(self) -> Bool { @rows.row.bits == 0 }
+
+// Where this code's row starts in the set.
+fn Free.start_of(self, code: i128) -> i128 { @rows.origin + (code << @rows.row.bits) }
+
+// Each record that grows in a field makes a search of its own, which is quicker in a list. So after
+// this many, the field's codes are listed after all. That changes no place.
+const max_unlisted_records = 8
 
 // What a range gains at one end is split into at most this many pieces. Otherwise it could take
 // one hole for each of its numbers.
@@ -42,7 +60,7 @@ pub fn Room.grow_within(edit self, root: Node, shape: Shape, stage: Stage, bits:
     fails NoRoom {
   free = @sets.without(@sets.stretch(0, i128(1) << bits), @codes_of(root))
   loop {
-    var left = free
+    var left = Free(free)
     return @grow(root, shape, stage, edit left, 0) catch e {
       if not e.is_woven or @needs_whole_rows { fail e }
 
@@ -58,7 +76,7 @@ fn Room.grow(
   node: Node,
   shape: Shape,
   stage: Stage,
-  edit free: CodeSet,
+  edit free: Free,
   origin: i128,
 ) -> Node fails NoRoom {
   match node.form {
@@ -71,7 +89,12 @@ fn Room.grow(
     }
     :record(fields) if shape is :record(parts) => {
       grown = @grow_record(node, fields, parts, stage, free, origin)
-      if grown.value_count > node.value_count { @use(grown, edit free, origin) }
+      if grown.value_count > node.value_count {
+        @use(grown, edit free, origin)
+        free.records += 1
+        if free.records == max_unlisted_records { @list_codes(edit free) }
+      }
+
       grown
     }
     :choice(choice) if shape is :choice(parts) =>
@@ -85,18 +108,15 @@ fn Room.place_numbers(
   edit self,
   low: i128,
   high: i128,
-  edit free: CodeSet,
+  edit free: Free,
   origin: i128,
 ) -> List<Piece> fails NoRoom {
   var pieces = List<Piece>(), next = low
   while next <= high {
-    own = @free_from(free, origin)
-    size = min(high - next + 1, @sets.longest(own))
-    if size == 0 or pieces.size == max_new_pieces { fail NoRoom {} }
+    if pieces.size == max_new_pieces { fail NoRoom {} }
 
-    found = @sets.first_stretch(own, size)
-    free = @sets.without(free, @sets.stretch(found, size))
-    start = found - origin
+    (start, size) = @find_room(edit free, origin, high - next + 1)
+    @use_stretch(size, edit free, origin + start)
     pieces.push(Piece {
       start: u64(start),
       last: u64(start + size - 1),
@@ -130,7 +150,7 @@ fn Room.grow_choice(
   choice: Choice,
   parts: [(Text, Shape)],
   stage: Stage,
-  edit free: CodeSet,
+  edit free: Free,
   origin: i128,
 ) -> Node fails NoRoom {
   var cases = Map<Text, Case>(), bits = node.bits
@@ -161,15 +181,13 @@ fn Room.grow_choice(
 }
 
 // A new case's payload is planned afresh, and takes the first stretch that has room for its span.
-fn Room.place_case(edit self, payload: Shape, edit free: CodeSet, origin: i128) -> Case
-    fails NoRoom {
+fn Room.place_case(edit self, payload: Shape, edit free: Free, origin: i128) -> Case fails NoRoom {
   node = planner.plan(payload, is_in_choice: true) catch _ { fail NoRoom {} }
-  own = @free_from(free, origin)
-  if @sets.longest(own) < node.span() { fail NoRoom {} }
+  (offset, size) = @find_room(edit free, origin, node.span())
+  if size < node.span() { fail NoRoom {} }
 
-  found = @sets.first_stretch(own, node.span())
-  @use(node, edit free, found)
-  Case { offset: u64(found - origin), node }
+  @use(node, edit free, origin + offset)
+  Case { offset: u64(offset), node }
 }
 
 // Goes from the lowest field up. A field's code is free if it makes a free code of the record with
@@ -180,25 +198,27 @@ fn Room.grow_record(
   fields: [Field],
   parts: [(Text, Shape)],
   stage: Stage,
-  free: CodeSet,
+  free: Free,
   origin: i128,
 ) -> Node fails NoRoom {
   places = places_of(parts)
   top = fields.find_last_where(field => field.node.bits > 0) else 0
-  var grown = List<(Text, Node)>(), lower = Row { codes: only_zero, bits: 0 }
+  var grown = List<(Text, Node)>(), lower = free.rows.row
   for at, field in fields {
     shape = parts[places[field.name]].1
     is_held = at < top
 
-    var own = no_codes
-    if value_count(shape) > field.node.value_count {
-      own = @sets.rows_in(free, origin, if is_held { node.bits } else { word_bits + 1 }, lower)
-      if is_held {
-        own = @sets.under_all(own, @codes_of_fields(fields[at + 1..]), field.node.bits)
-      }
+    var own = Free(no_codes)
+    if not is_held {
+      own = Free(free.set, free.start_of(origin), lower)
+    } else if value_count(shape) > field.node.value_count {
+      bits = lower.bits + field.node.bits
+      upper = @codes_of_fields(fields[at + 1..])
+      common = @sets.under_all(free.set, free.start_of(origin), upper, bits)
+      own = Free(@sets.rows_in(common, 0, bits, lower))
     }
 
-    part = @grow_field(field.node, shape, stage, is_held, own) catch e {
+    part = @grow_field(field.node, shape, stage, is_held, edit own) catch e {
       fail NoRoom { ..e, trail: [field.name] + e.trail }
     }
 
@@ -223,7 +243,7 @@ fn Room.grow_field(
   shape: Shape,
   stage: Stage,
   is_held: Bool,
-  take free: CodeSet,
+  edit free: Free,
 ) -> Node fails NoRoom {
   if not is_held { return @grow(node, shape, stage, edit free, 0) }
   if stage == :open { return node }
@@ -232,12 +252,49 @@ fn Room.grow_field(
   @grow(inner, shape, :open, edit free, 0)
 }
 
-fn Room.free_from(edit self, free: CodeSet, origin: i128) -> CodeSet {
-  @sets.without(free, @sets.stretch(0, origin))
+// The start and size of the first `wanted` free codes in a row, counting from `origin`. If there
+// aren't that many, it's the first of the longest stretches.
+fn Room.find_room(edit self, edit free: Free, origin: i128, wanted: i128) -> (i128, i128)
+    fails NoRoom {
+  if not free.is_listed() {
+    found = @sets.first_rows(@free_from(free, origin), wanted, edit free.rows)
+    if found is some(start) { return (start - origin, wanted) }
+
+    @list_codes(edit free)
+  }
+
+  own = @free_from(free, origin)
+  size = min(wanted, @sets.longest(own))
+  if size == 0 { fail NoRoom {} }
+
+  (@sets.first_stretch(own, size) - free.start_of(origin), size)
 }
 
-fn Room.use(edit self, node: Node, edit free: CodeSet, origin: i128) {
-  free = @sets.without(free, @codes_at(node, origin))
+fn Room.free_from(edit self, free: Free, origin: i128) -> CodeSet {
+  @sets.without(free.set, @sets.stretch(0, free.start_of(origin)))
+}
+
+fn Room.list_codes(edit self, edit free: Free) {
+  if free.is_listed() { return }
+
+  free = Free(@sets.rows_in(free.set, free.rows.origin, free.rows.bits, free.rows.row))
+}
+
+fn Room.use(edit self, node: Node, edit free: Free, origin: i128) {
+  if not node.has_holes() { return @use_stretch(node.span(), edit free, origin) }
+
+  @use_codes(@codes_of(node), edit free, origin)
+}
+
+fn Room.use_stretch(edit self, size: i128, edit free: Free, origin: i128) {
+  if not free.is_listed() { return @use_codes(@sets.stretch(0, size), edit free, origin) }
+
+  free.set = @sets.without(free.set, @sets.stretch(free.start_of(origin), size))
+}
+
+fn Room.use_codes(edit self, codes: CodeSet, edit free: Free, origin: i128) {
+  rows = @sets.stack(codes, free.rows.row.codes, free.rows.row.bits)
+  free.set = @sets.without(free.set, @sets.moved(rows, free.start_of(origin)))
 }
 
 fn Room.codes_at(edit self, node: Node, origin: i128) -> CodeSet {
@@ -267,7 +324,7 @@ fn Room.codes_of(edit self, node: Node) -> CodeSet {
 
 // The codes of these fields, if the first were at bit 0.
 fn Room.codes_of_fields(edit self, fields: [Field]) -> CodeSet {
-  var row = Row { codes: only_zero, bits: 0 }
+  var row = no_fields
   for field in fields { row = @with_field(row, field.node) }
   row.codes
 }
