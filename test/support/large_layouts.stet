@@ -2,7 +2,7 @@
 // job that draws its shapes.
 
 import random { Rng }
-import sparetags { Layout, Shape, choice, nothing, optional, plan, range, record }
+import sparetags { Layout, Shape, case, choice, nothing, number, optional, plan, range, record }
 
 fn named(prefix: Str, count: Int, part: fn(Int) -> Shape) -> List<(Text, Shape)> {
   List.filled_by(count, at => ("{prefix}{at}", part(at)))
@@ -25,6 +25,25 @@ fn small_ranges(kinds: Int) -> Shape {
     ranges = named("f", 1 + at % 5, field => range(0, 1 + (37 * at + 101 * field) % 999))
     record(ranges + [("kind", choice(named("k", kinds, _ => nothing())))])
   }))
+}
+
+// Each release widens every range by one number.
+// allow(may-not-terminate): each call has one release fewer.
+fn widened_ranges(count: Int, releases: Int) -> Layout {
+  shape = choice(named("c", count, _ => range(0, 99 + releases)))
+  if releases == 0 { plan(shape) } else { widened_ranges(count, releases - 1).grow(shape) }
+}
+
+// Keeps an accessor for each range, and reads the highest number of `own` with two of them.
+fn look_up_ranges(count: Int, releases: Int, own: Int, other: Int) -> Text {
+  layout = widened_ranges(count, releases)
+  start = Clock.monotonic()
+  accessors = List.filled_by(count, at => layout.number(["c{at}"]))
+  if Clock.monotonic() - start > 2s { return "its accessors in over two seconds" }
+
+  word = layout.pack(case("c{own}", number(99 + releases)))
+  reads = [own, other].map(at => accessors[at].get(word).map(n => "{n}") else "none")
+  "{summary(layout)}, read {reads.join(" and ")}"
 }
 
 // The widths of up to four fields, which have at least `least` bits in all.
@@ -72,6 +91,8 @@ fn main() {
   Console.print(match args[0][..] {
     "events" => summary(plan(events(16)).grow(events(17)))
     "small_ranges" => summary(plan(small_ranges(9)).grow(small_ranges(10)))
+    "many_releases" => look_up_ranges(2000, 33, own: 7, other: 8)
+    "many_ranges" => look_up_ranges(100_000, 1, own: 99_999, other: 0)
     "widen_records" => widen_records(seed)
     else => panic("there's no such job")
   })
