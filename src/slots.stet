@@ -167,6 +167,14 @@ fn guards_for_case(node: Node, choice: Choice, position: Int, window: Window) ->
   spec own = choice.cases.value_at(position)
 
   claim result.size <= max_guards_per_name
+
+  // So an accessor's size doesn't depend on how many runs the other cases have.
+  claim every guard in result {
+    if guard is :search(search) {
+      every run in search.runs { run.position == position }
+    }
+  }
+
   claim every word: u64 {
     code = window.code_in(word)
     if own.offset <= code <= min(own.offset + own.node.last, node.last) {

@@ -26,5 +26,7 @@ gives 'widen_records 3' '3648377810206543 values in 53 bits, check 31507846'
 gives 'widen_records 4' '38545038082257 values in 46 bits, check 324d9b25'
 gives 'widen_records 5' '835408315344666 values in 51 bits, check e09b8bf2'
 gives 'widen_records 6' '6872081858725063 values in 54 bits, check 8cce1a8c'
+gives 'look_up_parts 1' '329740 values in 19 bits, check 480d2a7c, found 3'
+gives 'look_up_parts 2' '330590 values in 19 bits, check 5d3dea36, found 6'
 
 exit $status

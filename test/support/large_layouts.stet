@@ -85,6 +85,45 @@ fn widen_records(seed: Int) -> Text {
   )
 }
 
+// 40,000 ranges, choices and records, some of which gain values in each release.
+fn drawn_parts(seed: Int, release: Int) -> Shape {
+  var rng = random.new(seed)
+  cases = choice(named("c", 40_000, _ => {
+    (size, gain) = (rng.between(1, 4), release * rng.below(3))
+    match rng.below(10) {
+      0 => record([("x", range(0, 2)), ("y", range(0, 4 + gain))])
+      1 | 2 => choice(named("k", size + gain, _ => nothing()))
+      else => range(-gain, size + gain)
+    }
+  }))
+
+  if seed % 2 == 0 { optional(cases) } else { cases }
+}
+
+// Looks up every accessor of this part, and counts those that find their part in the word.
+fn count_parts(layout: Layout, shape: Shape, trail: [Str], word: u64) -> Int {
+  match shape {
+    :range(_, _) => Int(layout.number(trail).get(word) is not none)
+    :record(fields) =>
+      fields.sum(((name, field)) => { count_parts(layout, field, (copy trail) + [name[..]], word) })
+    :choice(cases) => Int(layout.choice(trail).position(word) is not none)
+      + cases.sum(((name, payload)) => {
+        inner = (copy trail) + [name[..]]
+        Int(layout.case(inner).matches(word)) + count_parts(layout, payload, inner, word)
+      })
+  }
+}
+
+fn look_up_parts(seed: Int) -> Text {
+  shape = drawn_parts(seed, 2)
+  layout = plan(drawn_parts(seed, 0)).grow(drawn_parts(seed, 1)).grow(shape)
+  start = Clock.monotonic()
+  count = count_parts(layout, shape, [], 0)
+  if Clock.monotonic() - start > 2s { return "its accessors in over two seconds" }
+
+  "{summary(layout)}, found {count}"
+}
+
 fn main() {
   args = Env.args()
   seed = args.get(1)?.to_int() else 0
@@ -94,6 +133,7 @@ fn main() {
     "many_releases" => look_up_ranges(2000, 33, own: 7, other: 8)
     "many_ranges" => look_up_ranges(100_000, 1, own: 99_999, other: 0)
     "widen_records" => widen_records(seed)
+    "look_up_parts" => look_up_parts(seed)
     else => panic("there's no such job")
   })
 }
