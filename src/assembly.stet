@@ -2,7 +2,7 @@
 // grows or is loaded. Working out a choice's runs isn't proved, so they're checked.
 
 import ./meaning { is_owner }
-import ./nodes { Bits, Case, Choice, Node, Run }
+import ./nodes { Bits, Case, Choice, Node, Run, link_runs }
 import ./planner { plan_record }
 import ./scanning { next_in_case }
 import ./soundness { avoids, case_has, has_distinct_names, is_choice, sum_of_counts, tile }
@@ -33,6 +33,7 @@ pub fn assemble_choice(take cases: Map<Text, Case>, bits: Bits) -> Node fails Fl
   ends = choice.cases.map((_, case) => case.offset + case.node.span())
   end = min(ends.max() else fail :unsound, i128(1) << bits)
   choice.runs = runs_of(choice, end)
+  choice.next_runs = link_runs(choice.runs, choice.cases.size)
   if not is_sound(choice, bits, u64(end - 1)) { fail :unsound }
 
   Node(bits, u64(end - 1), count_values(choice), :choice(choice))

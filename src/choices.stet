@@ -4,7 +4,7 @@
 
 import ./holes { Stretch, is_hole_in_run }
 import ./meaning { has_one_part, has_value }
-import ./nodes { Case, Choice, Node, Run, word_bits }
+import ./nodes { Case, Choice, Node, Run, link_runs, word_bits }
 import ./shapes { Value }
 import ./soundness {
   avoids, has_distinct_names, is_choice, owns_its_codes, runs_follow_offsets, sum_of_counts, tile,
@@ -47,6 +47,7 @@ pub fn place_cases(take parts: List<(Text, Node)>) -> Node? {
 
     limit = i128(1) << bits
     if place_all(edit choice, declared, limit) or place_all(edit choice, largest_first, limit) {
+      choice.next_runs = link_runs(choice.runs, choice.cases.size)
       last = choice.runs[choice.runs.size - 1].last
       proof complete_choice_is_well_formed(choice, planned, bits)
       node = Node(bits, last, value_count, :choice(choice))

@@ -2,7 +2,7 @@
 // root's codes are the packed words.
 
 import ./ranges { Range }
-import ./soundness { field_code, is_well_formed }
+import ./soundness { are_linked, field_code, is_first_run, is_well_formed }
 
 pub const word_bits = 64
 
@@ -43,7 +43,31 @@ pub fn Field.code_in(self, record_code: u64) -> u64 {
 pub fn Field.is_top_of(self, record: Node) -> Bool { @shift + @node.bits == record.bits }
 
 // The cases are in the order they were declared. The runs are in order of code, and cover them all.
-pub data Choice { cases: Map<Text, Case>, runs: List<Run> }
+// For each run, `next_runs` has the index of its case's next one, or else the number of runs. So a
+// case's runs can be listed without reading those of the others, which may lie between them.
+pub data Choice { cases: Map<Text, Case>, runs: List<Run>, next_runs: List<Int> = [] }
+
+// Works out a choice's `next_runs`, once its runs are settled.
+pub fn link_runs(runs: [Run], case_count: Size) -> List<Int> {
+  claim are_linked(runs, result)
+
+  var links = List.filled(runs.size, 0), upcoming = List.filled(case_count, runs.size)
+  for at in reverse 0..runs.size {
+    invariant links.size == runs.size and upcoming.size == case_count
+    invariant every position in 0..case_count {
+      is_first_run(runs, position, at, upcoming[position])
+    }
+
+    invariant every done in at..runs.size {
+      is_first_run(runs, runs[done].position, done + 1, links[done])
+    }
+
+    links[at] = upcoming[runs[at].position]
+    upcoming[runs[at].position] = at
+  }
+
+  links
+}
 
 // A choice's code is its case's offset plus the code of that case's payload. In a grown choice, the
 // holes at the end of a payload's span may be past the choice's own, so that they cost no bit.

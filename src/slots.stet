@@ -2,7 +2,7 @@
 
 import ./meaning { is_owner, zero_is_a_code }
 import ./nodes { Choice, Node, Run }
-import ./soundness { has_cases, has_code }
+import ./soundness { are_linked, has_cases, has_code }
 import ./trails { code_at, field_named, node_at, shift_at }
 import ./windows {
   Window, case_window_is_exact, field_window_is_exact, guard_is_exact, span_test_is_exact,
@@ -24,12 +24,12 @@ inline fn Guard.has(self, word: u64) -> Bool {
   }
 }
 
-// Accepts the words whose code in `window` is in a run of the case at this position.
-type RunSearch { window: Window, runs: List<Run>, position: Int }
+// Accepts the words whose code in `window` is in one of these runs, which are all of one case's.
+type RunSearch { window: Window, runs: List<Run> }
 
 fn RunSearch.has(self, word: u64) -> Bool {
   code = @window.code_in(word)
-  @runs.get(@runs.partition_point(run => run.last < code))?.position == @position
+  @runs.get(@runs.partition_point(run => run.last < code)) is some(run) and run.start <= code
 }
 
 // A case that would need more masks than this gets one search, which is then quicker.
@@ -185,19 +185,13 @@ fn guards_for_case(node: Node, choice: Choice, position: Int, window: Window) ->
   }
 
   case = choice.cases.value_at(position)
-  first = choice.run_at(case.offset)
   end = case.offset + min(case.node.last, node.last - case.offset)
-  last = choice.run_at(end)
-  proof zero_is_a_code(case.node)
+  runs = runs_of_case(node, choice, position, end)
 
   // A case's first code is its own. `kept` is the last of its own codes so far.
-  var guards = List<Guard>(), kept = choice.runs[first].last
-  for at in first + 1..last + 1 {
-    invariant case.offset <= kept <= choice.runs[at - 1].last
-    invariant every earlier in 0..at {
-      if choice.runs[earlier].position == position { choice.runs[earlier].last <= kept }
-    }
-
+  var guards = List<Guard>(), kept = runs[0].last
+  for at in 1..runs.size {
+    invariant kept == runs[at - 1].last and are_masks(guards)
     invariant every word: u64 {
       code = window.code_in(word)
       if code >= case.offset {
@@ -205,11 +199,8 @@ fn guards_for_case(node: Node, choice: Choice, position: Int, window: Window) ->
       }
     }
 
-    run = choice.runs[at]
-    if run.position == position {
-      rule_out(edit guards, window, kept, run.start - 1)
-      kept = run.last
-    }
+    rule_out(edit guards, window, kept, runs[at].start - 1)
+    kept = runs[at].last
   }
 
   rule_out(edit guards, window, kept, end)
@@ -229,12 +220,51 @@ fn guards_for_case(node: Node, choice: Choice, position: Int, window: Window) ->
 
   if bounds.size + guards.size <= max_guards_per_name { return bounds + guards }
 
-  bounds + [:search(RunSearch { window, runs: choice.runs[first..=last], position })]
+  search = RunSearch { window, runs }
+
+  // Without this step, the search for the proof is too long for an importer.
+  prove every word: u64 {
+    if window.code_in(word) <= end {
+      search.has(word) == is_owner(choice, position, window.code_in(word))
+    }
+  } by {
+    search_is_exact(search, choice, position, end, word)
+  }
+
+  bounds + [:search(search)]
+}
+
+// The runs of the case at this position that start by `end`, in order.
+fn runs_of_case(node: Node, choice: Choice, position: Int, end: u64) -> List<Run> {
+  proved require has_cases(node, choice), 0 <= position < choice.cases.size
+  proved require choice.cases.value_at(position).offset <= end
+  claim result.size > 0 and result[0].start == choice.cases.value_at(position).offset
+  claim are_runs_of(result, choice, position, end + 1)
+
+  case = choice.cases.value_at(position)
+  proof zero_is_a_code(case.node)
+  proof unfold are_linked(choice.runs, choice.next_runs)
+
+  var at = choice.run_at(case.offset), runs: List<Run> = [choice.runs[at]]
+  prove choice.runs[at].position == position and choice.runs[at].start == case.offset
+  loop {
+    invariant 0 <= at < choice.runs.size and runs.size > 0 and runs[0].start == case.offset
+    invariant runs[runs.size - 1] == choice.runs[at] and choice.runs[at].start <= end
+    invariant are_runs_of(runs, choice, position, choice.runs[at].start + 1)
+    decreases choice.runs.size - at
+
+    next = choice.next_runs[at]
+    if next == choice.runs.size or choice.runs[next].start > end { return runs }
+
+    runs.push(choice.runs[next])
+    at = next
+  }
 }
 
 // Adds a guard against the codes after `kept`, up to `last`, if there are any.
 fn rule_out(edit guards: List<Guard>, window: Window, kept: u64, last: u64) {
   proved require window.is_sound(), (last + 1) << window.shift <= window.last + 1
+  claim if are_masks(old guards) { are_masks(guards) }
   claim every word: u64 {
     passes(guards, word) == (passes(old guards, word) and not kept < window.code_in(word) <= last)
   }

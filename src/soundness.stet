@@ -28,8 +28,9 @@ pub spec fn is_well_formed(bits: Int, last: Int, value_count: Int, form: Form) -
   match form {
     :number(range) => last == range.last() and value_count == count_of(range.by_code)
     :record(fields) => is_record(fields, bits, last) and value_count == product_of_counts(fields)
-    :choice(choice) =>
-      is_choice(choice, bits, last) and value_count == sum_of_counts(choice, choice.cases.size)
+    :choice(choice) => is_choice(choice, bits, last)
+      and are_linked(choice.runs, choice.next_runs)
+      and value_count == sum_of_counts(choice, choice.cases.size)
   }
 }
 
@@ -142,6 +143,22 @@ pub spec fn tile(runs: [Run], end: Int) -> Bool {
     and every j in 0..runs.size {
       every i in 0..j { runs[i].last < runs[j].start }
     }
+}
+
+// Each run is linked to the next of its case's.
+pub spec fn are_linked(runs: [Run], links: [Int]) -> Bool {
+  opaque
+
+  links.size == runs.size
+    and every at in 0..runs.size { is_first_run(runs, runs[at].position, at + 1, links[at]) }
+}
+
+// From the index `from` on, the first run of the case at this position is at `found`. That's the
+// number of runs if there's none.
+pub spec fn is_first_run(runs: [Run], position: Int, from: Int, found: Int) -> Bool {
+  0 <= from <= found <= runs.size
+    and (found == runs.size or runs[found].position == position)
+    and every at in from..found { runs[at].position != position }
 }
 
 // No run starts before its own case does. One may go on past its case's span, over a gap.

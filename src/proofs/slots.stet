@@ -6,6 +6,10 @@ spec fn passes(guards: [Guard], word: u64) -> Bool {
   every guard in guards { guard.has(word) }
 }
 
+spec fn are_masks(guards: [Guard]) -> Bool {
+  every guard in guards { guard is :mask(_) }
+}
+
 // The slot does what's left of the job, from `node` down.
 spec fn Slot.follows(
   self,
@@ -42,4 +46,26 @@ spec fn Part.is_below(
     and every word: u64 {
       @slot.follows(node, window, trail, guards, is_conditional, word)
     }
+}
+
+// These are the case's runs that start below `end`, in order.
+spec fn are_runs_of(runs: [Run], choice: Choice, position: Int, end: Int) -> Bool {
+  (every run in runs {
+    run.position == position and run.start < end and choice.runs.has(run)
+  })
+    and (every run in choice.runs {
+      if run.position == position and run.start < end { runs.has(run) }
+    })
+    and every j in 0..runs.size {
+      every i in 0..j { runs[i].last < runs[j].start }
+    }
+}
+
+proof fn search_is_exact(search: RunSearch, choice: Choice, position: Int, end: Int, word: u64) {
+  require are_runs_of(search.runs, choice, position, end + 1)
+  require every run in choice.runs { run.start <= run.last }
+
+  spec code = search.window.code_in(word)
+
+  claim if code <= end { search.has(word) == is_owner(choice, position, code) }
 }
