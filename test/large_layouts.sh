@@ -17,6 +17,7 @@ gives events '2700000027000000 values in 52 bits, check d7353076'
 gives small_ranges '89922673736066060 values in 59 bits, check d18880e4'
 gives many_releases '266000 values in 19 bits, check b9503630, read 132 and none'
 gives many_ranges '10100000 values in 24 bits, check e6e61c4b, read 100 and none'
+gives many_sizes '3472010001 values in 32 bits, check 277f623e'
 
 # Stored words depend on these answers, so if a job's shapes change, get its new ones in a commit that
 # leaves src/ alone.

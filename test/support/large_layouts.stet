@@ -27,6 +27,16 @@ fn small_ranges(kinds: Int) -> Shape {
   }))
 }
 
+fn pair(last: Int) -> Shape { record([("x", range(0, last)), ("y", range(0, last))]) }
+
+fn many_sizes() -> Shape {
+  choice(
+    named("p", 80_000, _ => pair(4))
+      + [("point", pair(39_999)), ("raw", range(0, 1_670_000_000))]
+      + named("r", 20_000, at => range(0, at))
+  )
+}
+
 // Each release widens every range by one number.
 // allow(may-not-terminate): each call has one release fewer.
 fn widened_ranges(count: Int, releases: Int) -> Layout {
@@ -130,6 +140,7 @@ fn main() {
   Console.print(match args[0][..] {
     "events" => summary(plan(events(16)).grow(events(17)))
     "small_ranges" => summary(plan(small_ranges(9)).grow(small_ranges(10)))
+    "many_sizes" => summary(plan(many_sizes()))
     "many_releases" => look_up_ranges(2000, 33, own: 7, other: 8)
     "many_ranges" => look_up_ranges(100_000, 1, own: 99_999, other: 0)
     "widen_records" => widen_records(seed)
