@@ -29,5 +29,11 @@ gives 'widen_records 5' '835408315344666 values in 51 bits, check e09b8bf2'
 gives 'widen_records 6' '6872081858725063 values in 54 bits, check 8cce1a8c'
 gives 'look_up_parts 1' '329740 values in 19 bits, check 480d2a7c, found 3'
 gives 'look_up_parts 2' '330590 values in 19 bits, check 5d3dea36, found 6'
+gives 'hide_guests 1' '13003799065 values in 34 bits, check 3056ffe9'
+gives 'hide_guests 2' '13009698432 values in 34 bits, check 73464396'
+gives 'hide_guests 3' '13011673640 values in 34 bits, check 04cf4d1e'
+gives 'hide_guests 4' '13012702613 values in 34 bits, check 0e5d28bf'
+gives 'hide_guests 5' '13000648153 values in 34 bits, check 65e09f8f'
+gives 'hide_guests 6' '13097717388 values in 34 bits, check 9cf5899e'
 
 exit $status

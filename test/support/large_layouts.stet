@@ -134,6 +134,27 @@ fn look_up_parts(seed: Int) -> Text {
   "{summary(layout)}, found {count}"
 }
 
+// 30,000 records with small holes, among which a few have large ones, may be cases of a choice of
+// their own. A range takes the codes that are left, so 15,000 cases of different sizes have to
+// hide. They come smallest first, largest first, or in no order.
+fn drawn_guests(seed: Int) -> Shape {
+  var rng = random.new(seed)
+  var cases = named("h", 30_000, at => {
+    pair(
+      if at > 20_000 and at % 2000 == 0 { rng.between(32_768, 40_000) } else { rng.between(2, 99) }
+    )
+  })
+
+  if seed % 2 == 0 { cases = [("group", choice(cases))] }
+  hosts = plan(choice(cases + [("end", nothing())]))
+  cases.push(("filler", range(Int(hosts.pack(case("end"))) + 1, 1 << hosts.bits())))
+
+  var guests = named("g", 15_000, at => range(0, at))
+  if seed % 3 == 1 { guests.reverse() }
+  if seed % 3 == 2 { rng.shuffle(edit guests) }
+  choice(cases + guests)
+}
+
 fn main() {
   args = Env.args()
   seed = args.get(1)?.to_int() else 0
@@ -145,6 +166,7 @@ fn main() {
     "many_ranges" => look_up_ranges(100_000, 1, own: 99_999, other: 0)
     "widen_records" => widen_records(seed)
     "look_up_parts" => look_up_parts(seed)
+    "hide_guests" => summary(plan(drawn_guests(seed)))
     else => panic("there's no such job")
   })
 }
