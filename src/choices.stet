@@ -2,7 +2,7 @@
 // before it ran out. So the stretch that a code is in serves as its tag, and needs no bits of its
 // own. A case that would overflow into a new bit is first offered the holes in the other cases.
 
-import ./holes { Stretch, is_hole_in_run }
+import ./holes { Stretch, Survey, is_hole_in_run }
 import ./meaning { has_one_part, has_value }
 import ./nodes { Case, Choice, Node, Run, link_runs, word_bits }
 import ./shapes { Value }
@@ -79,8 +79,8 @@ fn place_all(edit choice: Choice, requests: [Request], limit: i128) -> Bool {
   choice.runs.clear()
 
   // For each size, the code below which no hole is large enough. Holes only shrink, so the next
-  // search can start there, which keeps a choice of thousands of cases quick to plan.
-  var searched = Map<i128, i128>()
+  // search can start there. The survey helps a search for a size that's new.
+  var searched = Map<i128, i128>(), survey = Survey()
   var end: i128 = 0
   for done, Request { position, size } in requests {
     invariant end <= requests[..done].sum(request => request.size)
@@ -96,11 +96,13 @@ fn place_all(edit choice: Choice, requests: [Request], limit: i128) -> Bool {
     }
 
     area = Stretch { start: searched.get(size) else 0, end }
-    hole = holes.search(choice, area, size) else return false
+    hole = holes.search(choice, area, size, edit survey) else return false
     at = choice.run_at(u64(hole))
     searched[size] = choice.runs[at].start
     prove is_hole_in_run(choice, choice.runs[at], 0, hole, size)
+    run_count = choice.runs.size
     place_in_hole(edit choice, position, hole, at)
+    survey.split_run(at, choice.runs.size - run_count)
   }
 
   true
@@ -147,7 +149,11 @@ fn split_run(edit runs: List<Run>, at: Int, guest: Run) {
   }
 
   host = runs[at]
-  runs[at] = guest
-  if guest.last < host.last { runs.insert(at + 1, Run { ..host, start: guest.last + 1 }) }
-  if host.start < guest.start { runs.insert(at, Run { ..host, last: guest.start - 1 }) }
+  var pieces = List<Run>()
+  if host.start < guest.start { pieces.push(Run { ..host, last: guest.start - 1 }) }
+  pieces.push(guest)
+  if guest.last < host.last { pieces.push(Run { ..host, start: guest.last + 1 }) }
+
+  // The later runs move only once, which is most of the time that hiding a case can take.
+  runs.replace_range(at, at + 1, pieces)
 }

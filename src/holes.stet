@@ -42,25 +42,39 @@ fn Stretch.clip(self, start: i128, end: i128, origin: i128) -> Stretch {
   Stretch { start: max(@start, start) - origin, end: min(@end, end) - origin }
 }
 
-// The areas of a node in which one search has found nothing, and the same for each of its fields or
-// cases, by position. A search comes to the same few areas of an inner node by many routes, whose
-// number can double at each level.
-type DeadEnds { areas: Set<Stretch> = Set(), parts: Map<Int, DeadEnds> = Map() }
+// Where a hole starts. If none is large enough, then a size that none is larger than.
+type Outcome = hole(i128) | at_most(i128)
 
-fn DeadEnds.of_part(edit self, position: Int) -> edit DeadEnds {
-  @parts.get_or_insert(position, DeadEnds {})
+// What searches have learned of the sizes of a node's holes, and the same for each of its fields or
+// cases, by position. Holes only shrink, so it stays true, and a search passes over whatever is too
+// small for it. One search also comes to the same few areas of an inner node by many routes, whose
+// number can double at each level.
+//
+// `areas` is for a field, and `runs` is for a choice. Each gives a size that no hole there exceeds.
+pub type Survey { areas: Map<Stretch, i128>, runs: List<u64>, parts: Map<Int, Survey> }
+
+const not_searched = u64.max_value()
+
+pub fn Survey.new() -> Survey { Survey { areas: Map(), runs: [], parts: Map() } }
+
+fn Survey.of_part(edit self, position: Int) -> edit Survey {
+  @parts.get_or_insert(position, Survey())
+}
+
+// The run at `at`, in which a hole was just found, has been cut into this many more.
+pub fn Survey.split_run(edit self, at: Int, added: Int) {
+  @runs.replace_range(at, at, List.filled(added, @runs[at]))
 }
 
 // Returns the start of `size` codes in a row that no case uses. It can miss a hole that's made of
 // several smaller ones, but never misses a single unused code.
-pub fn search(choice: Choice, area: Stretch, size: i128) -> i128? {
+pub fn search(choice: Choice, area: Stretch, size: i128, edit survey: Survey) -> i128? {
   proved require area.start >= 0, size > 0, runs_follow_offsets(choice)
   claim if result is some(hole) {
     any run in choice.runs { is_hole_in_run(choice, run, 0, hole, size) }
   }
 
-  var dead_ends = DeadEnds {}
-  find_in_choice(choice, 0, area, size, edit dead_ends)
+  if find_in_choice(choice, 0, area, size, edit survey) is :hole(hole) { hole } else { none }
 }
 
 fn find_in_choice(
@@ -68,71 +82,107 @@ fn find_in_choice(
   shift: Int,
   area: Stretch,
   size: i128,
-  edit dead_ends: DeadEnds,
-) -> i128? {
+  edit survey: Survey,
+) -> Outcome {
   proved require shift >= 0, area.start >= 0, size > 0, runs_follow_offsets(choice)
-  claim if result is some(hole) {
+  claim if result is :hole(hole) {
     area.holds(hole, size)
       and any run in choice.runs { is_hole_in_run(choice, run, shift, hole, size) }
   }
 
-  for run in choice.runs[choice.run_at(u64(area.start >> shift))..] {
-    start = i128(run.start) << shift
-    if start >= area.end { break }
+  survey.runs.grow_to(choice.runs.size, not_searched)
+  past_area = choice.runs.partition_point(run => i128(run.start) << shift < area.end)
+  var longest: i128 = 0, at = choice.run_at(u64(area.start >> shift))
+  while at < past_area {
+    (count, passed) = too_small(survey.runs[at..past_area], size)
+    longest = max(longest, passed)
+    at += count
+    if at == past_area { break }
 
+    run = choice.runs[at]
     case = choice.cases.value_at(run.position)
-    if not case.node.has_holes() { continue }
-
+    (start, end) = (i128(run.start) << shift, (i128(run.last) + 1) << shift)
     origin = i128(case.offset) << shift
-    part = area.clip(start, (i128(run.last) + 1) << shift, origin)
-    if find(case.node, shift, part, size, edit dead_ends.of_part(run.position)) is some(hole) {
-      return origin + hole
+    outcome: Outcome = if case.node.has_holes() {
+      part = area.clip(start, end, origin)
+      find(case.node, shift, part, size, edit survey.of_part(run.position))
+    } else {
+      :at_most(0)
     }
+
+    match outcome {
+      :hole(hole) => return :hole(origin + hole)
+      :at_most(most) => {
+        longest = max(longest, most)
+        if area.start <= start and end <= area.end { survey.runs[at] = u64(most) }
+      }
+    }
+
+    at += 1
   }
 
-  none
+  :at_most(longest)
 }
 
-fn find(node: Node, shift: Int, area: Stretch, size: i128, edit dead_ends: DeadEnds) -> i128? {
-  proved require shift >= 0, area.start >= 0, size > 0
-  claim if result is some(hole) { area.holds(hole, size) and is_hole(node, shift, hole, size) }
+// How many of the first sizes are below `size`, and the largest of those.
+fn too_small(sizes: [u64], size: i128) -> (Size, u64) {
+  claim result.0 <= sizes.size
 
-  if area.end - area.start < size { return none }
-  if node.has_holes() and find_inside(node, shift, area, size, edit dead_ends) is some(hole) {
-    return hole
+  enough = u64(min(size, not_searched))
+  var largest: u64 = 0
+  for count, each in sizes {
+    if each >= enough { return (count, largest) }
+    largest = max(largest, each)
+  }
+
+  (sizes.size, largest)
+}
+
+// It looks inside even an area that's smaller than `size`, so that later searches needn't.
+fn find(node: Node, shift: Int, area: Stretch, size: i128, edit survey: Survey) -> Outcome {
+  proved require shift >= 0, area.start >= 0, size > 0
+  claim if result is :hole(hole) { area.holds(hole, size) and is_hole(node, shift, hole, size) }
+
+  if area.end <= area.start { return :at_most(0) }
+
+  var longest: i128 = 0
+  if node.has_holes() {
+    match find_inside(node, shift, area, size, edit survey) {
+      :hole(hole) => return :hole(hole)
+      :at_most(most) => longest = most
+    }
   }
 
   past_last = max(area.start, node.span() << shift)
-  if past_last + size <= area.end { past_last } else { none }
+  if past_last + size <= area.end { return :hole(past_last) }
+
+  :at_most(max(longest, area.end - past_last))
 }
 
-fn find_inside(
-  node: Node,
-  shift: Int,
-  area: Stretch,
-  size: i128,
-  edit dead_ends: DeadEnds,
-) -> i128? {
+fn find_inside(node: Node, shift: Int, area: Stretch, size: i128, edit survey: Survey) -> Outcome {
   proved require shift >= 0, area.start >= 0, size > 0
-  claim if result is some(hole) { area.holds(hole, size) and is_hole(node, shift, hole, size) }
+  claim if result is :hole(hole) { area.holds(hole, size) and is_hole(node, shift, hole, size) }
 
   match node.form {
-    :number(_) => none
+    :number(_) => :at_most(0)
     :choice(choice) => {
-      hole = try find_in_choice(choice, shift, area, size, edit dead_ends)
-      proof hole_in_choice(node, choice, shift, hole, size)
-      hole
+      outcome = find_in_choice(choice, shift, area, size, edit survey)
+      proof if outcome is :hole(hole) { hole_in_choice(node, choice, shift, hole, size) }
+      outcome
     }
     :record(fields) => {
+      var longest: i128 = 0
       for at, field in fields {
-        edit in_field = dead_ends.of_part(at)
-        if find_in_field(field, shift + field.shift, area, size, edit in_field) is some(hole) {
-          proof hole_in_field(node, field, shift, hole, size)
-          return hole
+        match find_in_field(field, shift + field.shift, area, size, edit survey.of_part(at)) {
+          :hole(hole) => {
+            proof hole_in_field(node, field, shift, hole, size)
+            return :hole(hole)
+          }
+          :at_most(most) => longest = max(longest, most)
         }
       }
 
-      none
+      :at_most(longest)
     }
   }
 }
@@ -144,28 +194,38 @@ fn find_in_field(
   shift: Int,
   area: Stretch,
   size: i128,
-  edit dead_ends: DeadEnds,
-) -> i128? {
+  edit survey: Survey,
+) -> Outcome {
   proved require shift >= 0, area.start >= 0, size > 0
-  claim if result is some(hole) {
+  claim if result is :hole(hole) {
     area.holds(hole, size) and is_field_hole(field, shift, hole, size)
   }
 
   period = i128(1) << (shift + field.node.bits)
   first = area.start - area.start % period
   periods = if first == area.start { 1 } else { 2 }
+  var longest: i128 = 0
   for index in 0..periods {
     origin = first + period * index
     part = area.clip(origin, origin + period, origin)
-    if dead_ends.areas.has(part) { continue }
-    if find(field.node, shift, part, size, edit dead_ends) is some(hole) {
-      proof hole_repeats(field, shift, area.start / period + index, hole, size)
-      return origin + hole
+    if survey.areas.get(part) is some(most) and most < size {
+      longest = max(longest, most)
+      continue
     }
 
-    // A field without holes is settled at once, so it isn't worth remembering.
-    if field.node.has_holes() { dead_ends.areas.add(part) }
+    match find(field.node, shift, part, size, edit survey) {
+      :hole(hole) => {
+        proof hole_repeats(field, shift, area.start / period + index, hole, size)
+        return :hole(origin + hole)
+      }
+      :at_most(most) => {
+        longest = max(longest, most)
+
+        // A field without holes is settled at once, so it isn't worth remembering.
+        if field.node.has_holes() { survey.areas[part] = most }
+      }
+    }
   }
 
-  none
+  :at_most(longest)
 }
