@@ -39,6 +39,23 @@ test "a new case that takes the place of a hidden tag is reported, with the word
   expect verdict(before, before) == "compatible: every stored word keeps its meaning"
 }
 
+test "an example shows how its meanings differ, even if they print alike" {
+  expect verdict(one_of(["200", "404", "500"]), range(200, 202)).lines() == [
+    "incompatible:",
+    `  word 0 meant case("200"), and now means number(200)`,
+    "  word 1 meant 404, and now means 201",
+    "  word 2 meant 500, and now means 202",
+  ]
+
+  expect verdict(record([("x", one_of(["1"]))]), record([("x", range(1, 1))])).lines()[1]
+    == `  word 0 meant fields([("x", case("1"))]), and now means fields([("x", number(1))])`
+  expect verdict(one_of(["a(1)"]), choice([("a", range(1, 1))])).lines()[1]
+    == `  word 0 meant case("a(1)"), and now means case("a", number(1))`
+  expect verdict(one_of([`{}`]), nothing()).lines()[1]
+    == `  word 0 meant case("{}"), and now means fields([])`
+  expect "{plan(one_of(["200"])).unpack(0)}" == "200"
+}
+
 test "one lost word among 2^64 is found" {
   all = range(Int.min_value(), Int.max_value())
   :incompatible([change]) = compare(plan(all), plan(range(Int.min_value(), Int.max_value() - 1)))
