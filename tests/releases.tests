@@ -56,6 +56,50 @@ test "an example shows how its meanings differ, even if they print alike" {
   expect "{plan(one_of(["200"])).unpack(0)}" == "200"
 }
 
+// A shape of one value. Its names are made of what a value's text is.
+fn odd_shape(edit rng: Rng, depth: Int) -> Shape {
+  marks = ["1", "a", "(", ")", "\{", "}", ": ", ", ", `"`, `\`, `", case("`, "number(1)"]
+  name = List.filled_by(rng.below(3), _ => marks[rng.below(marks.size)]).join("")
+  match if depth == 0 { rng.below(2) } else { rng.below(5) } {
+    0 => range(1, 1)
+    1 => nothing()
+    2 => record([(name, odd_shape(edit rng, depth - 1))])
+    3 => record([
+      ("{name}a", odd_shape(edit rng, depth - 1)),
+      (name, odd_shape(edit rng, depth - 1)),
+    ])
+    else => choice([(name, odd_shape(edit rng, depth - 1))])
+  }
+}
+
+// Replaces some parts by a case or a field whose name is the text that they print as.
+fn disguise(edit rng: Rng, shape: Shape) -> Shape {
+  match shape {
+    :record([(name, first), (last, second)]) if rng.chance(0.3) =>
+      record([("{name}: {plan(first).unpack(0)}, {last}", disguise(edit rng, second))])
+    :record(fields) if rng.chance(0.7) =>
+      record(fields.map(((name, field)) => (name, disguise(edit rng, field))))
+    :choice([(name, payload)]) if rng.chance(0.7) => choice([(name, disguise(edit rng, payload))])
+    else => one_of(["{plan(shape).unpack(0)}"])
+  }
+}
+
+test "no example has one text for both meanings, and others read as their values do" (seed: Int) {
+  var rng = random.new(seed)
+  shape = odd_shape(edit rng, 3)
+  shapes = [shape, disguise(edit rng, shape), disguise(edit rng, shape), odd_shape(edit rng, 1)]
+  for before in shapes {
+    for after in shapes {
+      :incompatible([change]) = compare(plan(before), plan(after)) else continue
+      (was, now) = "{change}".trim_prefix("word 0 meant ").cut_text(", and now means ")
+      expect now is some(text) and text != was
+
+      alone = [before, after].map(each => "{plan(each).unpack(0)}")
+      if alone[0] != alone[1] { expect was == alone[0] and now == alone[1][..] }
+    }
+  }
+}
+
 test "one lost word among 2^64 is found" {
   all = range(Int.min_value(), Int.max_value())
   :incompatible([change]) = compare(plan(all), plan(range(Int.min_value(), Int.max_value() - 1)))
