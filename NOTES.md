@@ -21,6 +21,7 @@ None.
 12. Reading a list never gives a word that stands for no value, and no bytes make it crash.
 13. A program that adds the package can prove all of its claims again, with `stet prove deps`.
     Checking README.md's first example there lists no unproved guard in the package.
+14. An example of an incompatible release never shows the same text for its old and new meanings.
 
 ## Other rules
 - A shape gets the same layout in every version of this package, since users' stored words depend
@@ -34,6 +35,8 @@ None.
   it can grow only if no later field has bits. The owner has settled that too.
 - A release in which a record gains a field isn't compatible, since an old word would read as the
   old value plus a field that nobody stored.
+- An example of an incompatible release gives its meanings as values print. If those are the same
+  text, it gives both as the calls that build them, such as `case("200")` and `number(200)`.
 - A release that renames a field or a case isn't compatible. A rename can't be told from a swap of
   two meanings, so names are part of a value.
 - Fields go from the lowest bit up in the order they were declared, apart from the roomiest one of a

@@ -6,7 +6,7 @@ import ./meaning { means }
 import ./nodes { Choice, Field, Node }
 import ./ranges { Range, one_code_per_number }
 import ./records { shifts_compose }
-import ./shapes { Value, are_equal, is_same }
+import ./shapes { Value, are_equal, as_calls, is_same }
 import ./soundness { field_code, has_cases, has_code, has_fields }
 import ./telling_words { counterpart, is_at_joint, is_telling, telling_words_settle_it }
 
@@ -15,8 +15,12 @@ pub data Change { word: u64, before: Value, after: Value? }
 
 pub Change is Shown {
   fn text(self) -> Text {
-    now = if @after is some(value) { "means {value}" } else { "is rejected" }
-    "word {@word} meant {@before}, and now {now}"
+    after = @after else return "word {@word} meant {@before}, and now is rejected"
+    var was = "{@before}", now = "{after}"
+
+    // A name can be any text, so a case can print as a number does, or as any other value.
+    if was == now { (was, now) = (as_calls(@before), as_calls(after)) }
+    "word {@word} meant {was}, and now means {now}"
   }
 }
 

@@ -1,5 +1,7 @@
 // What a user describes: shapes, and the values that have them.
 
+import json
+
 // A set of values. Nothing about a shape is checked until it's planned.
 pub type Shape = range(Int, Int) | record(List<(Text, Shape)>) | choice(List<(Text, Shape)>)
 
@@ -71,6 +73,20 @@ Value is Shown {
       :case(name, :fields(fields)) if fields.is_empty() => name
       :case(name, payload) => "{name}({payload.text()})"
     }
+  }
+}
+
+// The calls that would build the value. Unlike its usual text, this is never that of another value,
+// whatever its names are.
+pub fn as_calls(value: Value) -> Text {
+  match value {
+    :number(n) => "number({n})"
+    :fields(fields) => {
+      parts = fields.map((name, part) => "({json.quote(name)}, {as_calls(part)})")
+      "fields([{parts.join(", ")}])"
+    }
+    :case(name, :fields(fields)) if fields.is_empty() => "case({json.quote(name)})"
+    :case(name, payload) => "case({json.quote(name)}, {as_calls(payload)})"
   }
 }
 
