@@ -65,6 +65,44 @@ selected: 2
 matches: true false
 END
 
+releases position <<'END'
+import you/sparetags { one_of, plan }
+
+fn main() {
+  if plan(one_of(["a", "b"])).choice([]).position(0) is some(at) { Console.print("{at}") }
+}
+END
+prints <<'END'
+0
+END
+has_no_warnings
+
+releases tokens <<'END'
+import you/sparetags { Layout, plan, range }
+
+type Tokens { items: List<Text>, at: Int = 0 }
+
+fn Tokens.next(edit self) -> Text {
+  @at += 1
+  copy @items[@at - 1]
+}
+
+fn answer(now: Layout, edit t: Tokens) -> Text {
+  _ = t.next()
+  trail = t.items[t.at..].map(name => name[..])
+  "{now.number(trail).set(3, 4)}"
+}
+
+fn main() {
+  var t = Tokens { items: ["set"] }
+  Console.print(answer(plan(range(0, 9)), edit t))
+}
+END
+prints <<'END'
+4
+END
+has_no_warnings_of_the_package
+
 releases demo <<END
 $(sed 's|^import sparetags|import you/sparetags|' "$package/demo/main.stet")
 END

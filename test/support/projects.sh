@@ -53,6 +53,12 @@ has_no_warnings() {
   if grep 'warning:' "$projects/log" >&2; then fail "checking $name gives warnings"; fi
 }
 
+# The same, for a program that has unproved guards of its own.
+has_no_warnings_of_the_package() {
+  passes check -v
+  if grep '^deps/' "$projects/log" >&2; then fail "checking $name lists guards in the package"; fi
+}
+
 # The program that was just released prints exactly what's on standard input.
 prints() {
   { out/main >"$projects/printed" && diff -u - "$projects/printed"; } || fail "what $name prints"
