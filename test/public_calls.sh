@@ -113,6 +113,28 @@ program() {
   echo '}'
 }
 
+# The same for one call, but after guards that can't be proved. The checker then searches only
+# briefly, so it lists the guards that an inline function brings with it, even if they hold.
+hard_program() {
+  cat <<END
+import you/sparetags as s
+
+type Names { items: List<Text>, at: Int = 0 }
+
+fn call(layout: s.Layout, edit names: Names) {
+  names.at = names.at * names.items[names.at * names.at / names.items.size].size
+  trail = names.items[names.at..].map(name => name[..])
+  _ = (layout.bits(), trail.size)
+  _ = $(echo "$1" | sed 's/layout()/layout/g; s/\["some"\]/trail/')
+}
+
+fn main() {
+  var names = Names { items: ["some"] }
+  call(s.plan(s.nothing()), edit names)
+}
+END
+}
+
 # A new public function, method or promise has to be added above.
 for public in $(
   sed -nE 's/^pub (inline |proof )?fn ([a-z_0-9]+)\(.*/s.\2(/p' ./*.stet
@@ -131,6 +153,8 @@ END
 while read -r name; do
   program "$name" >src/main.stet
   passes prove --thorough
+  hard_program "$name" >src/main.stet
+  has_no_warnings_of_the_package
 done <<END
 $calls
 END
