@@ -20,7 +20,7 @@ None.
 11. A list that I write reads back as the same words, in the same order.
 12. Reading a list never gives a word that stands for no value, and no bytes make it crash.
 13. A program that adds the package can prove all of its claims again, with `stet prove deps`.
-    Checking README.md's first example there lists no unproved guard in the package.
+    Checking it lists no unproved guard in the package, whichever public calls it makes.
 14. An example of an incompatible release never shows the same text for its old and new meanings.
 
 ## Other rules

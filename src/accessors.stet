@@ -142,6 +142,12 @@ pub inline fn ChoiceAccessor.position(self, word: u64) -> Int? {
 
   if not @slot.is_in(word) { return none }
 
-  code = @slot.window.code_in(word)
+  @position_of(@slot.window.code_in(word))
+}
+
+// This isn't inline, since an importer's check would then have to prove its index, and can't.
+fn ChoiceAccessor.position_of(self, code: u64) -> Int {
+  proved require code <= @lasts[@lasts.size - 1]
+
   @positions[@lasts.partition_point(last => last < code)]
 }

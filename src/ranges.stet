@@ -9,8 +9,8 @@ pub data Piece { start: u64, last: u64, low: Int, high: Int }
 
 // Both lists have the same pieces, so that a code and a number can each be found by a search.
 //
-// The `where` repeats part of a claim. It's what removes the guards from `code_for`, which is
-// compiled into an importer's own code, where checking doesn't use a type's claims.
+// The `where` repeats part of a claim. It's what removes the guards from `search_for_code`, since
+// checking doesn't use a type's claims.
 pub type Range {
   pub readonly low: Int,
   pub readonly high: Int,
@@ -105,7 +105,14 @@ pub inline fn Range.code_for(self, number: Int) -> u64 {
   claim never panics
   claim @number_of(result) == number
 
-  if @is_one_piece() { return distance(@low, number) }
+  if @is_one_piece() { distance(@low, number) } else { @search_for_code(number) }
+}
+
+// This isn't inline, since an importer's check would then have to prove its guards, and may not.
+fn Range.search_for_code(self, number: Int) -> u64 {
+  proved require @has(number)
+  claim never panics
+  claim @number_of(result) == number
 
   piece = @by_number[@by_number.partition_point(piece => piece.high < number)]
   piece.start + distance(piece.low, number)
