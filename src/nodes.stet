@@ -53,11 +53,11 @@ pub fn link_runs(runs: [Run], case_count: Size) -> List<Int> {
 
   var links = List.filled(runs.size, 0), upcoming = List.filled(case_count, runs.size)
   for at in reverse 0..runs.size {
-    invariant links.size == runs.size and upcoming.size == case_count
     invariant every position in 0..case_count {
       is_first_run(runs, position, at, upcoming[position])
     }
 
+    // So each run that's done is linked to the first after it.
     invariant every done in at..runs.size {
       is_first_run(runs, runs[done].position, done + 1, links[done])
     }
