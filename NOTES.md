@@ -26,7 +26,11 @@ None.
 ## Other rules
 - A shape gets the same layout in every version of this package, since users' stored words depend
   on that. So does a layout that grows to a shape, and every later version loads a saved text.
-- An accessor looks only at its own part, and fresh packing is greedy. The owner has settled both.
+- An accessor looks only at its own part, and both fresh packing and growing are greedy. The planner
+  chooses a record's top field, and a position follows the declared order, even if a release changes
+  that. A saved text's checksum is only for accidents, and reading a list ignores its padding and
+  takes any width. The owner has settled all of these.
+- A layout or an accessor can be a constant, so neither may hold a Frozen.
 - A release passes over a free code whose words would alternate with another case's more than 65,536
   times, since a choice lists each change of case, and no time may depend on a range's size. It then
   uses only codes whose rows are wholly free, which may cost a bit or be refused. A choice of up to

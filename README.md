@@ -156,14 +156,12 @@ A trail is the names that lead to a part. The word 0 is always valid, so you can
 
 **An accessor looks only at its own part.** Check a word that comes from outside with `is_valid` before you use accessors on it. On an invalid word, `get` may still give a number, and `set` or `select` may give a valid word of another case.
 
-To compare releases, load or plan both.
+To compare releases, load or plan both. An example prints as in "word 1 meant 404, and now means 201". If its two meanings would print alike, it gives the calls that build them instead, as in `word 0 meant case("200"), and now means number(200)`.
 
 ## How it packs
 A record's fields lie side by side. A choice has no tag bits of its own: each case starts at the code where the one before it ran out, so 101 percentages, 26 letters and "off" share 7 bits. Inside a choice, a record's roomiest field goes on top, to leave the longest stretch for the next case. A case that would still overflow into a new bit is offered the holes that other cases' fields leave. That search is greedy, and a case needs all of its codes in a row, so cases with payloads may not get the tightest packing there is.
 
 On an event of five cases, bench/main.stet measures 1 to 3 ns for `get`, `set` and `matches`, 3 to 6 ns for `position` and `is_valid`, and 60 ns to unpack and pack again. If other cases hide in one, `is_valid` and the accessors for that case and its parts make one more test for each stretch of hidden codes, or a binary search if there are over 32. That takes about 20 ns with 200 stretches, and under 100 ns with 100,000.
-
-It plans a choice of 100,000 cases in about 50 ms. At worst, that time grows with the square of the number of cases, and can reach seconds if tens of thousands have to hide. The time that `compare` and `diagram` take grows with the square of a shape's depth, and is 30 ms at 1,000 levels.
 
 ## How it grows
 No field moves, and no case's first code does. New values take free codes, counting up from their part's first code. A code is free if no word that it would make is in use, so it may be far from the part's old codes. A diagram then has a row for each stretch of a case's codes, and for each piece of a range.
@@ -175,9 +173,34 @@ A release that adds one number, or one case with no payload, takes the lowest fr
 
 There's one exception for a single value too. If its words would make two records alternate more than 65,536 times, each in the other's holes, the release uses only codes whose rows are wholly free. NOTES.md says why.
 
-On a range in several pieces, `get` and `set` make a binary search of the pieces, and take 5 to 20 ns with three. If growing leaves a gap in a part's codes, `is_valid` walks the layout, which takes about 35 ns on that event. No time depends on how many numbers a range holds.
+On a range in several pieces, `get` and `set` make a binary search of the pieces, and take 5 to 20 ns with three. If growing leaves a gap in a part's codes, `is_valid` walks the layout, which takes about 35 ns on that event.
 
-A choice of 100,000 cases gains 10,000, and is saved and loaded, in about half a second. Widening 100,000 ranges or 10,000 records at once takes a second or so, though at worst the time grows with the square of the number of records. `grow` and `save` each call `compare`, so they take seconds at 5,000 levels deep.
+## Large layouts
+No call goes through a range's numbers one by one. But the sizes of ranges decide how many bits a record has, and where its holes are, so they do affect how long it takes to find room. These were measured on one core:
+
+| Job | Time | Memory |
+|-|-|-|
+| Plan 100,000 cases with no payload | 60 ms | 50 MB |
+| Plan 100,000 records of up to six fields | 0.3 s | 300 MB |
+| Plan 100,000 cases, of which 19,000 of different sizes have to hide | 1.5 s | 160 MB |
+| Add 10,000 cases to 100,000, and save and load them | 0.6 s | 130 MB |
+| Widen 100,000 ranges | 1.5 s | 250 MB |
+| Widen 10,000 records that are alike | 0.6 s | 70 MB |
+| Widen 10,000 records of many sizes | 4 s | 400 MB |
+| Widen 3,000 records, of which half are small and half have about 40 bits | 2 to 8 s | 130 MB |
+| Look up an accessor for each of 100,000 ranges, as planned or after a release | 40 ms | 30 MB more |
+| Widen 2,000 ranges in each of 33 releases, and keep an accessor for each | 2 s | 45 MB |
+
+Looking up an accessor takes time and memory for each name in its trail, and for each stretch that the cases on the trail are cut into by hidden cases or by releases. The accessor keeps its own copy of those, and of a range's pieces, at a few dozen bytes each. A field is found by trying each of its record's. The choice's other cases make no difference to the memory, and next to none to the time. The exception is `choice`, which copies 16 bytes for each stretch of every case, so look that one up once.
+
+**These kinds of shape can still take minutes or gigabytes:**
+- **Widening many large records of about one size, with small ones among them.** Each tries the holes of all the others, so the time grows with the square of their number. The job above with 3,000 records takes 35 s or more with 10,000, and several minutes with 30,000.
+- **Any release of tens of thousands of records of mixed sizes,** even one that changes nothing. With 100,000, adding one case takes 15 s and 2 GB, and widening them all takes minutes and 4 GB or more. Adding 300,000 cases to the fields of 3,000 such records takes 40 s and 2 GB.
+- **Hiding hundreds of thousands of cases.** Each moves the list of the stretches after it, so the time can grow with the square of the number of cases. It can be several seconds with 100,000 cases, 40 s with 300,000, and minutes beyond that.
+- **Thousands of accessors inside a case that thousands of others hide in.** With 10,000 of each, the accessors take 1.3 GB.
+- **Shapes that are thousands of levels deep.** The time of `plan`, `compare` and `diagram`, and the memory of `plan`, can grow with the square of the depth. `compare` takes 60 ms at 1,000 levels and seconds at 5,000, and `grow` and `save` each call it. `plan` can take 1.5 GB at 10,000.
+- **Values that have tens of thousands of parts,** as a record of that many fields of no bits does. `compare` unpacks a value for each case and range in the layout.
+- **Hundreds of choices in each of which two records alternate** tens of thousands of times, as described above. Each such choice takes about 2.5 MB.
 
 ## What's proved
 These hold for every shape, value and word. For a grown or loaded layout, they rest on the checks in the next list. promises.stet and the claims in sparetags.stet state them.
@@ -211,14 +234,16 @@ Where the proofs stop:
 
 ## What's only tested
 The tests compare the package with a plain model on random shapes of up to 64 bits, and try every value and word of small ones.
-- A shape keeps its layout in every version. tests/pinned_layouts.txt says where each part of 89 shapes goes, and digests cover 400 larger ones.
-- A layout grows the same way in every version, and a saved text still loads. A digest covers the releases of 120 shapes.
+- A shape keeps its layout in every version. tests/pinned_layouts.txt says where each part of 89 shapes goes, and digests cover 550 larger ones.
+- A layout grows the same way in every version, and a saved text still loads. Digests cover the releases of 180 shapes.
 - `grow` finds room as described above, never panics, and gives the right refusal and trail. Adding one value is compared with a model that tries every code on every word.
 - An unchanged shape changes nothing. A loaded layout has no value that the saved one lacked, gives the same answers and grows the same way.
 - `load` refuses a text that's cut short or has a character changed, without a panic.
 - A list's last byte is padded with zeros, and `read_list` gives the right reason when it refuses. The bytes are compared with a plain version at every width.
 - A case with no payload, added to the end of a choice, doesn't widen that choice while it has a spare pattern.
 - `plan` finishes on shapes that nest a record and a choice for nearly every bit.
+- An example of an incompatible release never has the same text for its old and new meanings.
+- Large layouts are planned and grown within ten seconds, and their accessors are looked up within two. test/large_layouts.sh tries 19 of them, and slow/memory.sh, which is run by hand, measures the memory of two. The other figures above were measured by bench/main.stet or by hand.
 - Diagrams agree with unpacking, and a failure has the right trail, reason and message.
 - The other calls that build shapes and values, such as `optional` and `one_of`, give what they say.
-- A program that adds the package can be released. In new projects, the scripts in test/ prove each public call alone, and release the examples and a program that uses every call and promise. Checking the first example there gives no warning, and slow/prove_deps.sh, which is run by hand, proves all of the claims there.
+- A program that adds the package can be released. In new projects, the scripts in test/ prove each public call alone, and release the examples and a program that uses every call and promise. Checking any public call there lists no guard in the package, even in a function that has unproved guards of its own. slow/prove_deps.sh, which is run by hand, proves all of the claims there.

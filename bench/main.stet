@@ -126,6 +126,12 @@ fn time_growing(name: Str, before: Shape, after: Shape) {
   Console.print("  grow {grew - start}, save {saved - grew}, load {Clock.monotonic() - saved}")
 }
 
+fn time_lookups(name: Str, layout: Layout, count: Int) {
+  start = Clock.monotonic()
+  accessors = List.filled_by(count, at => layout.number(["case{at}"]))
+  Console.print("{accessors.size.with_commas()} accessors, {name}: {Clock.monotonic() - start}")
+}
+
 fn copies(count: Int, payload: Shape) -> Shape {
   choice(List.filled_by(count, at => ("case{at}", payload)))
 }
@@ -155,6 +161,10 @@ fn main() {
   time_planning("A choice of 100,000 cases", choice(bare_cases(100_000)))
   time_planning("A choice with 100,000 hidden", hiding(100_000))
   time_planning("An optional 1,000 deep", nested(1000, range(0, 4)))
+
+  ranges = plan(copies(100_000, range(0, 99)))
+  time_lookups("as planned", ranges, 100_000)
+  time_lookups("after a release", ranges.grow(copies(100_000, range(0, 100))), 100_000)
 
   many = bare_cases(110_000)
   time_growing("100,000 cases gain 10,000", choice(many[10_000..]), choice(many))
