@@ -176,7 +176,7 @@ There's one exception for a single value too. If its words would make two record
 On a range in several pieces, `get` and `set` make a binary search of the pieces, and take 5 to 20 ns with three. If growing leaves a gap in a part's codes, `is_valid` walks the layout, which takes about 35 ns on that event.
 
 ## Large layouts
-No call goes through a range's numbers one by one. But the sizes of ranges decide how many bits a record has, and where its holes are, so they do affect how long it takes to find room. These were measured on one core:
+No call goes through a range's numbers one by one. But the sizes of ranges decide how many bits a record has, and where its holes are, so they do affect how long it takes to find room. These were measured on one core, and the memory is the whole program's peak:
 
 | Job | Time | Memory |
 |-|-|-|
@@ -188,17 +188,18 @@ No call goes through a range's numbers one by one. But the sizes of ranges decid
 | Widen 10,000 records that are alike | 0.6 s | 70 MB |
 | Widen 10,000 records of many sizes | 4 s | 400 MB |
 | Widen 3,000 records, of which half are small and half have about 40 bits | 2 to 8 s | 130 MB |
-| Look up an accessor for each of 100,000 ranges, as planned or after a release | 40 ms | 30 MB more |
+| Look up an accessor for each of 100,000 planned ranges | 40 ms | 70 MB |
+| The same, after a release has widened them all | 40 ms | 350 MB |
 | Widen 2,000 ranges in each of 33 releases, and keep an accessor for each | 2 s | 45 MB |
 
-Looking up an accessor takes time and memory for each name in its trail, and for each stretch that the cases on the trail are cut into by hidden cases or by releases. The accessor keeps its own copy of those, and of a range's pieces, at a few dozen bytes each. A field is found by trying each of its record's. The choice's other cases make no difference to the memory, and next to none to the time. The exception is `choice`, which copies 16 bytes for each stretch of every case, so look that one up once.
+Looking up an accessor takes time and memory for each name in its trail, and for each stretch that the cases on the trail are cut into by hidden cases or by releases. The accessor keeps its own copy of those, and of a range's pieces, at a few dozen bytes each. It finds a field by trying each one in its record, but a choice's other cases make no difference to the memory, and next to none to the time. The exception is `choice`, which copies 16 bytes for each stretch of every case, so look that one up once.
 
 **These kinds of shape can still take minutes or gigabytes:**
 - **Widening many large records of about one size, with small ones among them.** Each tries the holes of all the others, so the time grows with the square of their number. The job above with 3,000 records takes 35 s or more with 10,000, and several minutes with 30,000.
 - **Any release of tens of thousands of records of mixed sizes,** even one that changes nothing. With 100,000, adding one case takes 15 s and 2 GB, and widening them all takes minutes and 4 GB or more. Adding 300,000 cases to the fields of 3,000 such records takes 40 s and 2 GB.
 - **Hiding hundreds of thousands of cases.** Each moves the list of the stretches after it, so the time can grow with the square of the number of cases. It can be several seconds with 100,000 cases, 40 s with 300,000, and minutes beyond that.
 - **Thousands of accessors inside a case that thousands of others hide in.** With 10,000 of each, the accessors take 1.3 GB.
-- **Shapes that are thousands of levels deep.** The time of `plan`, `compare` and `diagram`, and the memory of `plan`, can grow with the square of the depth. `compare` takes 60 ms at 1,000 levels and seconds at 5,000, and `grow` and `save` each call it. `plan` can take 1.5 GB at 10,000.
+- **Shapes that are thousands of levels deep.** The time of `plan`, `compare` and `diagram`, and the memory of `plan` and `grow`, can grow with the square of the depth. `compare` takes 60 ms at 1,000 levels and seconds at 5,000, and `grow` and `save` each call it. `plan` can take 1.5 GB at 10,000.
 - **Values that have tens of thousands of parts,** as a record of that many fields of no bits does. `compare` unpacks a value for each case and range in the layout.
 - **Hundreds of choices in each of which two records alternate** tens of thousands of times, as described above. Each such choice takes about 2.5 MB.
 
