@@ -171,7 +171,7 @@ A release that adds one number, or one case with no payload, takes the lowest fr
 - A new case's payload is planned afresh, and needs all of its codes in a row.
 - What a range gains at one end goes in one stretch if that needs no new bit, and otherwise in at most 64.
 
-There's one exception for a single value too. If its words would make two records alternate more than 65,536 times, each in the other's holes, the release uses only codes whose rows are wholly free. NOTES.md says why.
+There's one exception for a single value too. If its words would make two records alternate more than 65,536 times, each in the other's holes, the release uses only codes whose rows are wholly free, which may cost a bit or be refused. That's because a choice lists each change of case. A choice of up to 16 bits never meets this.
 
 On a range in several pieces, `get` and `set` make a binary search of the pieces, and take 5 to 20 ns with three. If growing leaves a gap in a part's codes, `is_valid` walks the layout, which takes about 35 ns on that event.
 
