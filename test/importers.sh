@@ -166,6 +166,24 @@ set: 1
 refused: 15 is out of range
 END
 
+releases constants <<'END'
+import you/sparetags { optional, plan, range }
+
+const layout = plan(optional(range(10, 14)))
+const number = layout.number(["some"])
+
+fn main() {
+  Console.print("{layout.bits()} bits")
+  if number.get(3) is some(n) { Console.print("word 3 has {n}") }
+  if number.get(5) is none { Console.print("word 5 has none") }
+}
+END
+prints <<'END'
+3 bits
+word 3 has 13
+word 5 has none
+END
+
 releases long_list <<'END'
 import you/sparetags { one_of, optional, plan }
 

@@ -41,6 +41,14 @@ test "a word that's past every case has none of their parts" {
   expect layout.case(["quit"]).select(word) fails :absent
 }
 
+test "an accessor looks only at its own part of an invalid word" {
+  layout = plan(record([("x", range(0, 4)), ("y", range(0, 2))]))
+  y = layout.number(["y"])
+  expect not layout.is_valid(13)
+  expect y.get(13) == 1 and layout.number(["x"]).get(13) is none
+  expect y.set(13, 0) == 5 and not layout.is_valid(5)
+}
+
 test "a trail has to lead to the right kind of part" {
   layout = plan(event())
   expect layout.number(["move"]) fails NoSuchPart { trail: ["move"], wanted: :number }

@@ -127,6 +127,33 @@ test "a field's code isn't free if a hidden case has one of its words" {
   expect size(plan(crowded(2, 4)).grow(crowded(3, 4))) == (16, 4)
 }
 
+// `a` and `y` are the high ends of those ranges.
+fn rivals(a: Int, y: Int) -> List<(Text, Shape)> {
+  [("a", range(1, a)), ("b", record([("x", range(0, 1)), ("y", range(0, y))]))]
+}
+
+test "a refused release can fit with its cases in another order, or as two releases" {
+  first = plan(choice(rivals(3, 0)))
+  expect first.grow(choice(rivals(4, 1))) fails GrowError { trail: [], problem: :too_wide }
+
+  reordered = first.grow(choice(rivals(4, 1).reversed()))
+  in_two = first.grow(choice(rivals(3, 1))).grow(choice(rivals(4, 1)))
+  for grown in [reordered, in_two] {
+    expect size(grown) == (8, 3) and grown.pack(case("a", number(4))) == 7
+  }
+}
+
+test "a record's last field is on top and can widen, unless a choice has put another there" {
+  lamps = [255, 256].map(high => record([("color", colors([])), ("level", range(0, high))]))
+  grown = plan(lamps[0]).grow(lamps[1])
+  expect size(grown) == (1285, 12)
+  expect grown.pack(fields([("color", case("red")), ("level", number(256))])) == 2048
+  expect plan(optional(lamps[0])).grow(optional(lamps[1])) fails GrowError {
+    trail: ["some", "level"],
+    problem: :no_room,
+  }
+}
+
 test "a full word can't grow" {
   most = range(Int.min_value(), Int.max_value() - 1)
   expect plan(optional(most))

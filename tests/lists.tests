@@ -35,6 +35,12 @@ test "a list keeps its bytes in every version" {
   expect color().read_list(bytes) == words
 }
 
+test "reading ignores a list's padding, and writing makes it zero" {
+  start: List<u8> = [1, 3, 5, 0, 0, 0, 0, 0, 0, 0, 209]
+  expect color().read_list(start + [216]) == [1, 2, 3, 4, 5]
+  expect color().write_list([1, 2, 3, 4, 5]) == start + [88]
+}
+
 test "writing gives the position of the first word that stands for no value" {
   expect color().write_list([0, 5, 6, 7]) fails :invalid_word(2)
   expect color().write_list([8]) fails :invalid_word(0)

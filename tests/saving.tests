@@ -1,7 +1,7 @@
 import crc
 import random
 import sparetags { Layout, LoadError, Shape, case, choice, load, nothing, number, one_of, optional }
-import sparetags { plan, range, record }
+import sparetags { compare, plan, range, record }
 import ./model { deep_shape, small_shape, values_of_every_part, wide_shape }
 
 // Everything that the accessors of `shape`, which is at the end of `trail`, say of a word.
@@ -100,6 +100,20 @@ test "a text that's cut short or has a character changed is refused" {
   expect_damage_is_refused(text)
   expect load("") fails :not_a_layout
   expect load(text[..text.size / 2]) fails :damaged
+}
+
+test "an edited text loads once its checksum is right, and comparing shows what changed" {
+  planned = plan(optional(one_of(["red", "green", "blue", "black", "white"])))
+  edited = planned.save().replace("red@0", "red@1").replace("green@1", "green@0")
+  expect load(edited) fails :damaged
+
+  loaded = load("{edited.cut_last('\n').0}\ncheck fa8b536f")
+  expect loaded.unpack(0) == case("some", case("green"))
+  expect "{compare(planned, loaded)}".lines() == [
+    "incompatible:",
+    "  word 0 meant some(red), and now means some(green)",
+    "  word 1 meant some(green), and now means some(red)",
+  ]
 }
 
 // Gives these lines the first line and the checksum of a saved layout.
