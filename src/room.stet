@@ -6,13 +6,15 @@
 // its choice's, and counts from its own `origin` there. A field gets its own.
 
 import ./assembly { assemble_choice, assemble_record }
-import ./code_sets { CodeSet, CodeSets, Row, RowSearch, no_codes, no_fields }
+import ./code_sets { CodeSet, CodeSets, no_codes }
 import ./matching { places_of }
 import ./nodes { Case, Choice, Field, Node, word_bits }
 import ./planner
 import ./ranges { Piece, Range }
+import ./rows { Row, RowSearch, no_fields, rows_in }
 import ./scanning { next_in_case }
 import ./shapes { Shape, Trail }
+import ./views { View, moved, under_all }
 
 // A part is `held` if it's inside a field that has another's bits above it, and otherwise `open`. A
 // layout grows in those two stages, and so does each such field.
@@ -214,8 +216,8 @@ fn Room.grow_record(
     } else if value_count(shape) > field.node.value_count {
       bits = lower.bits + field.node.bits
       upper = @codes_of_fields(fields[at + 1..])
-      common = @sets.under_all(free.set, free.start_of(origin), upper, bits)
-      own = Free(@sets.rows_in(common, 0, bits, lower))
+      common = under_all(edit @sets, free.set, free.start_of(origin), upper, bits)
+      own = Free(rows_in(edit @sets, View(@sets, common, 0, bits), lower))
     }
 
     part = @grow_field(field.node, shape, stage, is_held, edit own) catch e {
@@ -257,7 +259,8 @@ fn Room.grow_field(
 fn Room.find_room(edit self, edit free: Free, origin: i128, wanted: i128) -> (i128, i128)
     fails NoRoom {
   if not free.is_listed() {
-    found = @sets.first_rows(@free_from(free, origin), wanted, edit free.rows)
+    later = @free_from(free, origin)
+    found = free.rows.first_rows(@sets, later, wanted)
     if found is some(start) { return (start - origin, wanted) }
 
     @list_codes(edit free)
@@ -277,7 +280,9 @@ fn Room.free_from(edit self, free: Free, origin: i128) -> CodeSet {
 fn Room.list_codes(edit self, edit free: Free) {
   if free.is_listed() { return }
 
-  free = Free(@sets.rows_in(free.set, free.rows.origin, free.rows.bits, free.rows.row))
+  free = Free(
+    rows_in(edit @sets, View(@sets, free.set, free.rows.origin, free.rows.bits), free.rows.row)
+  )
 }
 
 fn Room.use(edit self, node: Node, edit free: Free, origin: i128) {
@@ -294,12 +299,12 @@ fn Room.use_stretch(edit self, size: i128, edit free: Free, origin: i128) {
 
 fn Room.use_codes(edit self, codes: CodeSet, edit free: Free, origin: i128) {
   rows = @sets.stack(codes, free.rows.row.codes, free.rows.row.bits)
-  free.set = @sets.without(free.set, @sets.moved(rows, free.start_of(origin)))
+  free.set = @sets.without(free.set, moved(edit @sets, rows, free.start_of(origin)))
 }
 
 fn Room.codes_at(edit self, node: Node, origin: i128) -> CodeSet {
   if node.has_holes() {
-    @sets.moved(@codes_of(node), origin)
+    moved(edit @sets, @codes_of(node), origin)
   } else {
     @sets.stretch(origin, node.span())
   }
