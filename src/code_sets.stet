@@ -104,6 +104,11 @@ pub fn CodeSets.without(edit self, a: CodeSet, b: CodeSet) -> CodeSet {
   @combine(:difference, a, b, edit known)
 }
 
+// The set's codes that are at least `start`.
+pub fn CodeSets.from(edit self, set: CodeSet, start: i128) -> CodeSet {
+  @without(set, @stretch(0, start))
+}
+
 pub fn CodeSets.intersection(edit self, a: CodeSet, b: CodeSet) -> CodeSet {
   @without(a, @without(a, b))
 }

@@ -6,15 +6,15 @@
 // its choice's, and counts from its own `origin` there. A field gets its own.
 
 import ./assembly { assemble_choice, assemble_record }
-import ./code_sets { CodeSet, CodeSets, no_codes }
+import ./code_sets { CodeSets, no_codes }
+import ./free_codes { FieldCodes, FreeCodes }
 import ./matching { places_of }
+import ./node_codes { codes_of }
 import ./nodes { Case, Choice, Field, Node, word_bits }
 import ./planner
 import ./ranges { Piece, Range }
-import ./rows { Row, RowSearch, no_fields, rows_in }
 import ./scanning { next_in_case }
 import ./shapes { Shape, Trail }
-import ./views { View, moved, under_all }
 
 // A part is `held` if it's inside a field that has another's bits above it, and otherwise `open`. A
 // layout grows in those two stages, and so does each such field.
@@ -23,24 +23,7 @@ pub type Stage = held | open
 // `is_woven` says that there were free codes, but that they made too many runs.
 pub data NoRoom { trail: Trail = [], is_woven: Bool = false }
 
-// A code is free if the set has its row. Listing a top field's free codes means reading the whole
-// layout, so it's given its record's set, and searches that. `records` is how many have grown in
-// it.
-type Free { set: CodeSet, rows: RowSearch, records: Int = 0 }
-
-// The set's rows are counted from `origin`.
-fn Free.new(set: CodeSet, origin: i128 = 0, row: Row = no_fields) -> Free {
-  Free { set, rows: RowSearch(origin, word_bits + 1, row) }
-}
-
-fn Free.is_listed(self) -> Bool { @rows.row.bits == 0 }
-
-// Where this code's row starts in the set.
-fn Free.start_of(self, code: i128) -> i128 { @rows.origin + (code << @rows.row.bits) }
-
-// Each record that grows in a field makes a search of its own, which is quicker in a list. So after
-// this many, the field's codes are listed after all. That changes no place.
-const max_unlisted_records = 8
+fn NoRoom.inside(self, name: Text) -> NoRoom { NoRoom { ..self, trail: [name] + @trail } }
 
 // What a range gains at one end is split into at most this many pieces. Otherwise it could take
 // one hole for each of its numbers.
@@ -60,9 +43,9 @@ pub fn Room.new() -> Room { Room { sets: CodeSets() } }
 // The shape has to be legal, and to have all of the root's values.
 pub fn Room.grow_within(edit self, root: Node, shape: Shape, stage: Stage, bits: Int) -> Node
     fails NoRoom {
-  free = @sets.without(@sets.stretch(0, i128(1) << bits), @codes_of(root))
+  free = @sets.without(@sets.stretch(0, i128(1) << bits), codes_of(edit @sets, root))
   loop {
-    var left = Free(free)
+    var left = FreeCodes(free)
     return @grow(root, shape, stage, edit left, 0) catch e {
       if not e.is_woven or @needs_whole_rows { fail e }
 
@@ -78,7 +61,7 @@ fn Room.grow(
   node: Node,
   shape: Shape,
   stage: Stage,
-  edit free: Free,
+  edit free: FreeCodes,
   origin: i128,
 ) -> Node fails NoRoom {
   match node.form {
@@ -90,11 +73,9 @@ fn Room.grow(
       Node.of_range(Range.of(pieces) else panic("a range's new codes were free"))
     }
     :record(fields) if shape is :record(parts) => {
-      grown = @grow_record(node, fields, parts, stage, free, origin)
+      grown = @grow_record(node, fields, parts, stage, free.for_fields(origin))
       if grown.value_count > node.value_count {
-        @use(grown, edit free, origin)
-        free.records += 1
-        if free.records == max_unlisted_records { @list_codes(edit free) }
+        free.remove_grown_record(edit @sets, grown, origin)
       }
 
       grown
@@ -110,15 +91,15 @@ fn Room.place_numbers(
   edit self,
   low: i128,
   high: i128,
-  edit free: Free,
+  edit free: FreeCodes,
   origin: i128,
 ) -> List<Piece> fails NoRoom {
   var pieces = List<Piece>(), next = low
   while next <= high {
     if pieces.size == max_new_pieces { fail NoRoom {} }
 
-    (start, size) = @find_room(edit free, origin, high - next + 1)
-    @use_stretch(size, edit free, origin + start)
+    (start, size) = @find_room(edit free, origin, high - next + 1) else fail NoRoom {}
+    free.remove_stretch(edit @sets, origin + start, size)
     pieces.push(Piece {
       start: u64(start),
       last: u64(start + size - 1),
@@ -130,6 +111,15 @@ fn Room.place_numbers(
   }
 
   pieces
+}
+
+// The start and size of the first `wanted` free codes in a row, counting from `origin`. If there
+// aren't that many, it's the first of the longest stretches.
+fn Room.find_room(edit self, edit free: FreeCodes, origin: i128, wanted: i128) -> (i128, i128)? {
+  if free.first_stretch(edit @sets, origin, wanted) is some(start) { return (start, wanted) }
+
+  size = free.longest_stretch(edit @sets, origin)
+  if size == 0 { none } else { (try free.first_stretch(edit @sets, origin, size), size) }
 }
 
 // Merges the pieces whose codes follow on as their numbers do.
@@ -152,7 +142,7 @@ fn Room.grow_choice(
   choice: Choice,
   parts: [(Text, Shape)],
   stage: Stage,
-  edit free: Free,
+  edit free: FreeCodes,
   origin: i128,
 ) -> Node fails NoRoom {
   var cases = Map<Text, Case>(), bits = node.bits
@@ -166,7 +156,7 @@ fn Room.grow_choice(
         continue
       }
     } catch e {
-      fail NoRoom { ..e, trail: [name] + e.trail }
+      fail e.inside(name)
     }
 
     bits = max(bits, case.node.bits)
@@ -183,49 +173,42 @@ fn Room.grow_choice(
 }
 
 // A new case's payload is planned afresh, and takes the first stretch that has room for its span.
-fn Room.place_case(edit self, payload: Shape, edit free: Free, origin: i128) -> Case fails NoRoom {
+fn Room.place_case(edit self, payload: Shape, edit free: FreeCodes, origin: i128) -> Case
+    fails NoRoom {
   node = planner.plan(payload, is_in_choice: true) catch _ { fail NoRoom {} }
-  (offset, size) = @find_room(edit free, origin, node.span())
-  if size < node.span() { fail NoRoom {} }
-
-  @use(node, edit free, origin + offset)
+  offset = free.first_stretch(edit @sets, origin, node.span()) else fail NoRoom {}
+  free.remove(edit @sets, node, origin + offset)
   Case { offset: u64(offset), node }
 }
 
-// Goes from the lowest field up. A field's code is free if it makes a free code of the record with
-// all of the other fields' values, including those that the lower ones have just gained.
+// Goes from the lowest field up, so a field's new codes have to be free with the values that the
+// lower ones have just gained.
 fn Room.grow_record(
   edit self,
   node: Node,
   fields: [Field],
   parts: [(Text, Shape)],
   stage: Stage,
-  free: Free,
-  origin: i128,
+  take codes: FieldCodes,
 ) -> Node fails NoRoom {
   places = places_of(parts)
   top = fields.find_last_where(field => field.node.bits > 0) else 0
-  var grown = List<(Text, Node)>(), lower = free.rows.row
+  var grown = List<(Text, Node)>()
   for at, field in fields {
     shape = parts[places[field.name]].1
-    is_held = at < top
-
-    var own = Free(no_codes)
-    if not is_held {
-      own = Free(free.set, free.start_of(origin), lower)
-    } else if value_count(shape) > field.node.value_count {
-      bits = lower.bits + field.node.bits
-      upper = @codes_of_fields(fields[at + 1..])
-      common = under_all(edit @sets, free.set, free.start_of(origin), upper, bits)
-      own = Free(rows_in(edit @sets, View(@sets, common, 0, bits), lower))
+    upper = fields[at + 1..]
+    part = {
+      if at < top {
+        @grow_held_field(field.node, shape, stage, codes, upper)
+      } else {
+        var free = codes.of_top_field()
+        @grow(field.node, shape, stage, edit free, 0)
+      }
+    } catch e {
+      fail e.inside(field.name)
     }
 
-    part = @grow_field(field.node, shape, stage, is_held, edit own) catch e {
-      fail NoRoom { ..e, trail: [field.name] + e.trail }
-    }
-
-    if at < fields.size - 1 { lower = @with_field(lower, part) }
-    if @needs_whole_rows { lower.codes = @sets.stretch(0, i128(1) << lower.bits) }
+    if not upper.is_empty() { codes.move_up(edit @sets, part, @needs_whole_rows) }
     grown.push((field.name, part))
   }
 
@@ -239,103 +222,26 @@ fn Room.past_word(edit self, node: Node) -> Node {
   node
 }
 
-fn Room.grow_field(
+// The field goes through both of its own stages during the layout's first.
+fn Room.grow_held_field(
   edit self,
   node: Node,
   shape: Shape,
   stage: Stage,
-  is_held: Bool,
-  edit free: Free,
+  codes: FieldCodes,
+  upper: [Field],
 ) -> Node fails NoRoom {
-  if not is_held { return @grow(node, shape, stage, edit free, 0) }
   if stage == :open { return node }
+
+  // A field that gains no value needs no codes, but its cases may be in a new order.
+  var free = if value_count(shape) > node.value_count {
+    codes.of_held_field(edit @sets, node, upper)
+  } else {
+    FreeCodes(no_codes)
+  }
 
   inner = @grow(node, shape, :held, edit free, 0)
   @grow(inner, shape, :open, edit free, 0)
-}
-
-// The start and size of the first `wanted` free codes in a row, counting from `origin`. If there
-// aren't that many, it's the first of the longest stretches.
-fn Room.find_room(edit self, edit free: Free, origin: i128, wanted: i128) -> (i128, i128)
-    fails NoRoom {
-  if not free.is_listed() {
-    later = @free_from(free, origin)
-    found = free.rows.first_rows(@sets, later, wanted)
-    if found is some(start) { return (start - origin, wanted) }
-
-    @list_codes(edit free)
-  }
-
-  own = @free_from(free, origin)
-  size = min(wanted, @sets.longest(own))
-  if size == 0 { fail NoRoom {} }
-
-  (@sets.first_stretch(own, size) - free.start_of(origin), size)
-}
-
-fn Room.free_from(edit self, free: Free, origin: i128) -> CodeSet {
-  @sets.without(free.set, @sets.stretch(0, free.start_of(origin)))
-}
-
-fn Room.list_codes(edit self, edit free: Free) {
-  if free.is_listed() { return }
-
-  free = Free(
-    rows_in(edit @sets, View(@sets, free.set, free.rows.origin, free.rows.bits), free.rows.row)
-  )
-}
-
-fn Room.use(edit self, node: Node, edit free: Free, origin: i128) {
-  if not node.has_holes() { return @use_stretch(node.span(), edit free, origin) }
-
-  @use_codes(@codes_of(node), edit free, origin)
-}
-
-fn Room.use_stretch(edit self, size: i128, edit free: Free, origin: i128) {
-  if not free.is_listed() { return @use_codes(@sets.stretch(0, size), edit free, origin) }
-
-  free.set = @sets.without(free.set, @sets.stretch(free.start_of(origin), size))
-}
-
-fn Room.use_codes(edit self, codes: CodeSet, edit free: Free, origin: i128) {
-  rows = @sets.stack(codes, free.rows.row.codes, free.rows.row.bits)
-  free.set = @sets.without(free.set, moved(edit @sets, rows, free.start_of(origin)))
-}
-
-fn Room.codes_at(edit self, node: Node, origin: i128) -> CodeSet {
-  if node.has_holes() {
-    moved(edit @sets, @codes_of(node), origin)
-  } else {
-    @sets.stretch(origin, node.span())
-  }
-}
-
-fn Room.codes_of(edit self, node: Node) -> CodeSet {
-  if not node.has_holes() { return @sets.stretch(0, node.span()) }
-
-  var codes = no_codes
-  match node.form {
-    :number(range) => for piece in range.by_code {
-      codes = @sets.union(codes, @sets.stretch(piece.start, i128(piece.last) - piece.start + 1))
-    }
-    :record(fields) => codes = @codes_of_fields(fields)
-    :choice(choice) => for _, case in choice.cases {
-      codes = @sets.union(codes, @codes_at(case.node, case.offset))
-    }
-  }
-
-  codes
-}
-
-// The codes of these fields, if the first were at bit 0.
-fn Room.codes_of_fields(edit self, fields: [Field]) -> CodeSet {
-  var row = no_fields
-  for field in fields { row = @with_field(row, field.node) }
-  row.codes
-}
-
-fn Room.with_field(edit self, lower: Row, node: Node) -> Row {
-  Row { codes: @sets.stack(@codes_of(node), lower.codes, lower.bits), bits: lower.bits + node.bits }
 }
 
 // Any count that's too high for a word is given as this one.

@@ -2,7 +2,7 @@
 // record's codes, with each value of the fields below it.
 
 import ./code_sets { CodeSet, CodeSets, no_codes, only_zero }
-import ./views { View, ViewKey }
+import ./views { View, ViewKey, moved }
 
 // The codes that a record's lower fields have in their bits. A set is cut into rows of that size,
 // and is said to have a row if it has all of those codes there.
@@ -10,6 +10,8 @@ pub data Row { codes: CodeSet, bits: Int }
 
 // With no field below, each code is a row.
 pub const no_fields = Row { codes: only_zero, bits: 0 }
+
+fn Row.has_holes(self, sets: CodeSets) -> Bool { sets.longest(@codes) < i128(1) << @bits }
 
 // Where a view has been found to have all of a set's codes.
 type Covered = Set<(ViewKey, CodeSet)>
@@ -68,26 +70,54 @@ fn rows_with(
 
 type End = head | tail
 
-// Searches for rows among the 2^bits codes from `origin`, and remembers what it has seen. That
-// stays true whatever set is searched next. `too_many` is the least count that each view has
+// Searches for rows, which are numbered from the code `origin`, and remembers what it has seen.
+// That stays true whatever set is searched next. `too_many` is the least count that each view has
 // lacked.
 pub type RowSearch {
   pub readonly origin: i128,
-  pub readonly bits: Int,
   pub readonly row: Row,
   too_many: Map<ViewKey, i128> = Map(),
   ends: Map<(ViewKey, End), i128> = Map(),
   covered: Covered = Set(),
 }
 
-pub fn RowSearch.new(origin: i128, bits: Int, row: Row) -> RowSearch {
-  RowSearch { origin, bits, row }
+pub fn RowSearch.new(origin: i128, row: Row) -> RowSearch { RowSearch { origin, row } }
+
+// The code at which the row of this number starts.
+pub fn RowSearch.start_of(self, number: i128) -> i128 { @origin + (number << @row.bits) }
+
+// The codes in the rows that have these numbers, counting from the row `first`.
+pub fn RowSearch.codes_of(self, edit sets: CodeSets, numbers: CodeSet, first: i128) -> CodeSet {
+  moved(edit sets, sets.stack(numbers, @row.codes, @row.bits), @start_of(first))
 }
 
-// The start of the first stretch of `count` rows among those that `rows_in` gives. It stops there,
-// and makes no set, so it takes far less time and memory than listing them all.
-pub fn RowSearch.first_rows(edit self, sets: CodeSets, set: CodeSet, count: i128) -> i128? {
-  @find(sets, View(sets, set, @origin, @bits), count)
+// The codes in `count` rows, from the row `first` on.
+pub fn RowSearch.codes_of_stretch(self, edit sets: CodeSets, first: i128, count: i128) -> CodeSet {
+  if not @row.has_holes(sets) { return sets.stretch(@start_of(first), count << @row.bits) }
+
+  @codes_of(edit sets, sets.stretch(0, count), first)
+}
+
+// The lowest row, from the row `first` on, at which the set has a stretch of `count` rows. It stops
+// there, so it takes far less time and memory than `rows_in` does to list them all.
+pub fn RowSearch.first_rows(
+  edit self,
+  edit sets: CodeSets,
+  set: CodeSet,
+  first: i128,
+  count: i128,
+) -> i128? {
+  later = sets.from(set, @start_of(first))
+  if @row == no_fields {
+    // A set knows its own stretches, so there's no need to search.
+    return if sets.longest(later) < count {
+      none
+    } else {
+      sets.first_stretch(later, count) - @origin
+    }
+  }
+
+  @find(sets, View(sets, later, @origin, max(sets.bits(later), @row.bits)), count)
 }
 
 // allow(may-not-terminate): each call has one bit fewer.
@@ -96,8 +126,7 @@ fn RowSearch.find(edit self, sets: CodeSets, view: View, count: i128) -> i128? {
   rows = i128(1) << (view.bits - row.bits)
   if rows < count { return none }
 
-  has_holes = sets.longest(row.codes) < i128(1) << row.bits
-  needed = if has_holes { sets.longest(row.codes) } else { count << row.bits }
+  needed = if row.has_holes(sets) { sets.longest(row.codes) } else { count << row.bits }
   if view.most_in_a_row(sets) < needed { return none }
   if @too_many.get(view.key()) is some(least) and count >= least { return none }
 

@@ -21,17 +21,20 @@ test "rows and the codes under others are those that trying each would find" (se
 test "the first rows of each count are those that trying each would find" (seed: Int) {
   var rng = random.new(seed), sets = CodeSets()
   codes = random_codes(edit rng, 7)
-  bits = rng.between(1, 3)
+  bits = rng.between(0, 3)
   few = random_codes(edit rng, bits)
   (set, row) = (set_of(edit sets, codes), Row { codes: set_of(edit sets, few), bits })
   origin = rng.below(40)
   rows = codes_where(128 >> bits, at => few.all(low => codes.has(origin + (at << bits) + low)))
 
   // What one search remembers mustn't mislead the next, whether that wants more rows or fewer.
-  var search = RowSearch(origin, 7, row), counts = List.filled_by((128 >> bits) + 1, at => at + 1)
+  var search = RowSearch(origin, row), counts = List.filled_by((128 >> bits) + 1, at => at + 1)
   rng.shuffle(edit counts)
   for count in counts {
-    first = rows.first_where(start => rows.count(at => start <= at < start + count) == count)
-    expect search.first_rows(sets, set, count) == first.map(start => i128(start))
+    starts = rows.filter(start => rows.count(at => start <= at < start + count) == count)
+    for from in [0, rng.below(20)] {
+      first = starts.first_where(start => start >= from)
+      expect search.first_rows(edit sets, set, from, count) == first.map(start => i128(start))
+    }
   }
 }
