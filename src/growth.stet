@@ -6,7 +6,7 @@ import ./meaning { is_plan_of }
 import ./nodes { Node, word_bits }
 import ./planner { ShapeError, ShapeProblem }
 import ./releases { compare }
-import ./room { Room, value_count }
+import ./room { NoRoom, PastWord, Room, value_count }
 import ./separate_tags { bits_with_separate_tags }
 import ./shapes { Shape, Trail, are_legal, is_legal, message_at }
 
@@ -53,15 +53,16 @@ fn place(root: Node, shape: Shape) -> Node fails GrowError {
   claim never fails GrowError { problem: :illegal(_), .. }
 
   var room = Room()
-  held = room.grow_within(root, shape, :held, word_bits + 1) catch e {
-    fail GrowError { trail: e.trail, problem: :no_room }
+  held = room.grow_held(root, shape) catch e {
+    fail match e {
+      NoRoom(lack) => GrowError { trail: lack.trail, problem: :no_room }
+      PastWord(_) => GrowError { problem: :too_wide }
+    }
   }
-
-  if room.is_past_word { fail GrowError { problem: :too_wide } }
 
   fewest = max(held.bits, fewest_bits(value_count(shape)))
   for bits in fewest..=min(word_bits, tagged_bits(shape)) {
-    return room.grow_within(held, shape, :open, bits) catch _ { continue }
+    return room.grow_open(held, shape, bits) catch _ { continue }
   }
 
   fail GrowError { problem: :too_wide }

@@ -10,7 +10,7 @@ import ./code_sets { CodeSets, no_codes }
 import ./free_codes { FieldCodes, FreeCodes }
 import ./matching { places_of }
 import ./node_codes { codes_of }
-import ./nodes { Case, Choice, Field, Node, word_bits }
+import ./nodes { Bits, Case, Choice, Field, Node, word_bits }
 import ./planner
 import ./ranges { Piece, Range }
 import ./scanning { next_in_case }
@@ -18,30 +18,40 @@ import ./shapes { Shape, Trail }
 
 // A part is `held` if it's inside a field that has another's bits above it, and otherwise `open`. A
 // layout grows in those two stages, and so does each such field.
-pub type Stage = held | open
+type Stage = held | open
 
 // `is_woven` says that there were free codes, but that they made too many runs.
 pub data NoRoom { trail: Trail = [], is_woven: Bool = false }
 
 fn NoRoom.inside(self, name: Text) -> NoRoom { NoRoom { ..self, trail: [name] + @trail } }
 
+// There were free codes, but their words need a 65th bit.
+pub data PastWord {}
+
 // What a range gains at one end is split into at most this many pieces. Otherwise it could take
 // one hole for each of its numbers.
 const max_new_pieces = 64
 
 // With `needs_whole_rows`, a field takes a code only if the lower fields' holes are free there too.
-// `is_past_word` says that a held part found codes whose words need a 65th bit. That's kept for
-// later, since another part's lack of room has to be reported first.
-pub type Room {
-  sets: CodeSets,
-  needs_whole_rows: Bool = false,
-  pub readonly is_past_word: Bool = false,
-}
+// `postponed` is a refusal that's only given if no part lacks room.
+pub type Room { sets: CodeSets, needs_whole_rows: Bool = false, postponed: PastWord? = none }
 
 pub fn Room.new() -> Room { Room { sets: CodeSets() } }
 
-// The shape has to be legal, and to have all of the root's values.
-pub fn Room.grow_within(edit self, root: Node, shape: Shape, stage: Stage, bits: Int) -> Node
+// The first stage. The shape has to be legal, and to have all of the root's values.
+pub fn Room.grow_held(edit self, root: Node, shape: Shape) -> Node fails NoRoom | PastWord {
+  grown = @grow_within(root, shape, :held, word_bits + 1)
+  if @postponed is some(refusal) { fail refusal }
+
+  grown
+}
+
+// The second stage, which takes what the first returned. It only uses words of this many bits.
+pub fn Room.grow_open(edit self, root: Node, shape: Shape, bits: Bits) -> Node fails NoRoom {
+  @grow_within(root, shape, :open, bits)
+}
+
+fn Room.grow_within(edit self, root: Node, shape: Shape, stage: Stage, bits: Int) -> Node
     fails NoRoom {
   free = @sets.without(@sets.stretch(0, i128(1) << bits), codes_of(edit @sets, root))
   loop {
@@ -64,26 +74,43 @@ fn Room.grow(
   edit free: FreeCodes,
   origin: i128,
 ) -> Node fails NoRoom {
-  match node.form {
-    :number(_) if stage == :held => node
-    :number(range) if shape is :range(low, high) => {
-      above = @place_numbers(i128(range.high) + 1, high, edit free, origin)
-      below = @place_numbers(low, i128(range.low) - 1, edit free, origin)
-      pieces = joined(below + range.by_number + above)
-      Node.of_range(Range.of(pieces) else panic("a range's new codes were free"))
-    }
-    :record(fields) if shape is :record(parts) => {
-      grown = @grow_record(node, fields, parts, stage, free.for_fields(origin))
-      if grown.value_count > node.value_count {
-        free.remove_grown_record(edit @sets, grown, origin)
-      }
+  {
+    match node.form {
+      :number(_) if stage == :held => node
+      :number(range) if shape is :range(low, high) =>
+        @grow_range(range, low, high, edit free, origin)
+      :record(fields) if shape is :record(parts) => {
+        grown = @grow_record(fields, parts, stage, free.for_fields(origin))
+        if grown.value_count > node.value_count {
+          free.remove_grown_record(edit @sets, grown, origin)
+        }
 
-      grown
+        grown
+      }
+      :choice(choice) if shape is :choice(parts) =>
+        @grow_choice(node, choice, parts, stage, edit free, origin)
+      else => panic("a part that changes its kind is refused before this")
     }
-    :choice(choice) if shape is :choice(parts) =>
-      @grow_choice(node, choice, parts, stage, edit free, origin)
-    else => panic("a part that changes its kind is refused before this")
+  } catch PastWord(refusal) {
+    // The release will be refused, but a lack of room has to be reported first. So the other parts
+    // are still tried, with this one left as it was.
+    @postponed = refusal
+    node
   }
+}
+
+fn Room.grow_range(
+  edit self,
+  range: Range,
+  low: Int,
+  high: Int,
+  edit free: FreeCodes,
+  origin: i128,
+) -> Node fails NoRoom {
+  above = @place_numbers(i128(range.high) + 1, high, edit free, origin)
+  below = @place_numbers(low, i128(range.low) - 1, edit free, origin)
+  pieces = joined(below + range.by_number + above)
+  Node.of_range(Range.of(pieces) else panic("a range's new codes were free"))
 }
 
 // Takes the first stretch that has room for all of the numbers, or else the longest ones.
@@ -144,7 +171,7 @@ fn Room.grow_choice(
   stage: Stage,
   edit free: FreeCodes,
   origin: i128,
-) -> Node fails NoRoom {
+) -> Node fails NoRoom | PastWord {
   var cases = Map<Text, Case>(), bits = node.bits
   for (name, payload) in parts {
     case = {
@@ -164,7 +191,7 @@ fn Room.grow_choice(
     cases[name] = case
   }
 
-  if bits > word_bits { return @past_word(node) }
+  if bits > word_bits { fail PastWord {} }
 
   assemble_choice(cases, bits) catch e {
     if e is :unsound { panic("a choice's new codes were free") }
@@ -185,12 +212,11 @@ fn Room.place_case(edit self, payload: Shape, edit free: FreeCodes, origin: i128
 // lower ones have just gained.
 fn Room.grow_record(
   edit self,
-  node: Node,
   fields: [Field],
   parts: [(Text, Shape)],
   stage: Stage,
   take codes: FieldCodes,
-) -> Node fails NoRoom {
+) -> Node fails NoRoom | PastWord {
   places = places_of(parts)
   top = fields.find_last_where(field => field.node.bits > 0) else 0
   var grown = List<(Text, Node)>()
@@ -212,14 +238,9 @@ fn Room.grow_record(
     grown.push((field.name, part))
   }
 
-  if grown.sum(((_, part)) => part.bits) > word_bits { return @past_word(node) }
+  if grown.sum(((_, part)) => part.bits) > word_bits { fail PastWord {} }
 
   assemble_record(grown) catch _ { panic("a record's fields have their own names, and fit") }
-}
-
-fn Room.past_word(edit self, node: Node) -> Node {
-  @is_past_word = true
-  node
 }
 
 // The field goes through both of its own stages during the layout's first.

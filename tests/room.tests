@@ -51,6 +51,21 @@ test "a lower field whose free code needs a 65th bit is too wide, and not short 
   expect layout.grow(shapes[2]) fails GrowError { trail: [], problem: :too_wide }
 }
 
+test "a part that lacks room is reported, even after another has needed a 65th bit" {
+  // The five values of `small` put the last hole of `rows` just past the end of the word.
+  small = ("small", pair(range(0, 0), range(0, 4)))
+  top = (1 << 62) - 2
+  layout = plan(choice([small, ("rows", pair(range(0, 2), range(0, top / 4 * 3)))]))
+    .grow(choice([small, ("rows", pair(range(0, 2), range(0, top)))]))
+
+  rows = ("rows", pair(range(0, 3), range(0, top)))
+  expect layout.grow(choice([rows, small])) fails GrowError { trail: [], problem: :too_wide }
+  expect layout.grow(choice([rows, ("small", pair(range(0, 1), range(0, 4)))])) fails GrowError {
+    trail: ["small", "low"],
+    problem: :no_room,
+  }
+}
+
 test "a field of no bits grows only if no field after it has any" {
   expect checked_growth([7, 8].map(end => pair(range(0, 4), range(7, end)))).bits() == 4
   expect checked_growth([0, 1].map(end => pair(range(0, end), range(0, end)))).bits() == 2
