@@ -2,7 +2,7 @@
 // before it ran out. So the stretch that a code is in serves as its tag, and needs no bits of its
 // own. A case that would overflow into a new bit is first offered the holes in the other cases.
 
-import ./holes { Stretch, Survey, is_hole_in_run }
+import ./holes { HoleSearch, is_hole_in_run }
 import ./meaning { has_one_part, has_value }
 import ./nodes { Case, Choice, Node, Run, link_runs, word_bits }
 import ./shapes { Value }
@@ -78,31 +78,20 @@ fn place_all(edit choice: Choice, requests: [Request], limit: i128) -> Bool {
 
   choice.runs.clear()
 
-  // For each size, the code below which no hole is large enough. Holes only shrink, so the next
-  // search can start there. The survey helps a search for a size that's new.
-  var searched = Map<i128, i128>(), survey = Survey()
-  var end: i128 = 0
+  var search = HoleSearch(), end: i128 = 0
   for done, Request { position, size } in requests {
     invariant end <= requests[..done].sum(request => request.size)
     invariant 0 <= end <= limit and tile(choice.runs, end) and runs_follow_offsets(choice)
     invariant every at in 0..done { is_placed(choice, requests[at].position, end) }
     invariant every at in done..requests.size { has_no_run(choice, requests[at].position) }
-    invariant every _, start in searched { start >= 0 }
 
     if end + size <= limit {
       place_at_end(edit choice, position, end)
       end += size
-      continue
+    } else {
+      hole = search.next(choice, end, size) else return false
+      place_in_hole(edit choice, position, hole.start, hole.run)
     }
-
-    area = Stretch { start: searched.get(size) else 0, end }
-    hole = holes.search(choice, area, size, edit survey) else return false
-    at = choice.run_at(u64(hole))
-    searched[size] = choice.runs[at].start
-    prove is_hole_in_run(choice, choice.runs[at], 0, hole, size)
-    run_count = choice.runs.size
-    place_in_hole(edit choice, position, hole, at)
-    survey.split_run(at, choice.runs.size - run_count)
   }
 
   true

@@ -6,7 +6,7 @@
 
 import ./nodes { Choice, Field, Node, Run }
 import ./records { shifts_add_up }
-import ./soundness { field_code, has_cases, has_code, runs_follow_offsets }
+import ./soundness { field_code, has_cases, has_code, runs_follow_offsets, tile }
 
 part proofs/holes
 
@@ -45,36 +45,70 @@ fn Stretch.clip(self, start: i128, end: i128, origin: i128) -> Stretch {
 // Where a hole starts. If none is large enough, then a size that none is larger than.
 type Outcome = hole(i128) | at_most(i128)
 
-// What searches have learned of the sizes of a node's holes, and the same for each of its fields or
-// cases, by position. Holes only shrink, so it stays true, and a search passes over whatever is too
-// small for it. One search also comes to the same few areas of an inner node by many routes, whose
-// number can double at each level.
-//
-// `areas` is for a field, and `runs` is for a choice. Each gives a size that no hole there exceeds.
-pub type Survey { areas: Map<Stretch, i128>, runs: List<u64>, parts: Map<Int, Survey> }
+// What searches have learned of the sizes of a node's holes. Holes only shrink, so it stays true,
+// and a search passes over whatever is too small for it.
+type Survey = number | record(Map<Int, FieldSurvey>) | choice(ChoiceSurvey)
+
+fn Survey.new(node: Node) -> Survey {
+  match node.form {
+    :number(_) => :number
+    :record(_) => :record(Map())
+    :choice(_) => :choice(ChoiceSurvey {})
+  }
+}
+
+// Each area has a size that no hole there exceeds. One search comes to the same few areas of a
+// field by many routes, whose number can double at each level.
+type FieldSurvey { areas: Map<Stretch, i128> = Map(), inner: Survey }
+
+// Each run has a size that no hole there exceeds. The cases are by position.
+type ChoiceSurvey { runs: List<u64> = [], cases: Map<Int, Survey> = Map() }
 
 const not_searched = u64.max_value()
 
-pub fn Survey.new() -> Survey { Survey { areas: Map(), runs: [], parts: Map() } }
-
-fn Survey.of_part(edit self, position: Int) -> edit Survey {
-  @parts.get_or_insert(position, Survey())
+// Finds one hole after another in a choice whose cases are being placed. Between two searches, the
+// choice may gain runs at its end, and the run that had the last hole may be cut into several.
+//
+// For each size, `starts` has the code below which no hole is large enough, so the next search can
+// start there. The survey helps a search for a size that's new.
+pub type HoleSearch {
+  starts: Map<i128, u64> = Map(),
+  survey: ChoiceSurvey = ChoiceSurvey {},
+  last_host: Host? = none,
 }
 
-// The run at `at`, in which a hole was just found, has been cut into this many more.
-pub fn Survey.split_run(edit self, at: Int, added: Int) {
-  @runs.replace_range(at, at, List.filled(added, @runs[at]))
-}
+// The index and the last code of a run in which a hole was found.
+type Host { index: Int, last: u64 }
 
-// Returns the start of `size` codes in a row that no case uses. It can miss a hole that's made of
-// several smaller ones, but never misses a single unused code.
-pub fn search(choice: Choice, area: Stretch, size: i128, edit survey: Survey) -> i128? {
-  proved require area.start >= 0, size > 0, runs_follow_offsets(choice)
+pub fn HoleSearch.new() -> HoleSearch { HoleSearch {} }
+
+// Where a hole starts, and the index of the run that it's in.
+pub data Hole { start: i128, run: Int }
+
+// Finds `size` codes in a row that no case uses, among the choice's, which stop at `end`. It can
+// miss a hole that's made of several smaller ones, but never misses a single unused code.
+pub fn HoleSearch.next(edit self, choice: Choice, end: i128, size: i128) -> Hole? {
+  proved require size > 0, tile(choice.runs, end), runs_follow_offsets(choice)
   claim if result is some(hole) {
-    any run in choice.runs { is_hole_in_run(choice, run, 0, hole, size) }
+    0 <= hole.run < choice.runs.size
+      and is_hole_in_run(choice, choice.runs[hole.run], 0, hole.start, size)
   }
 
-  if find_in_choice(choice, 0, area, size, edit survey) is :hole(hole) { hole } else { none }
+  if @last_host.take() is some(host) { @survey.follow_cuts(choice, host) }
+
+  area = Stretch { start: @starts.get(size) else 0, end }
+  :hole(start) = find_in_choice(choice, 0, area, size, edit @survey) else return none
+  index = choice.run_at(u64(start))
+  @starts[size] = choice.runs[index].start
+  @last_host = Host { index, last: choice.runs[index].last }
+  Hole { start, run: index }
+}
+
+// Gives each of the runs that the host has been cut into what was known of the whole.
+fn ChoiceSurvey.follow_cuts(edit self, choice: Choice, host: Host) {
+  added = choice.runs[host.index..].find_where(run => run.last == host.last)
+    else panic("a run's last piece ends where it did")
+  @runs.replace_range(host.index, host.index, List.filled(added, @runs[host.index]))
 }
 
 fn find_in_choice(
@@ -82,7 +116,7 @@ fn find_in_choice(
   shift: Int,
   area: Stretch,
   size: i128,
-  edit survey: Survey,
+  edit survey: ChoiceSurvey,
 ) -> Outcome {
   proved require shift >= 0, area.start >= 0, size > 0, runs_follow_offsets(choice)
   claim if result is :hole(hole) {
@@ -105,7 +139,8 @@ fn find_in_choice(
     origin = i128(case.offset) << shift
     outcome: Outcome = if case.node.has_holes() {
       part = area.clip(start, end, origin)
-      find(case.node, shift, part, size, edit survey.of_part(run.position))
+      edit inner = survey.cases.get_or_insert(run.position, Survey(case.node))
+      find(case.node, shift, part, size, edit inner)
     } else {
       :at_most(0)
     }
@@ -165,15 +200,16 @@ fn find_inside(node: Node, shift: Int, area: Stretch, size: i128, edit survey: S
 
   match node.form {
     :number(_) => :at_most(0)
-    :choice(choice) => {
-      outcome = find_in_choice(choice, shift, area, size, edit survey)
+    :choice(choice) if edit survey is :choice(own) => {
+      outcome = find_in_choice(choice, shift, area, size, edit own)
       proof if outcome is :hole(hole) { hole_in_choice(node, choice, shift, hole, size) }
       outcome
     }
-    :record(fields) => {
+    :record(fields) if edit survey is :record(by_index) => {
       var longest: i128 = 0
       for at, field in fields {
-        match find_in_field(field, shift + field.shift, area, size, edit survey.of_part(at)) {
+        edit own = by_index.get_or_insert(at, FieldSurvey { inner: Survey(field.node) })
+        match find_in_field(field, shift + field.shift, area, size, edit own) {
           :hole(hole) => {
             proof hole_in_field(node, field, shift, hole, size)
             return :hole(hole)
@@ -184,6 +220,7 @@ fn find_inside(node: Node, shift: Int, area: Stretch, size: i128, edit survey: S
 
       :at_most(longest)
     }
+    else => panic("a survey has its node's form")
   }
 }
 
@@ -194,7 +231,7 @@ fn find_in_field(
   shift: Int,
   area: Stretch,
   size: i128,
-  edit survey: Survey,
+  edit survey: FieldSurvey,
 ) -> Outcome {
   proved require shift >= 0, area.start >= 0, size > 0
   claim if result is :hole(hole) {
@@ -213,7 +250,7 @@ fn find_in_field(
       continue
     }
 
-    match find(field.node, shift, part, size, edit survey) {
+    match find(field.node, shift, part, size, edit survey.inner) {
       :hole(hole) => {
         proof hole_repeats(field, shift, area.start / period + index, hole, size)
         return :hole(origin + hole)
