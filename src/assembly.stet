@@ -2,10 +2,10 @@
 // grows or is loaded. Working out a choice's runs isn't proved, so they're checked.
 
 import ./meaning { is_owner }
-import ./nodes { Bits, Case, Choice, Node, Run, link_runs }
+import ./nodes { Bits, Case, Choice, Node, Run }
 import ./planner { plan_record }
 import ./scanning { next_in_case }
-import ./soundness { avoids, case_has, has_distinct_names, is_choice, sum_of_counts, tile }
+import ./soundness { avoids, case_has, has_distinct_names, is_choice, tile }
 import ./stretches { case_stretches }
 
 // `unsound` is for parts that share a name or a code, leave code 0 unused or don't fit in the bits.
@@ -29,14 +29,13 @@ pub fn assemble_record(take fields: List<(Text, Node)>) -> Node fails Flaw {
 }
 
 pub fn assemble_choice(take cases: Map<Text, Case>, bits: Bits) -> Node fails Flaw {
-  var choice = Choice { cases, runs: [] }
+  var choice = Choice.without_runs(cases)
   ends = choice.cases.map((_, case) => case.offset + case.node.span())
   end = min(ends.max() else fail :unsound, i128(1) << bits)
   choice.runs = runs_of(choice, end)
-  choice.next_runs = link_runs(choice.runs, choice.cases.size)
   if not is_sound(choice, bits, u64(end - 1)) { fail :unsound }
 
-  Node(bits, u64(end - 1), count_values(choice), :choice(choice))
+  Node.of_choice(bits, u64(end - 1), choice)
 }
 
 // The next valid code of the case at this position.
@@ -142,13 +141,4 @@ spec fn owns_codes_below(choice: Choice, position: Int, end: Int) -> Bool {
   every code in 0..end {
     if case_has(choice, position, code) { is_owner(choice, position, code) }
   }
-}
-
-fn count_values(choice: Choice) -> i128 {
-  claim result == sum_of_counts(choice, choice.cases.size)
-
-  var count: i128 = 0
-  for position in 0..choice.cases.size { count += choice.cases.value_at(position).node.value_count }
-
-  count
 }

@@ -4,10 +4,10 @@
 
 import ./holes { HoleSearch, is_hole_in_run }
 import ./meaning { has_one_part, has_value }
-import ./nodes { Case, Choice, Node, Run, link_runs, word_bits }
+import ./nodes { Case, Choice, Node, Run, word_bits }
 import ./shapes { Value }
 import ./soundness {
-  avoids, has_distinct_names, is_choice, owns_its_codes, runs_follow_offsets, sum_of_counts, tile,
+  avoids, has_distinct_names, is_choice, owns_its_codes, runs_follow_offsets, tile,
 }
 
 part proofs/choices
@@ -31,7 +31,6 @@ pub fn place_cases(take parts: List<(Text, Node)>) -> Node? {
     }
   }
 
-  value_count = parts.sum(((_, node)) => node.value_count)
   widest = parts.map(((_, node)) => node.bits).max() else 0
   declared =
     List.filled_by(parts.size, position => Request { position, size: parts[position].1.span() })
@@ -47,10 +46,9 @@ pub fn place_cases(take parts: List<(Text, Node)>) -> Node? {
 
     limit = i128(1) << bits
     if place_all(edit choice, declared, limit) or place_all(edit choice, largest_first, limit) {
-      choice.next_runs = link_runs(choice.runs, choice.cases.size)
       last = choice.runs[choice.runs.size - 1].last
       proof complete_choice_is_well_formed(choice, planned, bits)
-      node = Node(bits, last, value_count, :choice(choice))
+      node = Node.of_choice(bits, last, choice)
       proof has_values_of_parts(node, planned)
       return node
     }
@@ -63,7 +61,7 @@ fn unplaced_choice(take parts: List<(Text, Node)>) -> Choice {
   proved require has_distinct_names(parts)
   claim is_choice_of(result, parts)
 
-  var choice = Choice { cases: Map(), runs: [] }
+  var choice = Choice.without_runs(Map())
   for (name, node) in take parts { choice.cases[name] = Case { offset: 0, node } }
 
   choice

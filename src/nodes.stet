@@ -2,7 +2,10 @@
 // root's codes are the packed words.
 
 import ./ranges { Range }
-import ./soundness { are_linked, field_code, is_first_run, is_well_formed }
+import ./soundness {
+  are_linked, field_code, is_choice, is_first_run, is_record, is_well_formed, product_of_counts,
+  sum_of_counts,
+}
 
 pub const word_bits = 64
 
@@ -19,7 +22,7 @@ pub type Node {
 } where last <= low_mask(bits)
   claim is_well_formed(@bits, @last, @value_count, @form)
 
-pub fn Node.new(bits: Bits, last: u64, value_count: i128, take form: Form) -> Node {
+fn Node.new(bits: Bits, last: u64, value_count: i128, take form: Form) -> Node {
   proved require is_well_formed(bits, last, value_count, form)
 
   Node { bits, last, value_count, form }
@@ -27,6 +30,23 @@ pub fn Node.new(bits: Bits, last: u64, value_count: i128, take form: Form) -> No
 
 pub fn Node.of_range(take range: Range) -> Node {
   Node(range.last().bit_width(), range.last(), range.count(), :number(range))
+}
+
+pub fn Node.of_record(bits: Bits, last: u64, value_count: i128, take fields: List<Field>) -> Node {
+  proved require is_record(fields, bits, last), value_count == product_of_counts(fields)
+
+  Node(bits, last, value_count, :record(fields))
+}
+
+// This is the only way to make a choice's node, so its runs are always linked.
+pub fn Node.of_choice(bits: Bits, last: u64, take placed: Choice) -> Node {
+  proved require is_choice(placed, bits, last)
+  claim result.bits == bits
+  claim result.form is :choice(choice) and identical(choice.cases, placed.cases)
+
+  next_runs = link_runs(placed.runs, placed.cases.size)
+  choice = Choice { ..placed, next_runs }
+  Node(bits, last, count_values(choice), :choice(choice))
 }
 
 pub type Form = number(Range) | record(List<Field>) | choice(Choice)
@@ -43,12 +63,21 @@ pub fn Field.code_in(self, record_code: u64) -> u64 {
 pub fn Field.is_top_of(self, record: Node) -> Bool { @shift + @node.bits == record.bits }
 
 // The cases are in the order they were declared. The runs are in order of code, and cover them all.
-// For each run, `next_runs` has the index of its case's next one, or else the number of runs. So a
-// case's runs can be listed without reading those of the others, which may lie between them.
-pub data Choice { cases: Map<Text, Case>, runs: List<Run>, next_runs: List<Int> = [] }
+//
+// `Node.of_choice` works out `next_runs`. For each run, it has the index of its case's next one, or
+// else the number of runs. So a case's runs can be listed without reading those of the others.
+pub type Choice {
+  pub cases: Map<Text, Case>,
+  pub runs: List<Run>,
+  pub readonly next_runs: List<Int>,
+}
 
-// Works out a choice's `next_runs`, once its runs are settled.
-pub fn link_runs(runs: [Run], case_count: Size) -> List<Int> {
+// A choice whose runs are still to be worked out.
+pub fn Choice.without_runs(take cases: Map<Text, Case>) -> Choice {
+  Choice { cases, runs: [], next_runs: [] }
+}
+
+fn link_runs(runs: [Run], case_count: Size) -> List<Int> {
   claim are_linked(runs, result)
 
   var links = List.filled(runs.size, 0), upcoming = List.filled(case_count, runs.size)
@@ -67,6 +96,15 @@ pub fn link_runs(runs: [Run], case_count: Size) -> List<Int> {
   }
 
   links
+}
+
+fn count_values(choice: Choice) -> i128 {
+  claim result == sum_of_counts(choice, choice.cases.size)
+
+  var count: i128 = 0
+  for position in 0..choice.cases.size { count += choice.cases.value_at(position).node.value_count }
+
+  count
 }
 
 // A choice's code is its case's offset plus the code of that case's payload. In a grown choice, the

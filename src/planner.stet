@@ -144,7 +144,7 @@ pub fn plan_record(take parts: List<(Text, Node)>) -> Node fails ShapeError {
     proof stack_field(below, fields, last_below, last)
   }
 
-  Node(bits, last, value_count, :record(fields))
+  Node.of_record(bits, last, value_count, fields)
 }
 
 fn plan_choice(take parts: List<(Text, Node)>) -> Node fails ShapeError {

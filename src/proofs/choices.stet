@@ -87,7 +87,6 @@ proof fn complete_choice_is_well_formed(choice: Choice, parts: [(Text, Node)], b
   require 0 <= bits <= word_bits, is_choice_of(choice, parts), is_complete(choice, 1 << bits)
   require every part in parts { part.1.bits <= bits }
   claim is_choice(choice, bits, end_of(choice.runs) - 1)
-  claim sum_of_counts(choice, parts.size) == parts.sum(((_, node)) => node.value_count)
 }
 
 proof fn has_values_of_parts(node: Node, parts: [(Text, Node)]) {
