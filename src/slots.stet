@@ -1,7 +1,7 @@
 // Works out the few tests that say whether a word has some part of a shape.
 
 import ./meaning { is_owner, zero_is_a_code }
-import ./nodes { Choice, Node, Run }
+import ./nodes { Case, Choice, Node, Run }
 import ./soundness { are_linked, has_cases, has_code }
 import ./trails { code_at, field_named, node_at, shift_at }
 import ./windows {
@@ -187,51 +187,80 @@ fn guards_for_case(node: Node, choice: Choice, position: Int, window: Window) ->
   case = choice.cases.value_at(position)
   end = case.offset + min(case.node.last, node.last - case.offset)
   runs = runs_of_case(node, choice, position, end)
+  proof runs_have_own_codes(runs, choice, position, end)
 
-  // A case's first code is its own. `kept` is the last of its own codes so far.
-  var guards = List<Guard>(), kept = runs[0].last
+  bounds = bounds_against_wrapping(window, case, end)
+  masks = masks_between(window, runs, end)
+  if bounds.size + masks.size <= max_guards_per_name { return bounds + masks }
+
+  bounds + [search_among(window, runs)]
+}
+
+// A case's window that goes on past its choice's can wrap around to the choice's first codes. `end`
+// is the last code that's in both.
+fn bounds_against_wrapping(window: Window, case: Case, end: u64) -> List<Guard> {
+  proved require window.is_sound(), case.offset <= end, (end + 1) << window.shift <= window.last + 1
+  claim result.size <= 1 and are_masks(result)
+  claim every word: u64 {
+    passes(result, word)
+      == (case.offset + case.node.last <= end or case.offset <= window.code_in(word) <= end)
+  }
+
+  if case.node.last <= end - case.offset { return [] }
+
+  bound = window.only(case.offset, end)
+  prove every word: u64 {
+    bound.has(word) == (case.offset <= window.code_in(word) <= end)
+  } by {
+    tag_test_is_exact(window, case.offset, end - case.offset, word)
+  }
+
+  [:mask(bound)]
+}
+
+// A mask against each gap between the runs, and against any that's left up to `end`.
+fn masks_between(window: Window, runs: [Run], end: u64) -> List<Guard> {
+  proved require window.is_sound(), (end + 1) << window.shift <= window.last + 1
+  proved require runs.size > 0, are_in_order(runs), runs[runs.size - 1].start <= end
+  claim are_masks(result)
+  claim every word: u64 {
+    code = window.code_in(word)
+    if runs[0].start <= code <= end { passes(result, word) == is_in_runs(runs, code) }
+  }
+
+  var masks = List<Guard>()
   for at in 1..runs.size {
-    invariant kept == runs[at - 1].last and are_masks(guards)
+    invariant are_masks(masks)
     invariant every word: u64 {
       code = window.code_in(word)
-      if code >= case.offset {
-        passes(guards, word) == (code > kept or is_owner(choice, position, code))
+      if code >= runs[0].start {
+        passes(masks, word) == (code > runs[at - 1].last or is_in_runs(runs, code))
       }
     }
 
-    rule_out(edit guards, window, kept, runs[at].start - 1)
-    kept = runs[at].last
+    rule_out(edit masks, window, runs[at - 1].last, runs[at].start - 1)
   }
 
-  rule_out(edit guards, window, kept, end)
+  rule_out(edit masks, window, runs[runs.size - 1].last, end)
+  masks
+}
 
-  // A window that goes on past its choice's can wrap around to the choice's first codes.
-  var bounds = List<Guard>()
-  if end - case.offset < case.node.last {
-    bound = window.only(case.offset, end)
-    prove every word: u64 {
-      bound.has(word) == (case.offset <= window.code_in(word) <= end)
-    } by {
-      tag_test_is_exact(window, case.offset, end - case.offset, word)
-    }
-
-    bounds.push(:mask(bound))
-  }
-
-  if bounds.size + guards.size <= max_guards_per_name { return bounds + guards }
+// One guard that does the work of all of those masks.
+fn search_among(window: Window, take runs: List<Run>) -> Guard {
+  proved require are_in_order(runs)
+  claim result is :search(search) and search.runs == runs
+  claim every word: u64 { result.has(word) == is_in_runs(runs, window.code_in(word)) }
 
   search = RunSearch { window, runs }
 
   // Without this step, the search for the proof is too long for an importer.
   prove every word: u64 {
-    if window.code_in(word) <= end {
-      search.has(word) == is_owner(choice, position, window.code_in(word))
-    }
+    search.has(word) == is_in_runs(search.runs, window.code_in(word))
   } by {
-    search_is_exact(search, choice, position, end, word)
+    search_is_exact(search, word)
   }
 
-  bounds + [:search(search)]
+  :search(search)
 }
 
 // The runs of the case at this position that start by `end`, in order.

@@ -61,11 +61,25 @@ spec fn are_runs_of(runs: [Run], choice: Choice, position: Int, end: Int) -> Boo
     }
 }
 
-proof fn search_is_exact(search: RunSearch, choice: Choice, position: Int, end: Int, word: u64) {
-  require are_runs_of(search.runs, choice, position, end + 1)
+spec fn are_in_order(runs: [Run]) -> Bool {
+  (every run in runs { run.start <= run.last }) and every j in 0..runs.size {
+    every i in 0..j { runs[i].last < runs[j].start }
+  }
+}
+
+spec fn is_in_runs(runs: [Run], code: Int) -> Bool {
+  any run in runs { run.start <= code <= run.last }
+}
+
+proof fn runs_have_own_codes(runs: [Run], choice: Choice, position: Int, end: Int) {
+  require are_runs_of(runs, choice, position, end + 1)
   require every run in choice.runs { run.start <= run.last }
 
-  spec code = search.window.code_in(word)
+  claim are_in_order(runs)
+  claim every code in 0..end + 1 { is_in_runs(runs, code) == is_owner(choice, position, code) }
+}
 
-  claim if code <= end { search.has(word) == is_owner(choice, position, code) }
+proof fn search_is_exact(search: RunSearch, word: u64) {
+  require are_in_order(search.runs)
+  claim search.has(word) == is_in_runs(search.runs, search.window.code_in(word))
 }
