@@ -92,6 +92,19 @@ pub fn CodeSets.stretch(edit self, start: i128, size: i128) -> CodeSet {
   @join(low, high, bits)
 }
 
+// The set's codes that are at least `start`.
+// allow(may-not-terminate): each call has one bit fewer.
+pub fn CodeSets.from(edit self, set: CodeSet, start: i128) -> CodeSet {
+  if start <= 0 { return set }
+
+  Entry { bits, low, high, .. } = @entries[set]
+  if start >= i128(1) << bits { return no_codes }
+
+  new_low = @from(low, start)
+  new_high = @from(high, start - (i128(1) << (bits - 1)))
+  @join(new_low, new_high, bits)
+}
+
 type Operation = union | difference
 
 pub fn CodeSets.union(edit self, a: CodeSet, b: CodeSet) -> CodeSet {
@@ -102,11 +115,6 @@ pub fn CodeSets.union(edit self, a: CodeSet, b: CodeSet) -> CodeSet {
 pub fn CodeSets.without(edit self, a: CodeSet, b: CodeSet) -> CodeSet {
   var known = Known()
   @combine(:difference, a, b, edit known)
-}
-
-// The set's codes that are at least `start`.
-pub fn CodeSets.from(edit self, set: CodeSet, start: i128) -> CodeSet {
-  @without(set, @stretch(0, start))
 }
 
 pub fn CodeSets.intersection(edit self, a: CodeSet, b: CodeSet) -> CodeSet {

@@ -13,6 +13,7 @@ test "sets are joined, subtracted, moved and stacked as lists are" (seed: Int) {
   expect sets.union(a_set, b_set) == set_of(edit sets, b + a)
   expect sets.without(a_set, b_set) == set_of(edit sets, a.filter(code => not b.has(code)))
   expect sets.intersection(a_set, b_set) == set_of(edit sets, a.filter(code => b.has(code)))
+  expect sets.from(a_set, offset) == set_of(edit sets, a.filter(code => code >= offset))
   expect moved(edit sets, a_set, offset) == set_of(edit sets, a.map(code => code + offset))
   expect sets.stack(a_set, b_set, 3)
     == set_of(edit sets, a.flat_map(high => b.map(low => high * 8 + low)))

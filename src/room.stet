@@ -23,7 +23,10 @@ type Stage = held | open
 // `is_woven` says that there were free codes, but that they made too many runs.
 pub data NoRoom { trail: Trail = [], is_woven: Bool = false }
 
-fn NoRoom.inside(self, name: Text) -> NoRoom { NoRoom { ..self, trail: [name] + @trail } }
+fn NoRoom.inside(take self, name: Text) -> NoRoom {
+  @trail.insert(0, name)
+  self
+}
 
 // There were free codes, but their words need a 65th bit.
 pub data PastWord {}
