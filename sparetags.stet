@@ -7,23 +7,25 @@ import ./src/accessors {
   get_is_right, is_reset_at, matches_is_right, position_is_right, select_is_right, set_is_right,
 }
 import ./src/codec
-import ./src/counting { codes_below, count_is_exact }
 import ./src/diagram
 import ./src/growth
-import ./src/likeness { alike_keeps_meaning, other_has_code }
 import ./src/matching { shape_of }
-import ./src/meaning { has_value, has_what_it_means, means, one_code_per_value, one_value_per_code }
 import ./src/nodes { Node, word_bits }
 import ./src/planner
 import ./src/releases { is_real }
 import ./src/saved
-import ./src/separate_tags { bits_with_separate_tags }
 import ./src/shapes { has_shape, is_legal, is_same }
-import ./src/soundness { has_code }
-import ./src/trails { code_at_means_part_at, node_at, number_in, part_at }
 import ./src/validity { Validator }
 import ./src/word_lists { holds }
-import ./src/writes { differ_only_at }
+import ./src/proofs/counting { codes_below, count_is_exact }
+import ./src/proofs/likeness { alike_keeps_meaning, other_has_code }
+import ./src/proofs/meaning {
+  has_value, has_what_it_means, means, one_code_per_value, one_value_per_code,
+}
+import ./src/proofs/separate_tags { bits_with_separate_tags }
+import ./src/proofs/soundness { has_code }
+import ./src/proofs/trails { code_at_means_part_at, node_at, number_in, part_at }
+import ./src/proofs/writes { differ_only_at }
 
 part promises
 

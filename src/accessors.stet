@@ -4,15 +4,15 @@
 // fields are valid. Check a word from outside with `Layout.is_valid` first. A write to a valid word
 // gives a valid word.
 
-import ./meaning { has_value, has_what_it_means, means, owner_has_code, zero_is_a_code }
 import ./nodes { Choice, Node }
 import ./ranges { Range, number_after }
 import ./shapes { Trail, Value, message_at }
 import ./slots { Slot }
-import ./soundness { has_code }
-import ./trails { code_at, code_at_means_part_at, last_step, node_at, number_in, part_at }
 import ./windows { write_is_a_sum }
-import ./writes { differ_only_at, write_changes_nothing_else, write_is_valid, written }
+import ./proofs/meaning { has_value, has_what_it_means, means, owner_has_code, zero_is_a_code }
+import ./proofs/soundness { has_code }
+import ./proofs/trails { code_at, code_at_means_part_at, last_step, node_at, number_in, part_at }
+import ./proofs/writes { differ_only_at, write_changes_nothing_else, write_is_valid, written }
 
 part proofs/accessors
 

@@ -1,12 +1,12 @@
 // Makes a record or a choice from parts whose places are already settled, as they are when a layout
 // grows or is loaded. Working out a choice's runs isn't proved, so they're checked.
 
-import ./meaning { is_owner }
 import ./nodes { Bits, Case, Choice, Node, Run }
 import ./planner { plan_record }
 import ./scanning { next_in_case }
-import ./soundness { avoids, case_has, has_distinct_names, is_choice, tile }
 import ./stretches { case_stretches }
+import ./proofs/meaning { is_owner }
+import ./proofs/soundness { avoids, case_has, has_distinct_names, is_choice, tile }
 
 // `unsound` is for parts that share a name or a code, leave code 0 unused or don't fit in the bits.
 pub type Flaw = unsound | too_many_runs

@@ -3,10 +3,10 @@
 // own. A case that would overflow into a new bit is first offered the holes in the other cases.
 
 import ./holes { HoleSearch, is_hole_in_run }
-import ./meaning { has_one_part, has_value }
 import ./nodes { Case, Choice, Node, Run, word_bits }
 import ./shapes { Value }
-import ./soundness {
+import ./proofs/meaning { has_one_part, has_value }
+import ./proofs/soundness {
   avoids, has_distinct_names, is_choice, owns_its_codes, runs_follow_offsets, tile,
 }
 

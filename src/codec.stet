@@ -1,10 +1,10 @@
 // Turns whole values into codes and back.
 
-import ./meaning { case_code_fits, has_only, has_value, has_what_it_means, means }
 import ./nodes { Field, Node }
-import ./records { is_in_record_span, or_is_sum, stack_code }
 import ./shapes { Trail, Value, message_at }
-import ./soundness { bits_below, field_code, has_code, has_fields }
+import ./proofs/meaning { case_code_fits, has_only, has_value, has_what_it_means, means }
+import ./proofs/records { is_in_record_span, or_is_sum, stack_code }
+import ./proofs/soundness { bits_below, field_code, has_code, has_fields }
 
 pub type ValueProblem = wrong_kind | out_of_range(Int) | missing_field(Text) | unknown_name(Text)
 

@@ -2,13 +2,13 @@
 // for the new values, and this decides what's refused, and checks the layout that comes back.
 
 import ./matching { describes, fewest_bits, is_as_narrow_as_tags, places_of, tagged_bits }
-import ./meaning { is_plan_of }
 import ./nodes { Node, word_bits }
 import ./planner { ShapeError, ShapeProblem }
 import ./releases { compare }
 import ./room { NoRoom, PastWord, Room, value_count }
-import ./separate_tags { bits_with_separate_tags }
 import ./shapes { Shape, Trail, are_legal, is_legal, message_at }
+import ./proofs/meaning { is_plan_of }
+import ./proofs/separate_tags { bits_with_separate_tags }
 
 // These are in order of precedence. `illegal` never holds `too_wide`.
 pub type GrowProblem = illegal(ShapeProblem) | lost_value | no_room | too_wide

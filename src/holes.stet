@@ -5,8 +5,8 @@
 // are being searched, one for each pattern of the fields below it.
 
 import ./nodes { Choice, Field, Node, Run }
-import ./records { shifts_add_up }
-import ./soundness { field_code, has_cases, has_code, runs_follow_offsets, tile }
+import ./proofs/records { shifts_add_up }
+import ./proofs/soundness { field_code, has_cases, has_code, runs_follow_offsets, tile }
 
 part proofs/holes
 

@@ -1,10 +1,10 @@
 // Checks a layout against a shape. The planner is proved to need no such checks, but a layout
 // that's grown or loaded has them made on every call.
 
-import ./meaning { is_plan_of }
 import ./nodes { Choice, Field, Node }
-import ./separate_tags { bits_for, bits_with_separate_tags, total_bits, widest_bits }
 import ./shapes { Shape, is_legal }
+import ./proofs/meaning { is_plan_of }
+import ./proofs/separate_tags { bits_for, bits_with_separate_tags, total_bits, widest_bits }
 
 pub fn shape_of(node: Node) -> Shape {
   claim is_legal(result) and is_plan_of(node, result)

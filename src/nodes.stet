@@ -2,7 +2,7 @@
 // root's codes are the packed words.
 
 import ./ranges { Range }
-import ./soundness {
+import ./proofs/soundness {
   are_linked, field_code, is_choice, is_first_run, is_record, is_well_formed, product_of_counts,
   sum_of_counts,
 }

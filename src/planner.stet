@@ -1,12 +1,14 @@
 // Decides where each part of a shape goes.
 
 import ./choices
-import ./meaning { has_all_parts, has_one_part, has_value, is_plan_of }
 import ./nodes { Field, Node, low_mask, word_bits }
 import ./ranges { Range }
-import ./separate_tags { bits_for, bits_with_separate_tags, cases_fit, fields_add_up, widest_bits }
 import ./shapes { Shape, Trail, Value, are_legal, has_shape, is_legal, message_at }
-import ./soundness { has_distinct_names, is_record, product_of_counts, stack_field }
+import ./proofs/meaning { has_all_parts, has_one_part, has_value, is_plan_of }
+import ./proofs/separate_tags {
+  bits_for, bits_with_separate_tags, cases_fit, fields_add_up, widest_bits,
+}
+import ./proofs/soundness { has_distinct_names, is_record, product_of_counts, stack_field }
 
 pub type ShapeProblem = empty_range | no_cases | repeated_name(Text) | too_wide
 

@@ -1,14 +1,14 @@
 // Compares two layouts, to see whether the words stored under one mean the same under the other.
 
 import ./codec { decode }
-import ./likeness { alike, same_values_are_alike }
-import ./meaning { means }
 import ./nodes { Choice, Field, Node }
 import ./ranges { Range, one_code_per_number }
-import ./records { shifts_compose }
 import ./shapes { Value, are_equal, as_calls, is_same }
-import ./soundness { field_code, has_cases, has_code, has_fields }
-import ./telling_words { counterpart, is_at_joint, is_telling, telling_words_settle_it }
+import ./proofs/likeness { alike, same_values_are_alike }
+import ./proofs/meaning { means }
+import ./proofs/records { shifts_compose }
+import ./proofs/soundness { field_code, has_cases, has_code, has_fields }
+import ./proofs/telling_words { counterpart, is_at_joint, is_telling, telling_words_settle_it }
 
 // A word of the old layout that the new one reads differently. `after` is none if it's rejected.
 pub data Change { word: u64, before: Value, after: Value? }

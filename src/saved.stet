@@ -16,7 +16,7 @@ import ./assembly { assemble_choice, assemble_record }
 import ./matching { is_as_narrow_as_tags, shape_of }
 import ./nodes { Bits, Case, Node }
 import ./ranges { Piece, Range, distance }
-import ./separate_tags { bits_with_separate_tags }
+import ./proofs/separate_tags { bits_with_separate_tags }
 
 const first_line = "sparetags layout 1\n"
 

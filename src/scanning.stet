@@ -1,8 +1,8 @@
 // Finds a node's next valid code, without trying the codes one by one.
 
 import ./nodes { Case, Choice, Field, Node }
-import ./records { low_part, next_field }
-import ./soundness { avoids, field_code, has_cases, has_code, has_fields }
+import ./proofs/records { low_part, next_field }
+import ./proofs/soundness { avoids, field_code, has_cases, has_code, has_fields }
 
 // The lowest of the case's codes that's at least `from`, counted as its choice counts them.
 pub fn next_in_case(case: Case, from: i128) -> i128? {

@@ -1,13 +1,13 @@
 // Works out the few tests that say whether a word has some part of a shape.
 
-import ./meaning { is_owner, zero_is_a_code }
 import ./nodes { Case, Choice, Node, Run }
-import ./soundness { are_linked, has_cases, has_code }
-import ./trails { code_at, field_named, node_at, shift_at }
 import ./windows {
   Window, case_window_is_exact, field_window_is_exact, guard_is_exact, span_test_is_exact,
   tag_test_is_exact,
 }
+import ./proofs/meaning { is_owner, zero_is_a_code }
+import ./proofs/soundness { are_linked, has_cases, has_code }
+import ./proofs/trails { code_at, field_named, node_at, shift_at }
 
 part proofs/slots
 

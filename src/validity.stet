@@ -1,13 +1,13 @@
 // Says whether a word stands for a value, without building that value.
 
-import ./counting { has_every_code }
-import ./meaning { is_owner, some_run_has }
 import ./nodes { Choice, Field, Node, Run }
-import ./records { top_field }
 import ./slots { Slot }
-import ./soundness { case_has, field_code, has_cases, has_code, has_fields }
-import ./trails { code_at, field_named, is_node_at, last_step, parts_are_valid }
 import ./windows { Window, field_window_is_exact, span_test_is_exact }
+import ./proofs/counting { has_every_code }
+import ./proofs/meaning { is_owner, some_run_has }
+import ./proofs/records { top_field }
+import ./proofs/soundness { case_has, field_code, has_cases, has_code, has_fields }
+import ./proofs/trails { code_at, field_named, is_node_at, last_step, parts_are_valid }
 
 part proofs/validity
 

@@ -3,8 +3,8 @@
 // no part carries into the bits of another.
 
 import ./nodes { Bits, Case, Field, Node, Shift, low_mask }
-import ./records { field_is_in_span }
-import ./soundness { field_code, has_fields }
+import ./proofs/records { field_is_in_span }
+import ./proofs/soundness { field_code, has_fields }
 
 // `(word - base) & mask` is the node's code, with `shift` bits of other fields below it. That's at
 // most `last` if the code is in the node's span.

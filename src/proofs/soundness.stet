@@ -1,8 +1,8 @@
 // What makes a node well formed, and which codes it then has. Every Node is proved to be well
 // formed where it's made, and the other proofs start from that. Nothing here is compiled.
 
-import ./nodes { Case, Choice, Field, Form, Node, Run }
-import ./ranges { count_of }
+import ../nodes { Case, Choice, Field, Form, Node, Run }
+import ../ranges { count_of }
 
 // Says whether the code stands for a value.
 pub spec fn has_code(node: Node, code: Int) -> Bool {

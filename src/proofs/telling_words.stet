@@ -6,11 +6,11 @@
 
 import ./likeness { alike, case_is_alike, one_code_is_alike, other_has_code }
 import ./meaning { case_code_fits, zero_is_a_code }
-import ./nodes { Case, Choice, Field, Node }
-import ./ranges { Range, one_code_per_number, piece_has_numbers }
 import ./records { is_in_record_span, low_part, next_field, replace_field, shifts_compose }
 import ./soundness { case_has, field_code, has_cases, has_code, has_fields }
 import ./trails { child_named, field_is_found, field_named }
+import ../nodes { Case, Choice, Field, Node }
+import ../ranges { Range, one_code_per_number, piece_has_numbers }
 
 // The code is 0, the end of a piece, or a telling code of one part with 0 in the rest. `other` is
 // what the node is compared with.

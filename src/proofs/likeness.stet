@@ -2,12 +2,12 @@
 // is compiled.
 
 import ./meaning { has_what_it_means, means, one_case_per_code }
-import ./nodes { Choice, Node }
-import ./ranges { one_code_per_number }
 import ./records { fields_make_code }
-import ./shapes { Value, is_same }
 import ./soundness { case_has, field_code, has_cases, has_code }
 import ./trails { field_named }
+import ../nodes { Choice, Node }
+import ../ranges { one_code_per_number }
+import ../shapes { Value, is_same }
 
 pub spec fn alike(a: Node, a_code: Int, b: Node, b_code: Int) -> Bool {
   0 <= a_code <= a.last and 0 <= b_code <= b.last and match a.form {

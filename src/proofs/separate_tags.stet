@@ -1,7 +1,7 @@
 // The layout that the planner is proved never to lose to. Nothing here is compiled.
 
-import ./nodes { Node }
-import ./shapes { Shape }
+import ../nodes { Node }
+import ../shapes { Shape }
 
 // The size of a shape if every choice has a tag beside its widest payload.
 pub spec fn bits_with_separate_tags(shape: Shape) -> Int {

@@ -1,7 +1,7 @@
 // The arithmetic of a record's code. Nothing here is compiled.
 
-import ./nodes { Field, Node }
 import ./soundness { bits_below, field_code, has_fields }
+import ../nodes { Field, Node }
 
 // The part of a record's code that's in its first `count` fields.
 pub spec fn low_part(fields: [Field], count: Int, code: Int) -> Int {

@@ -2,13 +2,13 @@
 // that it has no holes, so this has to be exact. Nothing here is compiled.
 
 import ./meaning { case_code_fits, one_case_per_code }
-import ./nodes { Choice, Field, Node }
-import ./ranges { Range, code_is_in_piece, count_of }
 import ./records { is_in_record_span, stack_code }
 import ./soundness {
   bits_below, case_has, field_code, has_cases, has_code, has_fields, product_of_counts,
   sum_of_counts,
 }
+import ../nodes { Choice, Field, Node }
+import ../ranges { Range, code_is_in_piece, count_of }
 
 // How many of the codes below `end` stand for a value.
 pub spec fn codes_below(node: Node, end: Int) -> Int {

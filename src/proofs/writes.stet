@@ -2,11 +2,11 @@
 // carries into another's bits. Nothing here is compiled.
 
 import ./meaning { case_decides_name, is_owner, means, one_value_per_code, owner_has_code }
-import ./nodes { Choice, Field, Node }
 import ./records { is_in_record_span, is_replacement, replace_field, shifts_compose }
-import ./shapes { Value, is_same }
 import ./soundness { case_has, field_code, has_cases, has_code, has_fields }
 import ./trails { code_at, field_named, node_at, shift_at }
+import ../nodes { Choice, Field, Node }
+import ../shapes { Value, is_same }
 
 // The two values are in the same cases along the trail, and all that's off it is the same.
 pub spec fn differ_only_at(before: Value, after: Value, trail: [Str]) -> Bool {

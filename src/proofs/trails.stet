@@ -2,9 +2,9 @@
 // against this. Nothing here is compiled.
 
 import ./meaning { has_what_it_means, is_owner, means, owner_has_code }
-import ./nodes { Field, Node }
-import ./shapes { Value }
 import ./soundness { field_code, has_code, has_fields }
+import ../nodes { Field, Node }
+import ../shapes { Value }
 
 // Returns none if the value is in another case, or has no such part.
 pub spec fn part_at(value: Value, trail: [Str]) -> Value? {

@@ -1,11 +1,11 @@
 // Which value each code stands for, and why codes and values pair off one to one. The codec, the
 // accessors and the comparison of releases are each proved against this. Nothing here is compiled.
 
-import ./nodes { Choice, Field, Node, Run }
-import ./ranges { one_code_per_number }
 import ./records { fields_make_code }
-import ./shapes { Shape, Value, has_shape, is_same }
 import ./soundness { case_has, field_code, has_cases, has_code, tile }
+import ../nodes { Choice, Field, Node, Run }
+import ../ranges { one_code_per_number }
+import ../shapes { Shape, Value, has_shape, is_same }
 
 // Says whether the code stands for this value.
 pub spec fn means(node: Node, code: Int, value: Value) -> Bool {
