@@ -7,12 +7,12 @@ import ./src/accessors {
   get_is_right, is_reset_at, matches_is_right, position_is_right, select_is_right, set_is_right,
 }
 import ./src/codec
+import ./src/comparison { is_real }
 import ./src/diagram
 import ./src/growth
 import ./src/matching { shape_of }
 import ./src/nodes { Node, word_bits }
 import ./src/planner
-import ./src/releases { is_real }
 import ./src/saved
 import ./src/shapes { has_shape, is_legal, is_same }
 import ./src/validity { Validator }
@@ -41,8 +41,8 @@ pub type ChoiceAccessor = accessors.ChoiceAccessor
 pub type NoSuchPart = accessors.NoSuchPart
 pub type PartKind = accessors.PartKind
 pub type WriteError = accessors.WriteError
-pub type Comparison = releases.Comparison
-pub type Change = releases.Change
+pub type Comparison = comparison.Comparison
+pub type Change = comparison.Change
 pub type GrowError = growth.GrowError
 pub type GrowProblem = growth.GrowProblem
 pub type LoadError = saved.LoadError
@@ -235,7 +235,7 @@ pub fn Layout.choice(self, trail: [Str]) -> ChoiceAccessor fails NoSuchPart {
 // Says whether every valid word of `before` unpacks to the same value under `after`. Swap the two
 // to ask whether an old release can read what a new one stores.
 pub fn compare(before: Layout, after: Layout) -> Comparison {
-  releases.compare(before.root, after.root)
+  comparison.compare(before.root, after.root)
 }
 
 // A layout of the new shape in which every word of this one keeps its meaning. The same layout and

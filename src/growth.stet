@@ -1,10 +1,10 @@
 // Grows a layout to a new shape, so that every old word keeps its meaning. room.stet finds places
 // for the new values, and this decides what's refused, and checks the layout that comes back.
 
+import ./comparison { compare }
 import ./matching { describes, fewest_bits, is_as_narrow_as_tags, places_of, tagged_bits }
 import ./nodes { Node, word_bits }
 import ./planner { ShapeError, ShapeProblem }
-import ./releases { compare }
 import ./room { NoRoom, PastWord, Room, value_count }
 import ./shapes { Shape, Trail, are_legal, is_legal, message_at }
 import ./proofs/meaning { is_plan_of }

@@ -4,12 +4,12 @@ import crc
 import random { Rng }
 import sparetags { GrowError, Layout, Shape, compare, load, plan }
 import ./accessors { expect_accessors_of }
+import ./comparison { expect_verdict }
 import ./diagram { expect_diagram_shows }
 import ./model {
   all_values, bits_with_separate_tags, deep_shape, mixed_shape, small_shape, values_of_every_part,
   wide_shape,
 }
-import ./releases { expect_verdict }
 import ./revisions { add_one_value, enlarge }
 import ./rules { expect_exact_words }
 import ./saving { expect_same_answers }
