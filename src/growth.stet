@@ -2,11 +2,12 @@
 // for the new values, and this decides what's refused, and checks the layout that comes back.
 
 import ./comparison { compare }
-import ./matching { describes, fewest_bits, is_as_narrow_as_tags, places_of, tagged_bits }
+import ./matching { describes, is_as_narrow_as_tags }
 import ./nodes { Node, word_bits }
 import ./planner { ShapeError, ShapeProblem }
-import ./room { NoRoom, PastWord, Room, value_count }
-import ./shapes { Shape, Trail, are_legal, is_legal, message_at }
+import ./room { NoRoom, PastWord, Room }
+import ./shape_sizes { fewest_bits, tagged_bits, value_count }
+import ./shapes { Shape, Trail, are_legal, indexes_by_name, is_legal, message_at }
 import ./proofs/meaning { is_plan_of }
 import ./proofs/separate_tags { bits_with_separate_tags }
 
@@ -103,7 +104,7 @@ fn first_loss(node: Node, shape: Shape) -> Trail? {
   match node.form {
     :number(range) if shape is :range(low, high) and low <= range.low and range.high <= high => none
     :record(fields) if shape is :record(parts) => {
-      places = places_of(parts)
+      places = indexes_by_name(parts)
       for field in fields {
         if loss_in_part(field.name, field.node, parts, places) is some(trail) { return trail }
       }
@@ -112,7 +113,7 @@ fn first_loss(node: Node, shape: Shape) -> Trail? {
       [(try parts.first_where(((name, _)) => not names.has(name))).0]
     }
     :choice(choice) if shape is :choice(parts) => {
-      places = places_of(parts)
+      places = indexes_by_name(parts)
       for name, case in choice.cases {
         if loss_in_part(name, case.node, parts, places) is some(trail) { return trail }
       }

@@ -5,17 +5,11 @@
 // are being searched, one for each pattern of the fields below it.
 
 import ./nodes { Choice, Field, Node, Run }
+import ./stretches { Stretch }
 import ./proofs/records { shifts_add_up }
 import ./proofs/soundness { field_code, has_cases, has_code, runs_follow_offsets, tile }
 
 part proofs/holes
-
-// The codes from `start` up to, but not including, `end`.
-pub data Stretch { start: i128, end: i128 }
-
-spec fn Stretch.holds(self, start: Int, size: Int) -> Bool {
-  @start <= start and start + size <= @end
-}
 
 // The node has none of the `size` codes from `start`.
 pub spec fn is_hole(node: Node, shift: Int, start: Int, size: Int) -> Bool {
@@ -35,11 +29,6 @@ pub spec fn is_hole_in_run(choice: Choice, run: Run, shift: Int, start: Int, siz
       case = choice.cases.value_at(run.position)
       is_hole(case.node, shift, start - (case.offset << shift), size)
     }
-}
-
-// The part of this stretch that's in `start..end`, counted from `origin`.
-fn Stretch.clip(self, start: i128, end: i128, origin: i128) -> Stretch {
-  Stretch { start: max(@start, start) - origin, end: min(@end, end) - origin }
 }
 
 // Where a hole starts. If none is large enough, then a size that none is larger than.

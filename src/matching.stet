@@ -2,9 +2,10 @@
 // that's grown or loaded has them made on every call.
 
 import ./nodes { Choice, Field, Node }
-import ./shapes { Shape, is_legal }
+import ./shape_sizes { tagged_bits }
+import ./shapes { Shape, indexes_by_name, is_legal }
 import ./proofs/meaning { is_plan_of }
-import ./proofs/separate_tags { bits_for, bits_with_separate_tags, total_bits, widest_bits }
+import ./proofs/separate_tags { bits_with_separate_tags }
 
 pub fn shape_of(node: Node) -> Shape {
   claim is_legal(result) and is_plan_of(node, result)
@@ -63,7 +64,7 @@ fn describe_fields(fields: [Field], parts: [(Text, Shape)]) -> Bool {
       }
   }
 
-  places = places_of(parts)
+  places = indexes_by_name(parts)
   var is_found = List.filled(parts.size, false)
   for done, field in fields {
     invariant every at in 0..done {
@@ -103,44 +104,8 @@ fn describe_cases(choice: Choice, parts: [(Text, Shape)]) -> Bool {
   true
 }
 
-// Where each name is in the list.
-pub fn places_of(parts: [(Text, Shape)]) -> Map<Text, Int> {
-  var places = Map<Text, Int>()
-  for at, (name, _) in parts { places[name] = at }
-  places
-}
-
 pub fn is_as_narrow_as_tags(node: Node, shape: Shape) -> Bool {
   claim result == (node.bits <= bits_with_separate_tags(shape))
 
   node.bits <= tagged_bits(shape)
-}
-
-pub fn tagged_bits(shape: Shape) -> Int {
-  claim result == bits_with_separate_tags(shape)
-
-  match shape {
-    :range(low, high) => fewest_bits(i128(high) - low + 1)
-    :record(fields) => {
-      var total = 0
-      for (_, field) in fields { total += tagged_bits(field) }
-
-      total
-    }
-    :choice(cases) => {
-      var widest = 0
-      for (_, payload) in cases { widest = max(widest, tagged_bits(payload)) }
-
-      fewest_bits(cases.size) + widest
-    }
-  }
-}
-
-// The fewest bits that have this many patterns.
-pub fn fewest_bits(count: i128) -> Int {
-  claim result == bits_for(count)
-
-  var bits = 0
-  while (i128(1) << bits) < count { bits += 1 }
-  bits
 }

@@ -8,13 +8,13 @@
 import ./assembly { assemble_choice, assemble_record }
 import ./code_sets { CodeSets, no_codes }
 import ./free_codes { FieldCodes, FreeCodes }
-import ./matching { places_of }
 import ./node_codes { codes_of }
 import ./nodes { Bits, Case, Choice, Field, Node, word_bits }
 import ./planner
 import ./ranges { Piece, Range }
 import ./scanning { next_in_case }
-import ./shapes { Shape, Trail }
+import ./shape_sizes { value_count }
+import ./shapes { Shape, Trail, indexes_by_name }
 
 // A part is `held` if it's inside a field that has another's bits above it, and otherwise `open`. A
 // layout grows in those two stages, and so does each such field.
@@ -220,7 +220,7 @@ fn Room.grow_record(
   stage: Stage,
   take codes: FieldCodes,
 ) -> Node fails NoRoom | PastWord {
-  places = places_of(parts)
+  places = indexes_by_name(parts)
   top = fields.find_last_where(field => field.node.bits > 0) else 0
   var grown = List<(Text, Node)>()
   for at, field in fields {
@@ -266,22 +266,4 @@ fn Room.grow_held_field(
 
   inner = @grow(node, shape, :held, edit free, 0)
   @grow(inner, shape, :open, edit free, 0)
-}
-
-// Any count that's too high for a word is given as this one.
-const too_many_values: i128 = (i128(1) << word_bits) + 1
-
-pub fn value_count(shape: Shape) -> i128 {
-  match shape {
-    :range(low, high) => i128(high) - low + 1
-    :choice(cases) => min(cases.sum(((_, payload)) => value_count(payload)), too_many_values)
-    :record(fields) => {
-      var count: i128 = 1
-      for (_, field) in fields {
-        count = min(count.checked_mul(value_count(field)) else too_many_values, too_many_values)
-      }
-
-      count
-    }
-  }
 }

@@ -8,6 +8,13 @@ pub type Shape = range(Int, Int) | record(List<(Text, Shape)>) | choice(List<(Te
 // Two records are equal if their fields are, in any order.
 pub type Value = number(Int) | fields(Map<Text, Value>) | case(Text, Value)
 
+// Where each name is among a record's fields, or a choice's cases.
+pub fn indexes_by_name(parts: [(Text, Shape)]) -> Map<Text, Int> {
+  var indexes = Map<Text, Int>()
+  for at, (name, _) in parts { indexes[name] = at }
+  indexes
+}
+
 // The shape has no empty range or choice, and no record or choice that uses a name twice.
 pub spec fn is_legal(shape: Shape) -> Bool {
   match shape {

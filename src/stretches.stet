@@ -1,8 +1,19 @@
 // Says where a node's codes lie, leaving out the holes that a record's lower fields make. A planned
 // node has one stretch of codes, and one that has grown may have several.
 
-import ./holes { Stretch }
 import ./nodes { Case, Choice, Node }
+
+// The codes from `start` up to, but not including, `end`.
+pub data Stretch { start: i128, end: i128 }
+
+pub spec fn Stretch.holds(self, start: Int, size: Int) -> Bool {
+  @start <= start and start + size <= @end
+}
+
+// The part of this stretch that's in `start..end`, counted from `origin`.
+pub fn Stretch.clip(self, start: i128, end: i128, origin: i128) -> Stretch {
+  Stretch { start: max(@start, start) - origin, end: min(@end, end) - origin }
+}
 
 // The stretches are in order, and each starts with a valid code.
 pub fn stretches_of(node: Node) -> List<Stretch> {
