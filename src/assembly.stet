@@ -1,5 +1,5 @@
-// Makes a record or a choice from parts whose places are already settled, as they are when a layout
-// grows or is loaded. Working out a choice's runs isn't proved, so they're checked.
+// Makes a record or a choice from parts that are already placed, as they are when a layout grows or
+// is loaded. Working out a choice's runs isn't proved, so they're checked.
 
 import ./nodes { Bits, Case, Choice, Node, Run }
 import ./planner { plan_record }

@@ -9,17 +9,17 @@ import ./windows { Window }
 type Diagram { bits: Int, rows: List<List<Text>> = [] }
 
 // Where a node is in the word, and how far its rows are indented.
-type Place { window: Window, depth: Int }
+type Frame { window: Window, depth: Int }
 
 pub fn draw(root: Node) -> Text {
   var diagram = Diagram { bits: root.bits }
   diagram.add_ruler()
-  place = Place { window: Window.of_root(root), depth: 0 }
-  diagram.add_contents(root, place)
+  frame = Frame { window: Window.of_root(root), depth: 0 }
+  diagram.add_contents(root, frame)
 
   // A payload's spare codes may belong to the cases after it, so only the root lists its own.
   if root.form is :choice(_) and root.last < low_mask(root.bits) {
-    diagram.add_codes("(spare)", root, place, root.last + 1, low_mask(root.bits), "")
+    diagram.add_codes("(spare)", root, frame, root.last + 1, low_mask(root.bits), "")
   }
 
   values = if root.value_count == 1 { "value" } else { "values" }
@@ -38,45 +38,45 @@ fn Diagram.add_ruler(edit self) {
 }
 
 // Adds the rows for what's inside a node.
-fn Diagram.add_contents(edit self, node: Node, place: Place) {
-  depth = place.depth + 1
+fn Diagram.add_contents(edit self, node: Node, frame: Frame) {
+  depth = frame.depth + 1
   match node.form {
-    :number(_) => @add_field("(number)", node, place)
+    :number(_) => @add_field("(number)", node, frame)
     :record(fields) => for field in reverse fields {
-      window = place.window.of_field(node, field)
-      @add_field(field.name, field.node, Place { ..place, window })
-      if field.node.form is not :number(_) { @add_contents(field.node, Place { window, depth }) }
+      window = frame.window.of_field(node, field)
+      @add_field(field.name, field.node, Frame { ..frame, window })
+      if field.node.form is not :number(_) { @add_contents(field.node, Frame { window, depth }) }
     }
-    :choice(choice) => @add_cases(node, choice, place)
+    :choice(choice) => @add_cases(node, choice, frame)
   }
 }
 
 // A case has a row for each stretch of its codes, and then the rows of its payload.
-fn Diagram.add_cases(edit self, node: Node, choice: Choice, place: Place) {
+fn Diagram.add_cases(edit self, node: Node, choice: Choice, frame: Frame) {
   stretches = case_stretches(choice, node.span()).sorted_by(stretch => stretch.position)
   for at, CaseStretch { position, codes, host } in stretches {
     hidden = if host is some(other) { ", hidden in {choice.cases.key_at(other)}" } else { "" }
     name = choice.cases.key_at(position)
-    @add_codes(name, node, place, u64(codes.start), u64(codes.end - 1), hidden)
+    @add_codes(name, node, frame, u64(codes.start), u64(codes.end - 1), hidden)
     if stretches.get(at + 1)?.position == position { continue }
 
     case = choice.cases.value_at(position)
-    @add_contents(case.node, Place { window: place.window.of_case(case), depth: place.depth + 1 })
+    @add_contents(case.node, Frame { window: frame.window.of_case(case), depth: frame.depth + 1 })
   }
 }
 
-fn Diagram.add_field(edit self, name: Str, node: Node, place: Place) {
+fn Diagram.add_field(edit self, name: Str, node: Node, frame: Frame) {
   note = match node.form {
     :number(range) => "{range.low} to {range.high}"
     :record(fields) => fields.size.with_noun("field", "fields")
     :choice(choice) => choice.cases.size.with_noun("case", "cases")
   }
 
-  @add_row(name, node, place, note, _ => "#")
+  @add_row(name, node, frame, note, _ => "#")
   if node.form is :number(range) and not range.is_one_piece() {
     for Piece { start, last, low, high } in range.by_number {
       numbers = if low == high { "{low}" } else { "{low} to {high}" }
-      @add_codes(numbers, node, Place { ..place, depth: place.depth + 1 }, start, last, "")
+      @add_codes(numbers, node, Frame { ..frame, depth: frame.depth + 1 }, start, last, "")
     }
   }
 }
@@ -86,14 +86,14 @@ fn Diagram.add_codes(
   edit self,
   name: Str,
   node: Node,
-  place: Place,
+  frame: Frame,
   first: u64,
   last: u64,
   remark: Str,
 ) {
   codes = if first == last { "code {first}" } else { "codes {first} to {last}" }
   varying = (first ^ last).bit_width()
-  @add_row(name, node, place, codes + remark, bit => {
+  @add_row(name, node, frame, codes + remark, bit => {
     if bit < varying { "*" } else { "{(first >> bit) & 1}" }
   })
 }
@@ -103,15 +103,15 @@ fn Diagram.add_row(
   edit self,
   name: Str,
   node: Node,
-  place: Place,
+  frame: Frame,
   note: Str,
   mark: fn(Int) -> Text,
 ) {
-  Window { base, shift, .. } = place.window
+  Window { base, shift, .. } = frame.window
   picture = @picture(bit => if shift <= bit < shift + node.bits { mark(bit - shift) } else { "." })
   is_offset = node.bits > 0 and (base & low_mask(shift + node.bits)) != 0
   source = if is_offset { ", in word - {base}" } else { "" }
-  @rows.push(["{"  ".repeat(place.depth)}{name}", picture, note + source])
+  @rows.push(["{"  ".repeat(frame.depth)}{name}", picture, note + source])
 }
 
 // One mark for each bit, from the highest down, with a space between bytes.

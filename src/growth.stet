@@ -1,4 +1,4 @@
-// Grows a layout to a new shape, so that every old word keeps its meaning. room.stet finds places
+// Grows a layout to a new shape, so that every old word keeps its meaning. room.stet finds codes
 // for the new values, and this decides what's refused, and checks the layout that comes back.
 
 import ./comparison { compare }
@@ -42,7 +42,7 @@ pub fn grow(root: Node, shape: Shape) -> Node fails GrowError {
 
   if first_loss(root, shape) is some(trail) { fail GrowError { trail, problem: :lost_value } }
 
-  grown = place(root, shape)
+  grown = place_new_values(root, shape)
   is_right = describes(grown, shape) and is_as_narrow_as_tags(grown, shape)
   if not is_right or compare(root, grown) is not :compatible { panic("a layout was grown wrongly") }
 
@@ -50,7 +50,7 @@ pub fn grow(root: Node, shape: Shape) -> Node fails GrowError {
 }
 
 // The parts that are held within a field's bits go first, since they have nowhere else to go.
-fn place(root: Node, shape: Shape) -> Node fails GrowError {
+fn place_new_values(root: Node, shape: Shape) -> Node fails GrowError {
   claim never fails GrowError { problem: :illegal(_), .. }
 
   var room = Room()
@@ -104,18 +104,18 @@ fn first_loss(node: Node, shape: Shape) -> Trail? {
   match node.form {
     :number(range) if shape is :range(low, high) and low <= range.low and range.high <= high => none
     :record(fields) if shape is :record(parts) => {
-      places = indexes_by_name(parts)
+      indexes = indexes_by_name(parts)
       for field in fields {
-        if loss_in_part(field.name, field.node, parts, places) is some(trail) { return trail }
+        if loss_in_part(field.name, field.node, parts, indexes) is some(trail) { return trail }
       }
 
       names = Set.of(fields.map(field => field.name))
       [(try parts.first_where(((name, _)) => not names.has(name))).0]
     }
     :choice(choice) if shape is :choice(parts) => {
-      places = indexes_by_name(parts)
+      indexes = indexes_by_name(parts)
       for name, case in choice.cases {
-        if loss_in_part(name, case.node, parts, places) is some(trail) { return trail }
+        if loss_in_part(name, case.node, parts, indexes) is some(trail) { return trail }
       }
 
       none
@@ -124,7 +124,7 @@ fn first_loss(node: Node, shape: Shape) -> Trail? {
   }
 }
 
-fn loss_in_part(name: Text, node: Node, parts: [(Text, Shape)], places: Map<Text, Int>) -> Trail? {
-  place = places.get(name) else return [name]
-  [name] + (try first_loss(node, parts[place].1))
+fn loss_in_part(name: Text, node: Node, parts: [(Text, Shape)], indexes: Map<Text, Int>) -> Trail? {
+  index = indexes.get(name) else return [name]
+  [name] + (try first_loss(node, parts[index].1))
 }

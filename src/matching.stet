@@ -64,7 +64,7 @@ fn describe_fields(fields: [Field], parts: [(Text, Shape)]) -> Bool {
       }
   }
 
-  places = indexes_by_name(parts)
+  indexes = indexes_by_name(parts)
   var is_found = List.filled(parts.size, false)
   for done, field in fields {
     invariant every at in 0..done {
@@ -79,9 +79,9 @@ fn describe_fields(fields: [Field], parts: [(Text, Shape)]) -> Bool {
       }
     }
 
-    place = places.get(field.name) else return false
-    if parts[place].0 != field.name or not describes(field.node, parts[place].1) { return false }
-    is_found[place] = true
+    index = indexes.get(field.name) else return false
+    if parts[index].0 != field.name or not describes(field.node, parts[index].1) { return false }
+    is_found[index] = true
   }
 
   not is_found.has(false)

@@ -220,11 +220,11 @@ fn Room.grow_record(
   stage: Stage,
   take codes: FieldCodes,
 ) -> Node fails NoRoom | PastWord {
-  places = indexes_by_name(parts)
+  indexes = indexes_by_name(parts)
   top = fields.find_last_where(field => field.node.bits > 0) else 0
   var grown = List<(Text, Node)>()
   for at, field in fields {
-    shape = parts[places[field.name]].1
+    shape = parts[indexes[field.name]].1
     upper = fields[at + 1..]
     part = {
       if at < top {

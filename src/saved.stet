@@ -40,8 +40,8 @@ pub fn write(root: Node) -> Text {
 // It has no line end, since white space around the text is ignored and so couldn't be checked.
 fn last_line(lines: Str) -> Text { "check {Int(crc.crc32(0, lines)).hex(8)}" }
 
-fn add_part(edit text: Text, name: Str, place: u64, node: Node) {
-  text.add("{name.percent_encode()}@{place} ")
+fn add_part(edit text: Text, name: Str, start: u64, node: Node) {
+  text.add("{name.percent_encode()}@{start} ")
   match node.form {
     :number(range) => {
       pieces = range.by_number.map(piece => "{piece.low}..{piece.high}@{piece.start}")
@@ -71,15 +71,16 @@ pub fn read(given: Str) -> Node fails LoadError {
   if check != last_line("{lines}\n") { fail :damaged }
 
   // Anyone can work out a checksum, so the layout is checked too. Writing it again finds whatever
-  // the reading let by, such as a repeated case or a field in the wrong place.
+  // the reading let by, such as a repeated case or a field at the wrong bit.
   root = read_parts(lines.lines()[1..]) else fail :damaged
   if write(root) != text or not is_as_narrow_as_tags(root, shape_of(root)) { fail :damaged }
 
   root
 }
 
-// `depth` is how many levels of parts are inside it.
-type Part { name: Text, place: u64, node: Node, depth: Int }
+// `start` is a case's first code, or a field's lowest bit. `depth` is how many levels of parts are
+// inside it.
+type Part { name: Text, start: u64, node: Node, depth: Int }
 
 // No saved layout is deeper, since planning runs out of stack by 150,000 levels. Loading would run
 // out too, somewhere past 300,000.
@@ -98,9 +99,9 @@ fn read_parts(lines: [Str]) -> Node? {
     depth = inner.map(part => part.depth + 1).max() else 0
     if depth > max_depth { return none }
 
-    (name, place) = try read_place(try words.first())
+    (name, start) = try read_start(try words.first())
     node = try read_node(words[1..], inner)
-    ready.push(Part { name: try name.percent_decode(), place, node, depth })
+    ready.push(Part { name: try name.percent_decode(), start, node, depth })
   }
 
   if ready.size == 1 { (try ready.pop()).node } else { none }
@@ -120,8 +121,8 @@ fn read_node(words: [Str], take inner: List<Part>) -> Node? {
     }
     ["choice", "of", _, "in", bits, "bits"] => {
       var cases = Map<Text, Case>()
-      for Part { name, place, node, .. } in take inner {
-        cases[name] = Case { offset: place, node }
+      for Part { name, start, node, .. } in take inner {
+        cases[name] = Case { offset: start, node }
       }
 
       assemble_choice(cases, try Bits.of(try bits.to_int())) catch _ { none }
@@ -131,7 +132,7 @@ fn read_node(words: [Str], take inner: List<Part>) -> Node? {
 }
 
 fn read_piece(word: Str) -> Piece? {
-  (numbers, start) = try read_place(word)
+  (numbers, start) = try read_start(word)
   (first, rest) = numbers.cut_text("..")
   low = try first.to_int()
   high = try (try rest).to_int()
@@ -141,7 +142,7 @@ fn read_piece(word: Str) -> Piece? {
 }
 
 // Splits a word such as key@12.
-fn read_place(word: Str) -> (Str, u64)? {
+fn read_start(word: Str) -> (Str, u64)? {
   (before, after) = word.cut('@')
   (before, try (try after).to_u64())
 }

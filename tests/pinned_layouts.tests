@@ -25,14 +25,14 @@ fn read_shape(first: Str, edit tokens: List<Str>) -> Pinned {
 
 fn read_int(text: Str) -> Int { text.to_int() else panic("{text} isn't a number") }
 
-// `place` is a field's lowest bit, or a case's first code.
-data Part { name: Text, place: u64, pinned: Pinned }
+// `start` is a field's lowest bit, or a case's first code.
+data Part { name: Text, start: u64, pinned: Pinned }
 
 fn read_part(name: Text, token: Str, edit tokens: List<Str>) -> Part {
-  (place, first) = token.cut(':')
+  (start, first) = token.cut(':')
   Part {
     name,
-    place: place.to_u64() else panic("{token} has no place"),
+    start: start.to_u64() else panic("{token} has no start"),
     pinned: read_shape(first else panic("{token} has no shape"), edit tokens),
   }
 }
@@ -54,7 +54,7 @@ fn pinned_range(low: Int, high: Int) -> Pinned {
 
 fn pinned_choice(cases: [Part]) -> Pinned {
   samples = cases.flat_map(case => case.pinned.samples.map(sample => {
-    Sample { value: :case(case.name, sample.value), code: case.place + sample.code }
+    Sample { value: :case(case.name, sample.value), code: case.start + sample.code }
   }))
 
   Pinned { shape: :choice(cases.map(case => (case.name, case.pinned.shape))), samples }
@@ -79,7 +79,7 @@ fn record_sample(fields: [Part], chosen: [Sample]) -> Sample {
   var values = Map<Text, Value>(), code: u64 = 0
   for at, field in fields {
     values[field.name] = chosen[at].value
-    code += chosen[at].code << Int(field.place)
+    code += chosen[at].code << Int(field.start)
   }
 
   Sample { value: :fields(values), code }
@@ -94,7 +94,7 @@ test "every pinned shape keeps its layout" {
     whole = read_part("", tokens.pop() else panic("a line is blank"), edit tokens)
     layout = plan(whole.pinned.shape)
     expect tokens.is_empty()
-    expect (line, layout.bits()) == (line, Int(whole.place))
+    expect (line, layout.bits()) == (line, Int(whole.start))
     for Sample { value, code } in whole.pinned.samples {
       expect (line, layout.pack(value)) == (line, code)
     }

@@ -35,7 +35,7 @@ pub spec fn is_telling(node: Node, other: Node, code: Int) -> Bool {
     })
 }
 
-// The number is on one side of a place where two pieces meet.
+// The number is on one side of a joint, where two pieces meet.
 pub spec fn is_at_joint(range: Range, number: Int) -> Bool {
   any piece in range.by_number {
     range.low < piece.low == number or number == piece.high < range.high
