@@ -3,7 +3,7 @@ import ./codec { decode }
 import ./planner { plan }
 import ./scanning { next_in_case }
 import ./shapes { Shape }
-import /tests/model { small_shape, wide_shape }
+import /tests/support/random_shapes { small_shape, wide_shape }
 
 fn cases_at(places: [(u64, Shape)]) -> Map<Text, Case> {
   Map.of(places, ((offset, shape)) => ("at{offset}", Case { offset, node: plan(shape) }))

@@ -5,8 +5,9 @@ import random { Rng }
 import ./codec { decode, encode }
 import ./planner { plan }
 import ./shapes { Value }
-import /tests/model { part_at, replacing, small_shape }
-import /tests/revisions { add_one_value }
+import /tests/support/model { part_at, replacing }
+import /tests/support/random_shapes { small_shape }
+import /tests/support/revisions { add_one_value }
 
 // The node's code once the part at the end of the trail has the code `part`. Returns none if that
 // doesn't fit in a field that has another's bits above it.

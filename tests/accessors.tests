@@ -1,13 +1,13 @@
 import random { Rng }
 import sparetags {
-  Layout, NoSuchPart, Shape, Value, WriteError, case, choice, fields, nothing, number,
-}
-import sparetags { plan, range, record }
-import ./model {
-  all_values, crowded_shape, full_shape, part_at, random_shape, random_value, replacing,
-  small_shape,
+  Layout, NoSuchPart, Shape, Value, WriteError, case, choice, fields, nothing, number, plan, range,
+  record,
 }
 import ./rules { expect_exact_layout }
+import ./support/model { all_values, part_at, replacing }
+import ./support/random_shapes {
+  crowded_shape, full_shape, random_shape, random_value, small_shape,
+}
 
 fn event() -> Shape {
   choice([

@@ -1,5 +1,7 @@
-import sparetags { InvalidWord, Shape, ShapeError, ValueError }
-import sparetags { case, choice, fields, nothing, number, one_of, optional, plan, range, record }
+import sparetags {
+  InvalidWord, Shape, ShapeError, ValueError, case, choice, fields, nothing, number, one_of,
+  optional, plan, range, record,
+}
 
 fn color() -> Shape { one_of(["red", "green", "blue", "black", "white"]) }
 

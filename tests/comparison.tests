@@ -1,9 +1,11 @@
 import random { Rng }
-import sparetags { Layout, Shape, Value, choice, compare, nothing, one_of, optional, plan, range }
-import sparetags { ShapeError, record }
-import ./model {
-  all_values, bits_with_separate_tags, deep_shape, random_value, small_shape, values_of_every_part,
-  wide_shape,
+import sparetags {
+  Layout, Shape, ShapeError, Value, choice, compare, nothing, number, one_of, optional, plan, range,
+  record,
+}
+import ./support/model { all_values, bits_with_separate_tags }
+import ./support/random_shapes {
+  deep_shape, random_value, small_shape, values_of_every_part, wide_shape,
 }
 
 fn verdict(before: Shape, after: Shape) -> Text { "{compare(plan(before), plan(after))}" }

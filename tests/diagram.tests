@@ -1,7 +1,8 @@
 import crc
 import random
 import sparetags { Layout, Value, choice, nothing, one_of, optional, plan, range, record }
-import ./model { part_at, random_value, small_shape, wide_shape }
+import ./support/model { part_at }
+import ./support/random_shapes { random_value, small_shape, wide_shape }
 
 test "a tag is shown in the spare pattern of a field" {
   lamp = optional(record([("color", one_of(["red", "green", "blue"])), ("level", range(1, 512))]))

@@ -1,7 +1,9 @@
 // The cases of the ticket "Let a release grow without moving stored words", and others like them.
 
-import sparetags { GrowError, InvalidWord, Layout, Shape, case, choice, compare, fields, load }
-import sparetags { nothing, number, one_of, optional, plan, range, record }
+import sparetags {
+  GrowError, InvalidWord, Layout, Shape, case, choice, compare, fields, load, nothing, number,
+  one_of, optional, plan, range, record,
+}
 import ./saving { expect_damage_is_refused, expect_same_answers }
 
 fn click(x: Int = 9, y: Int = 9) -> Shape { record([("x", range(0, x)), ("y", range(0, y))]) }

@@ -2,40 +2,17 @@
 
 import crc
 import random { Rng }
-import sparetags { GrowError, Layout, Shape, compare, load, plan }
+import sparetags { compare, load, plan }
 import ./accessors { expect_accessors_of }
 import ./comparison { expect_verdict }
 import ./diagram { expect_diagram_shows }
-import ./model {
-  all_values, bits_with_separate_tags, deep_shape, mixed_shape, small_shape, values_of_every_part,
-  wide_shape,
-}
-import ./revisions { add_one_value, enlarge }
 import ./rules { expect_exact_words }
 import ./saving { expect_same_answers }
-
-data History { shapes: List<Shape>, layouts: List<Layout> }
-
-// Tries this many releases, whose additions have up to `bits` bits, and keeps those that have room.
-fn random_history(edit rng: Rng, first: Shape, releases: Int, bits: Int) -> History {
-  var history = History { shapes: [first], layouts: [plan(first)] }
-  for _ in 0..releases {
-    var shape = history.shapes[history.shapes.size - 1]
-    var before = history.layouts[history.layouts.size - 1]
-    if rng.chance(0.5) { before = load(before.save()) }
-    if rng.chance(0.4) {
-      _ = add_one_value(edit rng, edit shape)
-    } else {
-      enlarge(edit rng, edit shape, rng.float() * 0.2, bits)
-    }
-
-    layout = before.grow(shape) catch GrowError { problem: :no_room | :too_wide, .. } { continue }
-    history.layouts.push(layout)
-    history.shapes.push(shape)
-  }
-
-  history
+import ./support/model { all_values, bits_with_separate_tags }
+import ./support/random_shapes {
+  deep_shape, mixed_shape, small_shape, values_of_every_part, wide_shape,
 }
+import ./support/revisions { History, enlarge, random_history }
 
 fn expect_promises(edit rng: Rng, history: History) {
   shape = history.shapes[history.shapes.size - 1]

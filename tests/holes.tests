@@ -1,11 +1,11 @@
 import crc
-import random { Rng }
+import random
 import sparetags { Shape, case, choice, fields, nothing, number, optional, plan, range, record }
-import ./model {
-  DeepShape, crowded_shape, deep_shape, full_shape, random_value, record_of_ranges, small_shape,
+import ./rules { expect_exact_layout }
+import ./support/random_shapes {
+  DeepShape, crowded_shape, deep_shape, full_shape, packed_shape, random_value, small_shape,
   values_of_every_part,
 }
-import ./rules { expect_exact_layout }
 
 // Nine values in four bits. The codes 3, 7 and 11 are holes, and 12 to 15 are past the end.
 fn square() -> Shape { record([("x", range(0, 2)), ("y", range(0, 2))]) }
@@ -147,34 +147,6 @@ test "at any depth, a case hides if a hole is large enough, and otherwise takes 
     value = random_value(edit rng, whole)
     expect layout.unpack(layout.pack(value)) == value
   }
-}
-
-// Records with holes of many sizes, and then a range that takes every code that they leave at the
-// end. So the other cases have to hide, and some of those have holes of their own.
-fn packed_shape(edit rng: Rng, depth: Int) -> Shape {
-  var cases = List.filled_by(rng.between(1, 8), at => {
-    host = match if depth > 0 { rng.below(6) } else { 2 } {
-      0 => packed_shape(edit rng, depth - 1)
-      1 => record([("inner", packed_shape(edit rng, depth - 1)), ("top", range(0, 4))])
-      else => record_of_ranges(edit rng, 3, 6)
-    }
-
-    ("host{at}", host)
-  })
-
-  hosts = plan(choice(cases + [("end", nothing())]))
-  cases.push(("filler", range(Int(hosts.pack(case("end"))) + 1, 1 << hosts.bits())))
-  for at in 0..rng.below(40) {
-    guest = if rng.chance(0.2) {
-      record_of_ranges(edit rng, 2, 3)
-    } else {
-      range(0, rng.below(1 << rng.below(6)))
-    }
-
-    cases.push(("guest{at}", guest))
-  }
-
-  choice(cases)
 }
 
 // Users' stored words depend on this. If you change the random shapes, get the new number in a

@@ -3,7 +3,7 @@
 import random
 import sparetags { Layout, ListError, load, optional, plan, range }
 import ./growing { colors, first_events }
-import ./model { random_value, small_shape, wide_shape }
+import ./support/random_shapes { random_value, small_shape, wide_shape }
 
 fn color() -> Layout { plan(optional(colors([]))) }
 

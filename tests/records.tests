@@ -1,6 +1,4 @@
-import sparetags {
-  InvalidWord, Shape, ShapeError, Value, ValueError, fields, number, plan, range, record,
-}
+import sparetags { InvalidWord, Shape, Value, ValueError, fields, number, plan, range, record }
 
 fn point() -> Shape { record([("x", range(-2, 2)), ("y", range(10, 12))]) }
 

@@ -1,11 +1,13 @@
 // The corners of finding free codes.
 
-import sparetags { GrowError, Layout, Shape, Value, case, choice, compare, fields, load, nothing }
-import sparetags { number, one_of, optional, plan, range, record }
+import sparetags {
+  GrowError, Layout, Shape, Value, case, choice, compare, fields, load, nothing, number, one_of,
+  optional, plan, range, record,
+}
 import ./accessors { expect_accessors_of }
-import ./model { all_values }
 import ./rules { expect_exact_words }
 import ./saving { forged }
+import ./support/model { all_values }
 
 fn pair(low: Shape, high: Shape) -> Shape { record([("low", low), ("high", high)]) }
 fn pair_of(low: Int, high: Int) -> Value { fields([("low", number(low)), ("high", number(high))]) }

@@ -2,7 +2,8 @@
 
 import random
 import sparetags { InvalidWord, Layout, Shape, Value, plan }
-import ./model { all_values, bits_with_separate_tags, random_shape, random_value, small_shape }
+import ./support/model { all_values, bits_with_separate_tags }
+import ./support/random_shapes { random_shape, random_value, small_shape }
 
 // Tries every value of a small shape, and every word of one more bit than it uses.
 pub fn expect_exact_layout(shape: Shape) { expect_exact_words(plan(shape), shape) }

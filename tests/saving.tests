@@ -1,8 +1,10 @@
 import crc
 import random
-import sparetags { Layout, LoadError, Shape, case, choice, load, nothing, number, one_of, optional }
-import sparetags { compare, plan, range, record }
-import ./model { deep_shape, small_shape, values_of_every_part, wide_shape }
+import sparetags {
+  Layout, LoadError, Shape, case, choice, compare, load, nothing, number, one_of, optional, plan,
+  range, record,
+}
+import ./support/random_shapes { deep_shape, small_shape, values_of_every_part, wide_shape }
 
 // Everything that the accessors of `shape`, which is at the end of `trail`, say of a word.
 fn answers(layout: Layout, shape: Shape, trail: List<Str>, words: [u64]) -> List<Text> {

@@ -1,50 +1,8 @@
-// A slow, plain account of shapes that knows nothing of layouts, and random shapes to try it on.
+// Random shapes, and random values of them.
 
 import random { Rng }
-import sparetags { Shape, Value }
-
-// Lists every value of a small shape, once.
-pub fn all_values(shape: Shape) -> List<Value> {
-  match shape {
-    :range(low, high) => List.filled_by(high - low + 1, step => Value.number(low + step))
-    :choice(cases) => cases.flat_map(((name, payload)) => {
-      all_values(payload).map(value => Value.case(name, value))
-    })
-    :record(fields) => {
-      var records: List<Map<Text, Value>> = [Map()]
-      for (name, field) in fields {
-        values = all_values(field)
-        records = records.flat_map(start => values.map(value => with_field(start, name, value)))
-      }
-
-      records.map(record => Value.fields(record))
-    }
-  }
-}
-
-fn with_field(take record: Map<Text, Value>, name: Text, value: Value) -> Map<Text, Value> {
-  record[name] = value
-  record
-}
-
-// The fewest bits that have this many patterns.
-pub fn bits_for(count: i128) -> Int {
-  var bits = 0
-  while (i128(1) << bits) < count { bits += 1 }
-  bits
-}
-
-// The size of a shape if every choice has a tag beside its widest payload.
-pub fn bits_with_separate_tags(shape: Shape) -> Int {
-  match shape {
-    :range(low, high) => bits_for(i128(high) - low + 1)
-    :record(fields) => fields.sum(((_, field)) => bits_with_separate_tags(field))
-    :choice(cases) => {
-      widest = cases.map(((_, payload)) => bits_with_separate_tags(payload)).max() else 0
-      bits_for(cases.size) + widest
-    }
-  }
-}
+import sparetags { Shape, Value, case, choice, nothing, plan, range, record }
+import ./model { bits_for, replacing }
 
 // A shape that would take at most this many bits with separate tags.
 pub fn random_shape(edit rng: Rng, bits: Int, depth: Int = 4) -> Shape {
@@ -171,6 +129,34 @@ pub fn mixed_shape(edit rng: Rng, bits: Int) -> Shape {
   }))
 }
 
+// Records with holes of many sizes, and then a range that takes every code that they leave at the
+// end. So the other cases have to hide, and some of those have holes of their own.
+pub fn packed_shape(edit rng: Rng, depth: Int) -> Shape {
+  var cases = List.filled_by(rng.between(1, 8), at => {
+    host = match if depth > 0 { rng.below(6) } else { 2 } {
+      0 => packed_shape(edit rng, depth - 1)
+      1 => record([("inner", packed_shape(edit rng, depth - 1)), ("top", range(0, 4))])
+      else => record_of_ranges(edit rng, 3, 6)
+    }
+
+    ("host{at}", host)
+  })
+
+  hosts = plan(choice(cases + [("end", nothing())]))
+  cases.push(("filler", range(Int(hosts.pack(case("end"))) + 1, 1 << hosts.bits())))
+  for at in 0..rng.below(40) {
+    guest = if rng.chance(0.2) {
+      record_of_ranges(edit rng, 2, 3)
+    } else {
+      range(0, rng.below(1 << rng.below(6)))
+    }
+
+    cases.push(("guest{at}", guest))
+  }
+
+  choice(cases)
+}
+
 // `hole` is the most unused codes that the shape has in a row.
 pub data DeepShape { shape: Shape, hole: Int }
 
@@ -238,26 +224,5 @@ pub fn random_value(edit rng: Rng, shape: Shape) -> Value {
       (name, payload) = cases[rng.below(cases.size)]
       :case(name, random_value(edit rng, payload))
     }
-  }
-}
-
-// The plain version of the accessors, which works on unpacked values.
-
-// The part of a value at the end of a trail, or none if the value is in another case.
-pub fn part_at(value: Value, trail: [Str]) -> Value? {
-  [name, ..] = trail else return value
-  match value {
-    :fields(fields) => part_at(try fields.get(name), trail[1..])
-    :case(chosen, payload) if chosen == name => part_at(payload, trail[1..])
-    else => none
-  }
-}
-
-pub fn replacing(value: Value, trail: [Str], part: Value) -> Value {
-  [name, ..] = trail else return part
-  match value {
-    :fields(fields) => :fields(with_field(fields, name, replacing(fields[name], trail[1..], part)))
-    :case(chosen, payload) => :case(chosen, replacing(payload, trail[1..], part))
-    :number(_) => panic("a number has no parts")
   }
 }

@@ -1,8 +1,8 @@
-// Random changes to a shape that lose no value.
+// Random changes to a shape that lose no value, and the releases that they make.
 
 import random { Rng }
-import sparetags { Shape, Value, nothing }
-import ./model { random_shape }
+import sparetags { GrowError, Layout, Shape, Value, load, nothing, plan }
+import ./random_shapes { random_shape }
 
 // Adds one number, or one case with no payload. Returns the trail to the range or the choice, and
 // its new value.
@@ -61,4 +61,27 @@ pub fn enlarge(edit rng: Rng, edit shape: Shape, share: F64, bits: Int) {
 fn enlarge_parts(edit rng: Rng, edit parts: List<(Text, Shape)>, share: F64, bits: Int) {
   for edit part in parts { enlarge(edit rng, edit part.1, share, bits) }
   if rng.chance(share) { rng.shuffle(edit parts) }
+}
+
+pub data History { shapes: List<Shape>, layouts: List<Layout> }
+
+// Tries this many releases, whose additions have up to `bits` bits, and keeps those that have room.
+pub fn random_history(edit rng: Rng, first: Shape, releases: Int, bits: Int) -> History {
+  var history = History { shapes: [first], layouts: [plan(first)] }
+  for _ in 0..releases {
+    var shape = history.shapes[history.shapes.size - 1]
+    var before = history.layouts[history.layouts.size - 1]
+    if rng.chance(0.5) { before = load(before.save()) }
+    if rng.chance(0.4) {
+      _ = add_one_value(edit rng, edit shape)
+    } else {
+      enlarge(edit rng, edit shape, rng.float() * 0.2, bits)
+    }
+
+    layout = before.grow(shape) catch GrowError { problem: :no_room | :too_wide, .. } { continue }
+    history.layouts.push(layout)
+    history.shapes.push(shape)
+  }
+
+  history
 }
