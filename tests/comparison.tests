@@ -1,12 +1,12 @@
 import random { Rng }
 import sparetags {
-  Layout, Shape, ShapeError, Value, choice, compare, nothing, number, one_of, optional, plan, range,
-  record,
+  Shape, ShapeError, choice, compare, nothing, number, one_of, optional, plan, range, record,
 }
 import ./support/model { all_values, bits_with_separate_tags }
 import ./support/random_shapes {
   deep_shape, random_value, small_shape, values_of_every_part, wide_shape,
 }
+import ./support/word_checks { expect_verdict }
 
 fn verdict(before: Shape, after: Shape) -> Text { "{compare(plan(before), plan(after))}" }
 
@@ -133,25 +133,6 @@ fn revise_parts(edit rng: Rng, edit parts: List<(Text, Shape)>) {
     4 => parts[at].0 = added.0
     5 if parts.size > 1 => _ = parts.remove(at)
     else => revise(edit rng, edit parts[at].1)
-  }
-}
-
-fn meaning(layout: Layout, word: u64) -> Value? {
-  layout.unpack(word) catch _ { none }
-}
-
-// The plain version asks about each value in turn.
-pub fn expect_verdict(before: Layout, after: Layout, values: [Value]) {
-  match compare(before, after) {
-    :compatible => expect values.all(value => meaning(after, before.pack(value)) == value)
-    :incompatible(changes) => {
-      expect not changes.is_empty()
-      for change in changes {
-        expect change.before == before.unpack(change.word)
-        expect change.after == meaning(after, change.word)
-        expect change.after != change.before
-      }
-    }
   }
 }
 

@@ -4,7 +4,7 @@ import sparetags {
   GrowError, InvalidWord, Layout, Shape, case, choice, compare, fields, load, nothing, number,
   one_of, optional, plan, range, record,
 }
-import ./saving { expect_damage_is_refused, expect_same_answers }
+import ./support/saved_texts { expect_damage_is_refused, expect_same_answers }
 
 fn click(x: Int = 9, y: Int = 9) -> Shape { record([("x", range(0, x)), ("y", range(0, y))]) }
 

@@ -3,16 +3,15 @@
 import crc
 import random { Rng }
 import sparetags { compare, load, plan }
-import ./accessors { expect_accessors_of }
-import ./comparison { expect_verdict }
-import ./diagram { expect_diagram_shows }
-import ./rules { expect_exact_words }
-import ./saving { expect_same_answers }
+import ./support/accessor_checks { expect_accessors_of }
+import ./support/diagram_checks { expect_diagram_shows }
 import ./support/model { all_values, bits_with_separate_tags }
 import ./support/random_shapes {
   deep_shape, mixed_shape, small_shape, values_of_every_part, wide_shape,
 }
 import ./support/revisions { History, enlarge, random_history }
+import ./support/saved_texts { expect_same_answers }
+import ./support/word_checks { expect_exact_words, expect_verdict }
 
 fn expect_promises(edit rng: Rng, history: History) {
   shape = history.shapes[history.shapes.size - 1]

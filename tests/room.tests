@@ -4,10 +4,10 @@ import sparetags {
   GrowError, Layout, Shape, Value, case, choice, compare, fields, load, nothing, number, one_of,
   optional, plan, range, record,
 }
-import ./accessors { expect_accessors_of }
-import ./rules { expect_exact_words }
-import ./saving { forged }
+import ./support/accessor_checks { expect_accessors_of }
 import ./support/model { all_values }
+import ./support/saved_texts { forged }
+import ./support/word_checks { expect_exact_words }
 
 fn pair(low: Shape, high: Shape) -> Shape { record([("low", low), ("high", high)]) }
 fn pair_of(low: Int, high: Int) -> Value { fields([("low", number(low)), ("high", number(high))]) }

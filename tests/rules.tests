@@ -1,35 +1,10 @@
 // Checks the rules in NOTES.md against the model, on random shapes.
 
 import random
-import sparetags { InvalidWord, Layout, Shape, Value, plan }
-import ./support/model { all_values, bits_with_separate_tags }
+import sparetags { InvalidWord, Shape, plan }
+import ./support/model { bits_with_separate_tags }
 import ./support/random_shapes { random_shape, random_value, small_shape }
-
-// Tries every value of a small shape, and every word of one more bit than it uses.
-pub fn expect_exact_layout(shape: Shape) { expect_exact_words(plan(shape), shape) }
-
-pub fn expect_exact_words(layout: Layout, shape: Shape) {
-  expect layout.bits() <= bits_with_separate_tags(shape)
-
-  var meanings = Map<u64, Value>()
-  for value in all_values(shape) {
-    word = layout.pack(value)
-    expect word < u64(1) << layout.bits()
-    expect not meanings.has(word)
-    meanings[word] = value
-  }
-
-  expect layout.value_count() == meanings.size
-  expect layout.spare_count() == (1 << layout.bits()) - meanings.size
-  for word in u64(0)..u64(2) << layout.bits() {
-    expect layout.is_valid(word) == meanings.has(word)
-    if meanings.get(word) is some(value) {
-      expect layout.unpack(word) == value
-    } else {
-      expect layout.unpack(word) fails InvalidWord { .. }
-    }
-  }
-}
+import ./support/word_checks { expect_exact_layout }
 
 test "in a small shape, each value has one word, and every other word is rejected" (seed: Int) {
   var rng = random.new(seed)

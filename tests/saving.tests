@@ -1,50 +1,9 @@
-import crc
 import random
 import sparetags {
-  Layout, LoadError, Shape, case, choice, compare, load, nothing, number, one_of, optional, plan,
-  range, record,
+  LoadError, case, choice, compare, load, nothing, number, one_of, optional, plan, range, record,
 }
 import ./support/random_shapes { deep_shape, small_shape, values_of_every_part, wide_shape }
-
-// Everything that the accessors of `shape`, which is at the end of `trail`, say of a word.
-fn answers(layout: Layout, shape: Shape, trail: List<Str>, words: [u64]) -> List<Text> {
-  match shape {
-    :range(_, high) => {
-      accessor = layout.number(trail)
-      words.map(word => "{accessor.get(word) else -999} {accessor.set(word, high) catch _ { 0 }}")
-    }
-    :record(parts) =>
-      parts.flat_map(((name, part)) => answers(layout, part, trail + [name[..]], words))
-    :choice(cases) => {
-      chooser = layout.choice(trail)
-      words.map(word => "{chooser.position(word) else -1}") + cases.flat_map(((name, payload)) => {
-        accessor = layout.case(trail + [name[..]])
-        words.map(word => "{accessor.matches(word)} {accessor.select(word) catch _ { 0 }}")
-          + answers(layout, payload, trail + [name[..]], words)
-      })
-    }
-  }
-}
-
-// The two agree even on the words that stand for no value.
-pub fn expect_same_answers(a: Layout, b: Layout, shape: Shape, words: [u64]) {
-  expect a.save() == b.save() and a.diagram() == b.diagram()
-  expect answers(a, shape, [], words) == answers(b, shape, [], words)
-  for word in words {
-    expect a.is_valid(word) == b.is_valid(word)
-    if a.is_valid(word) { expect "{a.unpack(word)}" == "{b.unpack(word)}" }
-  }
-}
-
-pub fn expect_damage_is_refused(text: Str) {
-  for at in 0..text.size {
-    expect load(text[..at]) fails _
-    for other in ["0", "1", "a", "A", " ", "\n", "\r", "@", "é"] {
-      changed = "{text[..at]}{other}{text[at + 1..]}"
-      if changed != text { expect load(changed) fails _ }
-    }
-  }
-}
+import ./support/saved_texts { expect_damage_is_refused, expect_same_answers, forged }
 
 test "a small layout gives the same answers once it's saved and loaded" (seed: Int) {
   var rng = random.new(seed)
@@ -116,12 +75,6 @@ test "an edited text loads once its checksum is right, and comparing shows what 
     "  word 0 meant some(red), and now means some(green)",
     "  word 1 meant some(green), and now means some(red)",
   ]
-}
-
-// Gives these lines the first line and the checksum of a saved layout.
-pub fn forged(lines: Str) -> Text {
-  text = "sparetags layout 1\n{lines}\n"
-  "{text}check {Int(crc.crc32(0, text)).hex(8)}"
 }
 
 test "an unsound layout is refused, even with the right checksum" {
