@@ -3,14 +3,13 @@ import ./codec { decode }
 import ./planner { plan }
 import ./scanning { next_in_case }
 import ./shapes { Shape }
+import /tests/support/examples { square }
 import /tests/support/random_shapes { small_shape, wide_shape }
 
 fn cases_at(places: [(u64, Shape)]) -> Map<Text, Case> {
   Map.of(places, ((offset, shape)) => ("at{offset}", Case { offset, node: plan(shape) }))
 }
 
-// Its codes are 0, 1, 2, 4, 5, 6, 8, 9 and 10, and its span ends at 11.
-fn square() -> Shape { :record([("x", :range(0, 2)), ("y", :range(0, 2))]) }
 fn bare() -> Shape { :record([]) }
 
 test "a case's next code is the one that trying each would find" (seed: Int) {

@@ -1,5 +1,6 @@
-// Compares growing by one value with a slow model of the ticket's rules, which tries each code on
-// each word. The model reads where a layout's parts are, so it's here and not in tests/.
+// Compares growing by one value with a slow model, which looks for the lowest free code by trying
+// each code on each word. The model reads where a layout's parts are, so it's here and not in
+// tests/.
 
 import random { Rng }
 import ./codec { decode, encode }

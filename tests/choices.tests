@@ -1,12 +1,11 @@
 import sparetags {
-  InvalidWord, Shape, ShapeError, ValueError, case, choice, fields, nothing, number, one_of,
-  optional, plan, range, record,
+  InvalidWord, ShapeError, ValueError, case, choice, fields, nothing, number, one_of, optional,
+  plan, range, record,
 }
-
-fn color() -> Shape { one_of(["red", "green", "blue", "black", "white"]) }
+import ./support/examples { colors }
 
 test "three tags hide in the patterns that a five-way choice leaves, and a fourth needs a bit" {
-  thrice = optional(optional(optional(color())))
+  thrice = optional(optional(optional(colors())))
   layout = plan(thrice)
   expect layout.bits() == 3 and layout.spare_count() == 0
   expect "{layout.unpack(4)}" == "some(some(some(white)))"
@@ -25,7 +24,7 @@ test "cases with payloads share the codes of one word, with none wasted between 
 }
 
 test "inside a choice, the field with the most room goes on top" {
-  layout = plan(optional(record([("color", color()), ("level", range(0, 255))])))
+  layout = plan(optional(record([("color", colors()), ("level", range(0, 255))])))
   expect layout.bits() == 11
   lit = case("some", fields([("color", case("blue")), ("level", number(3))]))
   expect layout.pack(lit) == 0b010_00000011
@@ -54,7 +53,7 @@ test "a choice needs cases, each with a name of its own" {
 }
 
 test "a value has to name a real case, and give it the right payload" {
-  layout = plan(optional(color()))
+  layout = plan(optional(colors()))
   expect layout.pack(case("some", case("pink"))) fails ValueError {
     trail: ["some"],
     problem: :unknown_name("pink"),

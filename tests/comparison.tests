@@ -2,6 +2,7 @@ import random { Rng }
 import sparetags {
   Shape, ShapeError, choice, compare, nothing, number, one_of, optional, plan, range, record,
 }
+import ./support/examples { pair }
 import ./support/model { all_values, bits_with_separate_tags }
 import ./support/random_shapes {
   deep_shape, random_value, small_shape, values_of_every_part, wide_shape,
@@ -14,23 +15,21 @@ fn is_compatible(before: Shape, after: Shape) -> Bool {
   compare(plan(before), plan(after)) is :compatible
 }
 
-fn pair(a: Shape, b: Shape) -> Shape { record([("a", a), ("b", b)]) }
-
 test is_compatible {
-  range(0, 9), range(0, 1000)                                      => true
-  range(0, 9), range(0, 8)                                         => false
-  range(0, 9), range(-1, 9)                                        => false
-  one_of(["a", "b"]), one_of(["a", "b", "c"])                      => true
-  one_of(["a", "b"]), one_of(["b", "a"])                           => false
-  one_of(["a", "b"]), one_of(["a", "renamed"])                     => false
-  pair(range(0, 4), range(0, 4)), pair(range(0, 7), range(0, 99))  => true
-  pair(range(0, 4), range(0, 4)), pair(range(0, 8), range(0, 4))   => false
-  pair(range(0, 4), range(0, 4)), record([("b", range(0, 4)), ("a", range(0, 4))]) => false
-  pair(range(0, 4), range(7, 7)), record([("b", range(7, 7)), ("a", range(0, 4))]) => true
-  record([("a", range(0, 4))]), pair(range(0, 4), range(0, 4))     => false
-  record([("a", range(0, 4))]), pair(range(0, 4), nothing())       => false
-  record([("a", range(0, 4))]), record([("renamed", range(0, 4))]) => false
-  range(0, 4), optional(range(0, 4))                               => false
+  range(0, 9), range(0, 1000)                                     => true
+  range(0, 9), range(0, 8)                                        => false
+  range(0, 9), range(-1, 9)                                       => false
+  one_of(["a", "b"]), one_of(["a", "b", "c"])                     => true
+  one_of(["a", "b"]), one_of(["b", "a"])                          => false
+  one_of(["a", "b"]), one_of(["a", "renamed"])                    => false
+  pair(range(0, 4), range(0, 4)), pair(range(0, 7), range(0, 99)) => true
+  pair(range(0, 4), range(0, 4)), pair(range(0, 8), range(0, 4))  => false
+  pair(range(0, 4), range(0, 4)), record([("high", range(0, 4)), ("low", range(0, 4))]) => false
+  pair(range(0, 4), range(7, 7)), record([("high", range(7, 7)), ("low", range(0, 4))]) => true
+  record([("low", range(0, 4))]), pair(range(0, 4), range(0, 4))  => false
+  record([("low", range(0, 4))]), pair(range(0, 4), nothing())    => false
+  record([("low", range(0, 4))]), record([("renamed", range(0, 4))]) => false
+  range(0, 4), optional(range(0, 4))                              => false
 }
 
 test "a new case that takes the place of a hidden tag is reported, with the word that it spoils" {

@@ -1,45 +1,14 @@
-// The cases of the ticket "Let a release grow without moving stored words", and others like them.
+// Worked examples of growing a layout: where new values go, and what's refused.
 
 import sparetags {
   GrowError, InvalidWord, Layout, Shape, case, choice, compare, fields, load, nothing, number,
   one_of, optional, plan, range, record,
 }
+import ./support/examples { click, color, colors, event_cases, events, first_events }
 import ./support/saved_texts { expect_damage_is_refused, expect_same_answers }
-
-fn click(x: Int = 9, y: Int = 9) -> Shape { record([("x", range(0, x)), ("y", range(0, y))]) }
-
-fn event_cases() -> List<(Text, Shape)> {
-  [
-    ("key", range(0, 100)),
-    ("click", click()),
-    ("scroll", range(-3, 3)),
-    ("focus", optional(range(1, 6))),
-    ("quit", nothing()),
-  ]
-}
-
-// The events, with these payloads in place of their own. A new name goes first.
-fn events(changes: [(Text, Shape)]) -> Shape {
-  var cases = event_cases()
-  for change in changes {
-    if cases.find_where(((name, _)) => name == change.0) is some(at) {
-      cases[at] = change
-    } else {
-      cases.insert(0, change)
-    }
-  }
-
-  choice(cases)
-}
-
-pub fn first_events() -> Layout { plan(events([])) }
 
 fn with_paste() -> Shape {
   events([("key", range(0, 127)), ("scroll", range(-5, 5)), ("paste", range(0, 49))])
-}
-
-pub fn colors(added: List<Str>) -> Shape {
-  one_of(added + ["red", "green", "blue", "black", "white"])
 }
 
 fn size(layout: Layout) -> (i128, Int) { (layout.value_count(), layout.bits()) }
@@ -52,7 +21,7 @@ fn expect_old_words(before: Layout, after: Layout) {
 }
 
 test "an optional color gains three more, and none keeps its word" {
-  first = plan(optional(colors([])))
+  first = color()
   pink = first.grow(optional(colors(["pink"])))
   expect size(pink) == (7, 3)
   expect List.filled_by(7, word => "{pink.unpack(u64(word))}").join(" ")
@@ -70,7 +39,7 @@ test "an optional color gains three more, and none keeps its word" {
 }
 
 test "a color in a record gains one, and switching to it keeps the other field" {
-  first = plan(optional(record([("color", colors([])), ("level", range(0, 255))])))
+  first = plan(optional(record([("color", colors()), ("level", range(0, 255))])))
   lamp = first.grow(optional(record([("color", colors(["pink"])), ("level", range(0, 255))])))
   expect size(lamp) == (1537, 11) and lamp.unpack(1280) == case("none")
   expect lamp.unpack(40) == case("some", fields([("color", case("red")), ("level", number(40))]))
@@ -146,7 +115,7 @@ test "a refused release can fit with its cases in another order, or as two relea
 }
 
 test "a record's last field is on top and can widen, unless a choice has put another there" {
-  lamps = [255, 256].map(high => record([("color", colors([])), ("level", range(0, high))]))
+  lamps = [255, 256].map(high => record([("color", colors()), ("level", range(0, high))]))
   grown = plan(lamps[0]).grow(lamps[1])
   expect size(grown) == (1285, 12)
   expect grown.pack(fields([("color", case("red")), ("level", number(256))])) == 2048

@@ -1,14 +1,12 @@
 import crc
 import random
 import sparetags { Shape, case, choice, fields, nothing, number, optional, plan, range, record }
+import ./support/examples { square }
 import ./support/random_shapes {
   DeepShape, crowded_shape, deep_shape, full_shape, packed_shape, random_value, small_shape,
   values_of_every_part,
 }
 import ./support/word_checks { expect_exact_layout }
-
-// Nine values in four bits. The codes 3, 7 and 11 are holes, and 12 to 15 are past the end.
-fn square() -> Shape { record([("x", range(0, 2)), ("y", range(0, 2))]) }
 
 fn with_bare_cases(take cases: List<(Text, Shape)>, count: Int) -> Shape {
   for at in 0..count { cases.push(("bare{at}", nothing())) }

@@ -1,11 +1,9 @@
-// The cases of the ticket "Store a list of words in just their bits", and others like them.
+// Writes lists of words as bytes, and reads them back, through a layout.
 
 import random
 import sparetags { Layout, ListError, load, optional, plan, range }
-import ./growing { colors, first_events }
+import ./support/examples { color, colors, first_events }
 import ./support/random_shapes { random_value, small_shape, wide_shape }
-
-fn color() -> Layout { plan(optional(colors([]))) }
 
 fn event_words() -> List<u64> {
   layout = first_events()

@@ -5,11 +5,11 @@ import sparetags {
   optional, plan, range, record,
 }
 import ./support/accessor_checks { expect_accessors_of }
+import ./support/examples { pair }
 import ./support/model { all_values }
 import ./support/saved_texts { forged }
 import ./support/word_checks { expect_exact_words }
 
-fn pair(low: Shape, high: Shape) -> Shape { record([("low", low), ("high", high)]) }
 fn pair_of(low: Int, high: Int) -> Value { fields([("low", number(low)), ("high", number(high))]) }
 
 // Plans the first shape, grows it to the others, and tries every word and accessor.

@@ -2,6 +2,7 @@ import random
 import sparetags {
   LoadError, case, choice, compare, load, nothing, number, one_of, optional, plan, range, record,
 }
+import ./support/examples { color, pair }
 import ./support/random_shapes { deep_shape, small_shape, values_of_every_part, wide_shape }
 import ./support/saved_texts { expect_damage_is_refused, expect_same_answers, forged }
 
@@ -64,7 +65,7 @@ test "a text that's cut short or has a character changed is refused" {
 }
 
 test "an edited text loads once its checksum is right, and comparing shows what changed" {
-  planned = plan(optional(one_of(["red", "green", "blue", "black", "white"])))
+  planned = color()
   edited = planned.save().replace("red@0", "red@1").replace("green@1", "green@0")
   expect load(edited) fails :damaged
 
