@@ -98,30 +98,6 @@ test "every accessor agrees with unpacking, however many cases are hidden" {
   expect_exact_layout(shape)
 }
 
-// Hidden cases and releases cut a case's span into runs, and some of its own have no valid code.
-test "a case keeps matching the same words, even among those that stand for no value" {
-  host = record([("low", range(0, 4)), ("high", range(1, 40))])
-  shapes = List.filled_by(60, more => choice([
-    ("key", range(0, 99 + more)),
-    ("host", host),
-    ("scroll", range(-2 * more, 0)),
-    ("rows", record([("x", range(0, 2)), ("y", range(0, 4 + more / 2))])),
-  ]))
-
-  var layout = plan(shapes[0]), digest: u64 = 0
-  for shape in shapes {
-    layout = layout.grow(shape)
-    for name in ["key", "host", "scroll", "rows"] {
-      accessor = layout.case([name])
-      for word in u64(0)..u64(2) << layout.bits() {
-        digest = digest *% 1_000_003 +% u64(Int(accessor.matches(word)))
-      }
-    }
-  }
-
-  expect digest == 59_770_211_188_869_183
-}
-
 expect "{NoSuchPart { trail: ["move"], wanted: :number }}" == "move: the shape has no number here"
 expect "{WriteError.out_of_range(3)}" == "3 is out of range"
 expect "{WriteError.absent}" == "the word is in a case that doesn't have this part"

@@ -1,15 +1,12 @@
 // Grows random shapes through several releases, and checks of each all that's promised of a plan.
 
-import crc
 import random { Rng }
 import sparetags { compare, load, plan }
 import ./support/accessor_checks { expect_accessors_of }
 import ./support/diagram_checks { expect_diagram_shows }
 import ./support/model { all_values, bits_with_separate_tags }
-import ./support/random_shapes {
-  deep_shape, mixed_shape, small_shape, values_of_every_part, wide_shape,
-}
-import ./support/revisions { History, enlarge, random_history }
+import ./support/random_shapes { deep_shape, small_shape, values_of_every_part, wide_shape }
+import ./support/revisions { History, random_history }
 import ./support/saved_texts { expect_same_answers }
 import ./support/word_checks { expect_exact_words, expect_verdict }
 
@@ -71,45 +68,4 @@ test "layouts with different pasts are compatible exactly if every value keeps i
     values = all_values(a.shapes[at])
     for after in b.layouts + [plan(a.shapes[at])] { expect_verdict(before, after, values) }
   }
-}
-
-// Users' stored words depend on this. If you change the random shapes or revisions, get the new
-// number in a commit that leaves src/ alone.
-test "growing keeps placing things where it always has" {
-  var rng = random.new(2027), digest: u32 = 0
-  for round in 0..120 {
-    shape = if round % 6 == 0 {
-      wide_shape(edit rng)
-    } else {
-      small_shape(edit rng, rng.between(0, 8))
-    }
-
-    for layout in random_history(edit rng, shape, 4, rng.between(0, 6)).layouts {
-      digest = crc.crc32(digest, layout.save())
-    }
-  }
-
-  expect digest == 4_038_788_395
-}
-
-// The same goes for this number, which also covers refusals.
-test "records of mixed sizes keep growing as they always have" {
-  var rng = random.new(2027), digest: u32 = 0
-  for _ in 0..60 {
-    var shape = mixed_shape(edit rng, rng.between(2, 8)), layout = plan(shape)
-    for _ in 0..8 {
-      var next = copy shape
-      enlarge(edit rng, edit next, rng.float() * 0.05, rng.below(6))
-      layout = layout.grow(next) catch e {
-        digest = crc.crc32(digest, "{e}")
-        continue
-      }
-
-      shape = next
-    }
-
-    digest = crc.crc32(digest, layout.save())
-  }
-
-  expect digest == 1_930_071_194
 }

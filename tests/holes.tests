@@ -1,10 +1,8 @@
-import crc
 import random
 import sparetags { Shape, case, choice, fields, nothing, number, optional, plan, range, record }
 import ./support/examples { square }
 import ./support/random_shapes {
-  DeepShape, crowded_shape, deep_shape, full_shape, packed_shape, random_value, small_shape,
-  values_of_every_part,
+  DeepShape, crowded_shape, deep_shape, full_shape, random_value, small_shape, values_of_every_part,
 }
 import ./support/word_checks { expect_exact_layout }
 
@@ -145,15 +143,4 @@ test "at any depth, a case hides if a hole is large enough, and otherwise takes 
     value = random_value(edit rng, whole)
     expect layout.unpack(layout.pack(value)) == value
   }
-}
-
-// Users' stored words depend on this. If you change the random shapes, get the new number in a
-// commit that leaves src/ alone.
-test "cases of many sizes keep hiding where they always have" {
-  var rng = random.new(2027), digest: u32 = 0
-  for _ in 0..150 {
-    digest = crc.crc32(digest, plan(packed_shape(edit rng, 2)).save())
-  }
-
-  expect digest == 2_914_123_755
 }

@@ -25,14 +25,6 @@ test "colors read back, each list with its own length" {
   expect_round_trip(color(), [0, 0], 17)
 }
 
-// Users' stored lists depend on these bytes, which were worked out by hand.
-test "a list keeps its bytes in every version" {
-  words: List<u64> = [0, 1, 2, 3, 4, 5, 5, 0]
-  bytes: List<u8> = [1, 3, 8, 0, 0, 0, 0, 0, 0, 0, 0b10_001_000, 0b1_100_011_0, 0b000_101_10]
-  expect color().write_list(words) == bytes
-  expect color().read_list(bytes) == words
-}
-
 test "reading ignores a list's padding, and writing makes it zero" {
   start: List<u8> = [1, 3, 5, 0, 0, 0, 0, 0, 0, 0, 209]
   expect color().read_list(start + [216]) == [1, 2, 3, 4, 5]

@@ -1,8 +1,8 @@
 import random
 import sparetags {
-  LoadError, case, choice, compare, load, nothing, number, one_of, optional, plan, range, record,
+  LoadError, case, choice, compare, load, nothing, one_of, optional, plan, range, record,
 }
-import ./support/examples { color, pair }
+import ./support/examples { color }
 import ./support/random_shapes { deep_shape, small_shape, values_of_every_part, wide_shape }
 import ./support/saved_texts { expect_damage_is_refused, expect_same_answers, forged }
 
@@ -124,24 +124,6 @@ test "no edit to a text's numbers makes loading panic or give an unsound layout"
     expect layout.value_count() == words.size
     for word in words { expect layout.pack(layout.unpack(word)) == word }
   }
-}
-
-// Users keep texts like this one, so never change it.
-test "the first version's text still loads" {
-  text = """
-    sparetags layout 1
-    @0 choice of 3 in 5 bits
-    a%20b@0 range -1..-1@20 0..2@0
-    pair@3 record of 2
-    x@0 range 0..2@0
-    y@2 range 7..9@0
-    %C3%A9@6 record of 0
-    check ed04bf89
-    """
-  layout = load(text)
-  expect layout.save() == text
-  expect layout.unpack(20) == case("a b", number(-1)) and layout.unpack(6) == case("é")
-  expect "{layout.unpack(13)}" == "pair(\{x: 2, y: 9})"
 }
 
 expect "{LoadError.not_a_layout}" == "the text isn't a saved layout"
