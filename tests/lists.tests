@@ -12,17 +12,17 @@ fn event_words() -> List<u64> {
 
 fn zeros(count: Int) -> List<u64> { List.filled(count, u64(0)) }
 
-fn expect_round_trip(layout: Layout, words: [u64], most_bytes: Int) {
+fn expect_round_trip(layout: Layout, words: [u64], size: Int) {
   bytes = layout.write_list(words)
-  expect bytes.size <= most_bytes
+  expect bytes.size == size
   expect layout.read_list(bytes) == words
 }
 
 test "colors read back, each list with its own length" {
-  expect_round_trip(color(), [0, 1, 2, 3, 4, 5, 5, 0], 19)
-  expect_round_trip(color(), [], 16)
-  expect_round_trip(color(), [0], 17)
-  expect_round_trip(color(), [0, 0], 17)
+  expect_round_trip(color(), [0, 1, 2, 3, 4, 5, 5, 0], 13)
+  expect_round_trip(color(), [], 10)
+  expect_round_trip(color(), [0], 11)
+  expect_round_trip(color(), [0, 0], 11)
 }
 
 test "reading ignores a list's padding, and writing makes it zero" {
@@ -40,7 +40,7 @@ test "writing gives the position of the first word that stands for no value" {
 
 test "every event reads back" {
   expect event_words().size == 216
-  expect_round_trip(first_events(), event_words(), 259)
+  expect_round_trip(first_events(), event_words(), 253)
 }
 
 test "bytes that are cut short or have more added are refused" {
@@ -67,13 +67,13 @@ test "reading gives the position of the first word that stands for no value" {
 
 test "words of 64 bits read back" {
   words: List<u64> = [0, 18_446_744_073_709_551_615, 9_223_372_036_854_775_808]
-  expect_round_trip(plan(range(Int.min_value(), Int.max_value())), words, 40)
+  expect_round_trip(plan(range(Int.min_value(), Int.max_value())), words, 34)
 }
 
 test "a list may have a million words of no bits, and no more" {
   layout = plan(range(7, 7))
-  expect_round_trip(layout, [], 16)
-  expect_round_trip(layout, zeros(1_000_000), 16)
+  expect_round_trip(layout, [], 10)
+  expect_round_trip(layout, zeros(1_000_000), 10)
   expect layout.write_list(zeros(1_000_001)) fails :too_long
 
   var bytes = layout.write_list(zeros(1_000_000))
@@ -106,7 +106,7 @@ test "a list of any shape reads back, unless a word doesn't unpack" (seed: Int, 
   shape = if is_wide { wide_shape(edit rng) } else { small_shape(edit rng, rng.between(0, 8)) }
   layout = plan(shape)
   words = List.filled_by(rng.below(30), _ => layout.pack(random_value(edit rng, shape)))
-  expect_round_trip(layout, words, 16 + (words.size * layout.bits()).ceil_div(8))
+  expect_round_trip(layout, words, 10 + (words.size * layout.bits()).ceil_div(8))
 
   nearby = words.map(word => word +% u64(rng.below(2)))
   if nearby.find_where(word => (some(layout.unpack(word)) catch _ { none }) is none) is some(at) {
