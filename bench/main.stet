@@ -5,13 +5,16 @@ import random
 import sparetags {
   Layout, Shape, choice, compare, load, nothing, one_of, optional, plan, range, record,
 }
+import /tests/support/large_shapes { bare_cases, copies, point, widened_ranges }
 
 const word_count = 1_000_000
+
+fn colors() -> Shape { one_of(["red", "green", "blue", "black", "white"]) }
 
 fn event() -> Shape {
   choice([
     ("click", record([("column", range(1, 100)), ("row", range(1, 200))])),
-    ("paint", optional(one_of(["red", "green", "blue", "black", "white"]))),
+    ("paint", optional(colors())),
     ("text", range(0, 9999)),
     ("scroll", range(-5000, 5000)),
     ("quit", nothing()),
@@ -68,7 +71,7 @@ fn time_list(name: Str, layout: Layout, words: [u64]) {
 }
 
 fn time_lists() {
-  color = plan(optional(one_of(["red", "green", "blue", "black", "white"])))
+  color = plan(optional(colors()))
   time_list("colors", color, List.filled_by(10 * word_count, at => u64(at % 6)))
   time_list("events", plan(event()), random_words(plan(event())))
 
@@ -128,23 +131,13 @@ fn time_growing(name: Str, before: Shape, after: Shape) {
 
 fn time_lookups(name: Str, layout: Layout, count: Int) {
   start = Clock.monotonic()
-  accessors = List.filled_by(count, at => layout.number(["case{at}"]))
+  accessors = List.filled_by(count, at => layout.number(["c{at}"]))
   Console.print("{accessors.size.with_commas()} accessors, {name}: {Clock.monotonic() - start}")
 }
-
-fn copies(count: Int, payload: Shape) -> Shape {
-  choice(List.filled_by(count, at => ("case{at}", payload)))
-}
-
-fn square(high: Int) -> Shape { record([("x", range(0, 2)), ("y", range(0, high))]) }
 
 fn nested(depth: Int, take shape: Shape) -> Shape {
   for _ in 0..depth { shape = optional(shape) }
   shape
-}
-
-fn bare_cases(count: Int) -> List<(Text, Shape)> {
-  List.filled_by(count, at => ("case{at}", nothing()))
 }
 
 // The first two cases take every code, so the rest have to hide in the holes of `low`.
@@ -162,14 +155,17 @@ fn main() {
   time_planning("A choice with 100,000 hidden", hiding(100_000))
   time_planning("An optional 1,000 deep", nested(1000, range(0, 4)))
 
-  ranges = plan(copies(100_000, range(0, 99)))
-  time_lookups("as planned", ranges, 100_000)
-  time_lookups("after a release", ranges.grow(copies(100_000, range(0, 100))), 100_000)
+  time_lookups("as planned", widened_ranges(100_000, 0), 100_000)
+  time_lookups("after a release", widened_ranges(100_000, 1), 100_000)
 
   many = bare_cases(110_000)
   time_growing("100,000 cases gain 10,000", choice(many[10_000..]), choice(many))
   time_growing("100,000 hidden cases gain 10,000", hiding(100_000), hiding(110_000))
   time_growing("100,000 ranges widen", copies(100_000, range(0, 2)), copies(100_000, range(0, 4)))
-  time_growing("10,000 records widen", copies(10_000, square(2)), copies(10_000, square(3)))
-  time_growing("A range 1,000 deep widens", nested(1000, square(2)), nested(1000, square(1 << 40)))
+  time_growing("10,000 records widen", copies(10_000, point(2, 2)), copies(10_000, point(2, 3)))
+  time_growing(
+    "A range 1,000 deep widens",
+    nested(1000, point(2, 2)),
+    nested(1000, point(2, 1 << 40)),
+  )
 }

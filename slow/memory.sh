@@ -5,7 +5,7 @@ set -eu
 . test/support/projects.sh
 
 name=memory
-passes build bench/large_layouts.stet -o "$projects/main"
+passes build tests/support/large_layouts.stet -o "$projects/main"
 
 # The job peaks at under this many megabytes.
 stays_under() {

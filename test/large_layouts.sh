@@ -4,7 +4,7 @@ set -eu
 . test/support/projects.sh
 
 name=large_layouts
-passes build bench/large_layouts.stet -o "$projects/main"
+passes build tests/support/large_layouts.stet -o "$projects/main"
 
 # The job prints this answer within ten seconds. That's processor time, since other scripts are
 # running too.

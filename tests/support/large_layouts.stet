@@ -1,12 +1,9 @@
-// Does the job that its first argument names, for test/large_layouts.sh. A second is the seed for a
-// job that draws its shapes.
+// Does the job that its first argument names, for test/large_layouts.sh and slow/memory.sh. A
+// second is the seed for a job that draws its shapes.
 
 import random { Rng }
 import sparetags { Layout, Shape, case, choice, nothing, number, optional, plan, range, record }
-
-fn named(prefix: Str, count: Int, part: fn(Int) -> Shape) -> List<(Text, Shape)> {
-  List.filled_by(count, at => ("{prefix}{at}", part(at)))
-}
+import ./large_shapes { bare_cases, named, point, widened_ranges }
 
 fn summary(layout: Layout) -> Text {
   "{layout.value_count()} values in {layout.bits()} bits, {layout.save().last_bytes(14)}"
@@ -23,25 +20,16 @@ fn events(last_kind: Int) -> Shape {
 fn small_ranges(kinds: Int) -> Shape {
   choice(named("c", 1000, at => {
     ranges = named("f", 1 + at % 5, field => range(0, 1 + (37 * at + 101 * field) % 999))
-    record(ranges + [("kind", choice(named("k", kinds, _ => nothing())))])
+    record(ranges + [("kind", choice(bare_cases(kinds)))])
   }))
 }
 
-fn pair(last: Int) -> Shape { record([("x", range(0, last)), ("y", range(0, last))]) }
-
 fn many_sizes() -> Shape {
   choice(
-    named("p", 80_000, _ => pair(4))
-      + [("point", pair(39_999)), ("raw", range(0, 1_670_000_000))]
+    named("p", 80_000, _ => point(4, 4))
+      + [("point", point(39_999, 39_999)), ("raw", range(0, 1_670_000_000))]
       + named("r", 20_000, at => range(0, at))
   )
-}
-
-// Each release widens every range by one number.
-// allow(may-not-terminate): each call has one release fewer.
-fn widened_ranges(count: Int, releases: Int) -> Layout {
-  shape = choice(named("c", count, _ => range(0, 99 + releases)))
-  if releases == 0 { plan(shape) } else { widened_ranges(count, releases - 1).grow(shape) }
 }
 
 // Keeps an accessor for each range, and reads the highest number of `own` with two of them.
@@ -78,7 +66,7 @@ fn drawn_records(seed: Int, gains: Gains) -> Shape {
     })
 
     count = 17 + gains.top
-    top = if seed % 2 == 0 { range(1, count) } else { choice(named("k", count, _ => nothing())) }
+    top = if seed % 2 == 0 { range(1, count) } else { choice(bare_cases(count)) }
     record(lower + [("top", top)])
   }))
 
@@ -101,8 +89,8 @@ fn drawn_parts(seed: Int, release: Int) -> Shape {
   cases = choice(named("c", 40_000, _ => {
     (size, gain) = (rng.between(1, 4), release * rng.below(3))
     match rng.below(10) {
-      0 => record([("x", range(0, 2)), ("y", range(0, 4 + gain))])
-      1 | 2 => choice(named("k", size + gain, _ => nothing()))
+      0 => point(2, 4 + gain)
+      1 | 2 => choice(bare_cases(size + gain))
       else => range(-gain, size + gain)
     }
   }))
@@ -140,9 +128,9 @@ fn look_up_parts(seed: Int) -> Text {
 fn drawn_guests(seed: Int) -> Shape {
   var rng = random.new(seed)
   var cases = named("h", 30_000, at => {
-    pair(
-      if at > 20_000 and at % 2000 == 0 { rng.between(32_768, 40_000) } else { rng.between(2, 99) }
-    )
+    is_large = at > 20_000 and at % 2000 == 0
+    last = if is_large { rng.between(32_768, 40_000) } else { rng.between(2, 99) }
+    point(last, last)
   })
 
   if seed % 2 == 0 { cases = [("group", choice(cases))] }
