@@ -101,7 +101,7 @@ END
 prints <<'END'
 4
 END
-has_no_warnings_of_the_package
+has_no_warnings of_the_package
 
 releases demo <<END
 $(sed 's|^import sparetags|import you/sparetags|' "$package/demo/main.stet")

@@ -154,7 +154,7 @@ while read -r name; do
   program "$name" >src/main.stet
   passes prove --thorough
   hard_program "$name" >src/main.stet
-  has_no_warnings_of_the_package
+  has_no_warnings of_the_package
 done <<END
 $calls
 END

@@ -22,7 +22,7 @@ passes() {
   }
 }
 
-# Prints README.md's first or second block of code in this language.
+# Prints one of README.md's blocks of code, given its language and which of those it is, from 1.
 readme_block() {
   awk -v fence='```'"$1" -v wanted="$2" '
     /^```/ { inside = $0 == fence && ++seen == wanted; next }
@@ -48,15 +48,11 @@ releases() {
 }
 
 # Checking the current project warns of nothing, such as a guard in the package that isn't proved.
+# With `of_the_package`, the program may have unproved guards of its own.
 has_no_warnings() {
+  if [ "${1-}" = of_the_package ]; then unwanted='^deps/'; else unwanted='warning:'; fi
   passes check -v
-  if grep 'warning:' "$projects/log" >&2; then fail "checking $name gives warnings"; fi
-}
-
-# The same, for a program that has unproved guards of its own.
-has_no_warnings_of_the_package() {
-  passes check -v
-  if grep '^deps/' "$projects/log" >&2; then fail "checking $name lists guards in the package"; fi
+  if grep "$unwanted" "$projects/log" >&2; then fail "checking $name gives warnings"; fi
 }
 
 # The program that was just released prints exactly what's on standard input.
