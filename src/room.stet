@@ -83,7 +83,7 @@ fn Room.grow(
       :number(range) if shape is :range(low, high) =>
         @grow_range(range, low, high, edit free, origin)
       :record(fields) if shape is :record(parts) => {
-        grown = @grow_record(fields, parts, stage, free.for_fields(origin))
+        grown = @grow_record(fields, parts, stage, free, origin)
         if grown.value_count > node.value_count {
           free.remove_grown_record(edit @sets, grown, origin)
         }
@@ -218,11 +218,12 @@ fn Room.grow_record(
   fields: [Field],
   parts: [(Text, Shape)],
   stage: Stage,
-  take codes: FieldCodes,
+  free: FreeCodes,
+  origin: i128,
 ) -> Node fails NoRoom | PastWord {
   indexes = indexes_by_name(parts)
   top = fields.find_last_where(field => field.node.bits > 0) else 0
-  var grown = List<(Text, Node)>()
+  var grown = List<(Text, Node)>(), codes = free.for_fields(origin)
   for at, field in fields {
     shape = parts[indexes[field.name]].1
     upper = fields[at + 1..]
@@ -230,8 +231,8 @@ fn Room.grow_record(
       if at < top {
         @grow_held_field(field.node, shape, stage, codes, upper)
       } else {
-        var free = codes.of_top_field()
-        @grow(field.node, shape, stage, edit free, 0)
+        var own = codes.of_top_field()
+        @grow(field.node, shape, stage, edit own, 0)
       }
     } catch e {
       fail e.inside(field.name)
