@@ -5,6 +5,7 @@ import sparetags {
   one_of, optional, plan, range, record,
 }
 import ./support/examples { click, color, colors, event_cases, events, first_events }
+import ./support/large_shapes { bare_cases }
 import ./support/saved_texts { expect_damage_is_refused, expect_same_answers }
 
 fn with_paste() -> Shape {
@@ -203,7 +204,7 @@ test "a grown layout is saved and loaded, and then grows as it would have" {
 
 test "a choice of 100,000 cases gains 10,000 at its front, and is saved and loaded" {
   set_time_limit(120s)
-  cases = List.filled_by(110_000, at => ("case{at}", nothing()))
+  cases = bare_cases(110_000)
   first = plan(choice(cases[10_000..]))
   loaded = load(first.grow(choice(cases)).save())
   expect loaded.bits() == 17 and compare(first, loaded) is :compatible

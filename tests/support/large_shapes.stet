@@ -1,4 +1,4 @@
-// The parts that large_layouts.stet and bench/main.stet build their shapes from. The answers in
+// The parts that the tests and the benchmark build large shapes from. The answers in
 // test/large_layouts.sh depend on these, down to their names.
 
 import sparetags { Layout, Shape, choice, nothing, plan, range, record }
