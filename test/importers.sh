@@ -18,10 +18,6 @@ $(readme_block stet 1)
 END
 prints <<END
 $(readme_block text 1)
-
-some({level: 99, color: blue})
-incompatible:
-  word 1280 meant none, and now means some({level: 0, color: pink})
 END
 has_no_warnings
 
