@@ -112,7 +112,7 @@ fn Room.grow_range(
 ) -> Node fails NoRoom {
   above = @place_numbers(i128(range.high) + 1, high, edit free, origin)
   below = @place_numbers(low, i128(range.low) - 1, edit free, origin)
-  pieces = joined(below + range.by_number + above)
+  pieces = joined(below + (copy range.by_number) + above)
   Node.of_range(Range.of(pieces) else panic("a range's new codes were free"))
 }
 
