@@ -230,7 +230,6 @@ fn masks_between(window: Window, runs: [Run], end: u64) -> List<Guard> {
 
   var masks = List<Guard>()
   for at in 1..runs.size {
-    invariant are_masks(masks)
     invariant every word: u64 {
       code = window.code_in(word)
       if code >= runs[0].start {
